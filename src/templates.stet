@@ -1,0 +1,87 @@
+// Titles as lists of words and marks, and templates, in which variables stand for some of those.
+import unicode
+
+// Spaces only separate parts, so a padded counter doesn't give a title a different template.
+pub type Part = word(Text) | mark(u8) | variable
+
+pub data Template { parts: List<Part> }
+
+const marks = ascii_set(":;,=|#()[]\{}<>")
+const marks_before_a_phrase = ascii_set(":;|[]")
+const marks_with_no_space_before = ascii_set(":;,=)]}>")
+const marks_with_no_space_after = ascii_set("=#([\{<")
+
+// Splits a title into words and marks. NULs separate words too, as they do in a command line.
+pub fn split(title: [u8]) -> List<Part> {
+  var parts = List<Part>(), start = 0
+  for at, byte in title {
+    if not (byte == 0 or byte.is_space() or marks.has(byte)) { continue }
+    if start < at { parts.push(:word(title[start..at].utf8_lossy())) }
+    if marks.has(byte) { parts.push(:mark(byte)) }
+    start = at + 1
+  }
+
+  if start < title.size { parts.push(:word(title[start..].utf8_lossy())) }
+  parts
+}
+
+// Numbers, addresses and quoted text are data wherever they stand. So is whatever can't be printed.
+pub fn looks_like_data(word: Str) -> Bool {
+  word.chars.any(c => {
+    unicode.is_digit(c) or c is '@' | '"' | '*' | '\u{fffd}' or c.is_unsafe_to_print()
+  })
+}
+
+// A capital says nothing about a word that begins a phrase. Anywhere else it suggests a name.
+pub fn looks_like_name(word: Str, previous: Part?) -> Bool {
+  if previous is none { return false }
+  if previous is some(:mark(mark)) and marks_before_a_phrase.has(mark) { return false }
+  word.chars.any(c => unicode.is_upper(c)) and word.chars.any(c => unicode.is_lower(c))
+}
+
+// Replaces each word that isn't fixed by a variable. Variables that are next to each other, or have
+// only colons and commas between them, become one, so that `12:30` and `1,000` are like `7`.
+pub fn Template.of(parts: [Part], is_fixed: fn(Str) -> Bool) -> Template {
+  // A template has no words but fixed ones.
+  claim every part in result.parts {
+    if part is :word(word) { is_fixed(word) }
+  }
+
+  var kept = List<Part>()
+  for part in parts {
+    if part is :mark(_) or (part is :word(word) and is_fixed(word)) {
+      kept.push(part)
+    } else if variable_to_join(kept) is some(at) {
+      kept.truncate(at + 1)
+    } else {
+      kept.push(:variable)
+    }
+  }
+
+  Template { parts: kept }
+}
+
+fn variable_to_join(parts: [Part]) -> Int? {
+  at = try parts.find_last_where(part => part is not :mark(':' | ','))
+  if parts[at] is :variable { at } else { none }
+}
+
+// Writes each variable as `*`. The spacing is the same for every title, so it reveals nothing.
+pub fn Template.text(self) -> Text {
+  if @parts.is_empty() { return "(empty title)" }
+
+  var text = "", wants_space = false
+  for part in @parts {
+    is_attached = part is :mark(mark) and marks_with_no_space_before.has(mark)
+    if wants_space and not is_attached { text.add(" ") }
+    match part {
+      :word(word) => text.add(word)
+      :mark(mark) => text.push_char(Char(mark))
+      :variable => text.add("*")
+    }
+
+    wants_space = not (part is :mark(mark) and marks_with_no_space_after.has(mark))
+  }
+
+  text
+}
