@@ -1,0 +1,36 @@
+// Makes histories for the other tests.
+import ./history { History, Sighting, Worker }
+import ./pins
+import ./templates { Template }
+
+pub fn new_history(pin_texts: [Str] = []) -> History {
+  var pinned = List<Template>()
+  for text in pin_texts {
+    pins.add(edit pinned, text) catch e { panic("a bad pin: {e.message}") }
+  }
+
+  History.new(pinned, interval: 1s)
+}
+
+pub fn sighting(pid: Int, title: Str, start_time: Int = 0) -> Sighting {
+  Sighting { worker: Worker { pid, start_time }, title: copy title.bytes }
+}
+
+// Each script has one worker's titles at every second, with a slash between them. A worker isn't
+// there where its title is `-`, or after its last one. Their process IDs count from 1.
+pub fn watched(scripts: [Str], pin_texts: [Str] = []) -> History {
+  titles = scripts.map(script => script.split('/').list())
+  var history = new_history(pin_texts)
+  for second in 0..(titles.map(list => list.size).max() else 0) {
+    var sightings = List<Sighting>()
+    for at, list in titles {
+      if list.get(second) is some(title) and title != "-" {
+        sightings.push(sighting(at + 1, title))
+      }
+    }
+
+    history.add_sample(second * 1s, sightings)
+  }
+
+  history
+}

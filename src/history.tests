@@ -1,0 +1,43 @@
+import ./helpers { new_history, sighting, watched }
+
+test "a counter that ticks adds no steps and no shapes" {
+  history = watched(["call 7 1s/call 7 2s/call 7 2s/call 8 1s/idle"])
+  expect history.shapes.size == 2 and history.private_words.is_empty()
+  expect history.tracks[0].steps
+    == [Step { shape: 0, since: 0s, rewrites: 2 }, Step { shape: 1, since: 4s }]
+}
+
+test "a track says whether its worker was seen to start and to exit" {
+  history = watched(["a/a/a", "a", "-/a/a"])
+  expect history.tracks.map(track => (track.was_start_seen, track.until, track.ending))
+    == [(false, 2s, :still_watched), (false, 1s, :exited), (true, 2s, :still_watched)]
+}
+
+test "a reused process ID is another worker" {
+  var history = new_history()
+  history.add_sample(0s, [sighting(7, "a", start_time: 100)])
+  history.add_sample(1s, [sighting(7, "b", start_time: 200)])
+  expect history.tracks.map(track => (track.steps.size, track.ending))
+    == [(1, :exited), (1, :still_watched)]
+}
+
+test "a long pause between samples ends every track where it was last seen" {
+  var history = new_history()
+  history.add_sample(0s, [sighting(1, "a"), sighting(2, "a")])
+  history.add_sample(10s, [sighting(1, "a"), sighting(2, "a")])
+  history.add_sample(21s, [sighting(1, "b"), sighting(3, "a")])
+  expect history.gap_count == 1
+  expect history.tracks.map(track => (track.was_start_seen, track.until, track.ending)) == [
+    (false, 10s, :lost_in_gap),
+    (false, 10s, :lost_in_gap),
+    (false, 21s, :still_watched),
+    (false, 21s, :still_watched),
+  ]
+}
+
+test "names, and the words behind a pin's stars, are private" {
+  history = watched(["Calling Amina/note for joseph 12"], ["note for *"])
+  expect history.private_words == Set.of(["Amina", "joseph"])
+  expect history.shapes.keys()
+    == [:unpinned(Template { parts: [:word("Calling"), :variable] }), :pinned(0)]
+}
