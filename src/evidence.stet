@@ -1,0 +1,69 @@
+// Adds up what a history says about each shape and each word, for learning which words are fixed.
+import ./history { History, Shape, Worker }
+import ./templates { Part }
+
+// How often a worker's title went straight from one shape to another.
+pub data Move { from: Size, to: Size, count: Int }
+
+pub data Evidence {
+  parts: List<List<Part>>,  // by shape. A pinned shape has none, as there's nothing to learn of it
+  arrivals: List<Int>,      // by shape: how often a worker was seen to take it on
+  moves: List<Move>,
+}
+
+pub fn Evidence.of(history: History) -> Evidence {
+  var arrivals = List.filled(history.shapes.size, 0), moves = Map<(Size, Size), Int>()
+  for track in history.tracks {
+    for at, step in track.steps {
+      if at > 0 or track.was_start_seen { arrivals[step.shape] += 1 }
+      if at > 0 { moves.increment((track.steps[at - 1].shape, step.shape)) }
+    }
+  }
+
+  Evidence {
+    parts: history.shapes.map(shape => copy parts_of(shape)),
+    arrivals,
+    moves: moves.map(((from, to), count) => Move { from, to, count }),
+  }
+}
+
+fn parts_of(shape: Shape) -> [Part] {
+  match shape {
+    :pinned(_) => []
+    :unpinned(template) => template.parts
+  }
+}
+
+// Returns the words that at least `min_workers` different workers showed, and that aren't private.
+// A call is handled by one worker or two, while all of them go through the same states.
+pub fn common_words(history: History, min_workers: Int) -> Set<Text> {
+  claim every word in result { not history.private_words.has(word) }
+
+  // There's no need to remember more workers than are asked for.
+  var workers_by_shape = List.filled(history.shapes.size, List<Worker>())
+  for track in history.tracks {
+    for step in track.steps {
+      add_worker(edit workers_by_shape[step.shape], track.worker, min_workers)
+    }
+  }
+
+  var workers_by_word = Map<Text, List<Worker>>()
+  for shape, workers in workers_by_shape {
+    for part in parts_of(history.shapes.key_at(shape)) {
+      :word(word) = part else continue
+      edit known = workers_by_word.get_or_insert(word, [])
+      for worker in workers { add_worker(edit known, worker, min_workers) }
+    }
+  }
+
+  var common = Set<Text>()
+  for word, workers in workers_by_word {
+    if workers.size >= min_workers and not history.private_words.has(word) { common.add(word) }
+  }
+
+  common
+}
+
+fn add_worker(edit workers: List<Worker>, worker: Worker, enough: Int) {
+  if workers.size < enough and not workers.has(worker) { workers.push(worker) }
+}
