@@ -1,0 +1,59 @@
+// Gives each shape its state.
+import ./history { Shape }
+import ./templates { Template }
+
+pub data State {
+  template: Template,
+  pin: Size?,  // its position among the pins, or none if it was learned
+}
+
+// Every pin has a state, even if no title fitted it.
+pub data Catalog {
+  states: Set<State>,
+  by_shape: List<Size>,  // positions in `states`
+}
+
+fn state_of(shape: Shape, pins: [Template], fixed: Set<Text>) -> State {
+  match shape {
+    :pinned(pin) => State { template: pins[pin], pin }
+    :unpinned(template) => State {
+      template: Template.of(template.parts, word => fixed.has(word)),
+      pin: none,
+    }
+  }
+}
+
+pub spec fn shows_only(state: State, pins: [Template], fixed: Set<Text>) -> Bool {
+  if state.pin is some(pin) {
+    pin < pins.size and state.template == pins[pin]
+  } else {
+    every part in state.template.parts {
+      if part is :word(word) { fixed.has(word) }
+    }
+  }
+}
+
+pub fn Catalog.of(shapes: [Shape], pins: [Template], fixed: Set<Text>) -> Catalog {
+  // Each shape has exactly one state.
+  claim result.by_shape.size == shapes.size
+  claim every position in result.by_shape { position < result.states.size }
+
+  // A pin's titles are in that pin's state, and no other titles are.
+  claim every at, shape in shapes {
+    result.states.key_at(result.by_shape[at]).pin
+      == if shape is :pinned(pin) { some(pin) } else { none }
+  }
+
+  // A state is a pin as it was written, or has only fixed words.
+  claim every state in result.states { shows_only(state, pins, fixed) }
+
+  var states = Set<State>(), by_shape = List<Size>()
+  for pin, template in pins { states.add(State { template, pin }) }
+  for shape in shapes {
+    state = state_of(shape, pins, fixed)
+    states.add(state)
+    by_shape.push(states.position(state) else panic("the state was just added"))
+  }
+
+  Catalog { states, by_shape }
+}
