@@ -1,0 +1,78 @@
+// Cuts a worker's track into visits, each of which is an unbroken time in one state.
+import ./history { Track, Worker }
+
+// A visit lasts from the first sample that shows it until the first that doesn't. If its end wasn't
+// seen, it lasts until the last sample that shows it.
+pub data Visit {
+  worker: Worker,
+  state: Size,
+  since: Duration,
+  until: Duration,
+  was_start_seen: Bool,
+  end: End,
+  rewrites: Int,  // how often the title changed meanwhile
+}
+
+pub type End = seen | still_there | lost_in_gap
+
+pub fn Visit.length(self) -> Duration { @until - @since }
+
+pub fn Visit.is_complete(self) -> Bool { @was_start_seen and @end is :seen }
+
+pub fn of_track(track: Track, state_by_shape: [Size]) -> List<Visit> {
+  require track.steps.size > 0
+
+  // The visits cover the track from end to end, with no hole and no overlap.
+  claim result.size > 0
+    and result[0].since == track.steps[0].since
+    and result[result.size - 1].until == track.until
+  claim every at in 1..result.size { result[at - 1].until == result[at].since }
+
+  // A transition is a change of state.
+  claim every at in 1..result.size { result[at - 1].state != result[at].state }
+
+  // A visit is incomplete just when it was under way as watching began, or as it stopped.
+  claim every at, visit in result {
+    visit.is_complete()
+      == ((at > 0 or track.was_start_seen) and (at < result.size - 1 or track.ending is :exited))
+  }
+
+  first = track.steps[0]
+  var visits = List<Visit>()
+  var current = Visit {
+    worker: track.worker,
+    state: state_by_shape[first.shape],
+    since: first.since,
+    until: track.until,
+    was_start_seen: track.was_start_seen,
+    end: match track.ending {
+      :exited => :seen
+      :still_watched => :still_there
+      :lost_in_gap => :lost_in_gap
+    },
+    rewrites: first.rewrites,
+  }
+
+  for step in track.steps[1..] {
+    invariant current.was_start_seen == (visits.size > 0 or track.was_start_seen)
+    invariant (current.end is :seen) == (track.ending is :exited)
+    invariant every at, visit in visits { visit.is_complete() == (at > 0 or track.was_start_seen) }
+
+    state = state_by_shape[step.shape]
+    if state == current.state {
+      current.rewrites += step.rewrites + 1
+    } else {
+      visits.push(Visit { ..current, until: step.since, end: :seen })
+      current = Visit {
+        ..current,
+        state,
+        since: step.since,
+        was_start_seen: true,
+        rewrites: step.rewrites,
+      }
+    }
+  }
+
+  visits.push(current)
+  visits
+}
