@@ -1,0 +1,91 @@
+import ./helpers { new_history, watched }
+import ./history { Sighting }
+
+fn Summary.row(self, template: Str) -> read Row {
+  @rows.first_where(row => row.state.template.text() == template) else panic("no {template}")
+}
+
+fn Row.stays(self) -> List<(Int, Duration, Int)> {
+  @long_stays.map(stay => (stay.visit.worker.pid, stay.visit.length(), stay.count))
+}
+
+fn rounds(count: Int) -> Text { "w: idle/w: busy/".repeat(count) }
+
+test "a worker that was stuck before watching began is pointed out" {
+  usual = rounds(10) + "w: idle"
+  summary = Summary.of(watched([usual, usual, usual, "w: locked/".repeat(20) + "w: locked"]), 3)
+  expect summary.row("w: *").stays() == [(4, 20s, 1)]
+  expect summary.row("w: idle").stays().is_empty() and summary.row("w: busy").stays().is_empty()
+}
+
+test "a worker's past long stays are one entry, and its present one is another" {
+  usual = rounds(30) + "w: idle"
+  slow = [8, 12, 7, 9].map(seconds => "w: idle/" + "w: busy/".repeat(seconds)).join("") + "w: busy"
+  expect Summary.of(watched([usual, usual, rounds(10) + slow]), 3).row("w: busy").stays()
+    == [(3, 12s, 3), (3, 9s, 1)]
+}
+
+table Activity | title: Str             | template: Str {
+  absent       | "-"                    | ""
+  idle         | "idle"                 | "idle"
+  first_call   | "call 1 amina"         | "call *"
+  second_call  | "call 2 Joseph Otieno" | "call *"
+  urgent_call  | "call 999 urgent"      | "call 999 *"
+}
+
+// The model counts seconds and neighbors in the table of samples, and knows nothing of tracks.
+test "times, visits and transitions agree with the samples" (samples: List<[Activity; 3]>) {
+  scripts = [0, 1, 2].map(worker => samples.map(sample => sample[worker].title).join("/"))
+  if samples.is_empty() { return }
+
+  pins: List<Str> = ["idle", "call *", "call 999 *"]
+  summary = Summary.of(watched(scripts.map(script => script[..]), pins), 3)
+  expect summary.rows.size == pins.size
+
+  var seconds = Map<Text, Int>(), complete = Map<Text, Int>(), entered = Map<Text, Int>()
+  var moves = Map<(Text, Text), Int>()
+  for worker in 0..3 {
+    column = samples.map(sample => sample[worker].template)
+    entered.increment(column[0])
+    for at in 1..column.size {
+      seconds.increment(column[at - 1])
+      if column[at] == column[at - 1] { continue }
+      entered.increment(column[at])
+      moves.increment((copy column[at - 1], copy column[at]))
+      if column[..at].any(earlier => earlier != column[at - 1]) {
+        complete.increment(column[at - 1])
+      }
+    }
+  }
+
+  for pin in pins {
+    row = summary.row(pin)
+    expect row.total_time == (seconds.get(pin) else 0) * 1s
+    expect (row.waits?.count else 0) == (complete.get(pin) else 0)
+    expect row.incomplete_count == (entered.get(pin) else 0) - (complete.get(pin) else 0)
+  }
+
+  found =
+    summary.transitions.map(move => ((summary.name(move.from), summary.name(move.to)), move.count))
+  expect Map.of_pairs(found) == moves
+}
+
+fn Summary.name(self, row: Size?) -> Text {
+  if row is some(at) { @rows[at].state.template.text() } else { "" }
+}
+
+test "whatever the titles are, every watched second is in exactly one state" (
+  samples: List<[List<u8>; 3]>,
+) {
+  var history = new_history(["a *"])
+  for second, titles in samples {
+    history.add_sample(second * 1s, [0, 1, 2].map(at => Sighting {
+      worker: Worker { pid: at, start_time: 0 },
+      title: titles[at],
+    }))
+  }
+
+  var total = 0s
+  for row in Summary.of(history, 2).rows { total += row.total_time }
+  expect total == history.latest * 3
+}
