@@ -34,3 +34,14 @@ pub fn watched(scripts: [Str], pin_texts: [Str] = []) -> History {
 
   history
 }
+
+// A line of /proc/PID/stat. The name in it is as awkward as a name can be.
+pub fn stat_line(
+  pid: Int,
+  parent: Int,
+  start_time: Int = 0,
+  state: Str = "S",
+  flags: Int = 0x400100,
+) -> Text {
+  "{pid} (a) Z 1 (b) {state} {parent} 9 9 0 -1 {flags} 94 0 0 0 0 0 0 0 20 0 1 0 {start_time} 793 96\n"
+}

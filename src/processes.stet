@@ -1,0 +1,98 @@
+// Reads the workers' titles from /proc.
+import io
+import unix
+import ./history { History, Sighting, Worker }
+
+// A process is a worker if it passes all the tests that are given here.
+pub data Selection {
+  parents: List<Int> = [],
+  pids: List<Int> = [],
+  prefix: List<u8> = [],  // of the title
+}
+
+pub data BadStat { pid: Int }
+
+// Returns the title of each worker that's running. A process that was once selected stays a worker,
+// even if it takes a title with another prefix, or outlives its parent.
+pub fn sample(selection: Selection, history: History) -> List<Sighting> {
+  own_pid = Process.pid()
+  var sightings = List<Sighting>()
+  for pid in candidates(selection) {
+    if pid != own_pid and sight(pid, selection, history) is some(sighting) {
+      sightings.push(sighting)
+    }
+  }
+
+  sightings
+}
+
+fn candidates(selection: Selection) -> List<Int> {
+  if not selection.pids.is_empty() { return Set.of(selection.pids).into_list() }
+  io.list_names("/proc").filter_map(name => name.parse_digits(10)).sorted()
+}
+
+fn sight(pid: Int, selection: Selection, history: History) -> Sighting? {
+  stat = try read_stat(pid)
+  worker = Worker { pid, start_time: stat.start_time }
+  is_known = history.is_watching(worker)
+  has_right_parent = selection.parents.is_empty() or selection.parents.has(stat.parent)
+  if not (is_known or has_right_parent) { return none }
+
+  first_reading = try read_title(pid)
+  if not (is_known or first_reading.starts_with(selection.prefix)) { return none }
+  title = try settled_title(pid, first_reading)
+
+  // If the process ended meanwhile, that title may be blank, or belong to the next with this ID.
+  if (try read_stat(pid)).start_time != stat.start_time { return none }
+  Sighting { worker, title }
+}
+
+// A worker rewrites its title in place, so one reading can catch half of each. Two that agree are
+// very unlikely to. If a counter is too quick for those to agree, a third is as good as any.
+fn settled_title(pid: Int, first_reading: [u8]) -> List<u8>? {
+  second_reading = try read_title(pid)
+  if second_reading == first_reading { second_reading } else { read_title(pid) }
+}
+
+// Returns the title as `ps` shows it: with spaces between arguments, and without its padding.
+fn read_title(pid: Int) -> List<u8>? {
+  command_line = try read_file(pid, "cmdline")
+  command_line.replace("\0", " ").trim_end()
+}
+
+data Stat { parent: Int, start_time: Int, has_ended: Bool }
+
+// Returns none for a process that has ended, even if its parent hasn't collected it yet.
+fn read_stat(pid: Int) -> Stat? {
+  stat = parse_stat(try read_file(pid, "stat")) else fail BadStat { pid }
+  if stat.has_ended { none } else { stat }
+}
+
+// The kernel sets this flag, PF_EXITING, before it takes away a process's memory and its title.
+const exiting_flag = 0x4
+
+// The format is in proc_pid_stat(5). The name, in parentheses, may have any bytes in it, including
+// a parenthesis. The fields after it are numbered from 3.
+fn parse_stat(line: [u8]) -> Stat? {
+  (_, after_name) = line.cut_last(')')
+  fields = (try after_name).words().list()
+  state = try fields.get(3 - 3)
+  flags = try (try fields.get(9 - 3)).parse_digits(10)
+  Stat {
+    parent: try (try fields.get(4 - 3)).parse_digits(10),
+    start_time: try (try fields.get(22 - 3)).parse_digits(10),
+    has_ended: state == "Z" or state == "X" or (flags & exiting_flag) != 0,
+  }
+}
+
+// Returns none if the process is gone, or is another user's and hidden by the hidepid mount option.
+fn read_file(pid: Int, name: Str) -> List<u8>? {
+  path: Path = "/proc/{pid}/{name}"
+  io.read(path) catch e {
+    if e.reason is :missing | :denied { return none }
+
+    // A process that ends between the open and the read gives ESRCH, which has no reason of its
+    // own. A second try then finds it missing.
+    io.read(path) catch io.Error { reason: :missing, .. } { return none }
+  }
+}
