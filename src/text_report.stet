@@ -1,0 +1,59 @@
+// The report for a terminal.
+import unicode
+import ./summary { Summary }
+import ./wording { Table }
+
+pub fn of(summary: Summary, started: Moment) -> Text {
+  """
+    {wording.overview(summary, started).join("\n")}
+
+    STATES
+    {table_text(wording.states(summary))}
+    TRANSITIONS
+    {drawing(summary)}
+    UNUSUALLY LONG STAYS
+    {table_text(wording.long_stays(summary))}
+    """
+}
+
+fn table_text(table: Table) -> Text {
+  var text = ""
+  if not table.rows.is_empty() {
+    header = table.columns.map(((name, _)) => copy name)
+    text = unicode.format_table([header] + table.rows, table.columns.map(((_, align)) => align))
+  }
+
+  for note in table.notes { text.add("{note}\n") }
+  text
+}
+
+// Draws each state with a branch to every state that followed it.
+fn drawing(summary: Summary) -> Text {
+  if summary.transitions.is_empty() { return "None were seen.\n" }
+
+  var text = ""
+  for from, moves in summary.transitions
+      .sorted_by(move => move.from else -1)
+      .group_by(move => move.from) {
+    text.add("{end_name(summary, from, "(worker starts)")}\n")
+    total = moves.sum(move => move.count)
+    var rows = List<List<Text>>()
+    for at, move in moves {
+      rows.push([
+        if at == moves.size - 1 { "  └─" } else { "  ├─" },
+        "{move.count}",
+        wording.percent(move.count, total),
+        "─▶ {end_name(summary, move.to, "(worker exits)")}",
+      ])
+    }
+
+    text.add(unicode.format_table(rows, [:left, :right, :right]))
+  }
+
+  text
+}
+
+fn end_name(summary: Summary, row: Size?, outside: Str) -> Text {
+  at = row else return outside
+  "{wording.state_name(at)} {summary.rows[at].state.template.text()}"
+}

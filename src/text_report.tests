@@ -1,0 +1,46 @@
+import ./helpers { new_history, sighting, watched }
+
+test "a report has the states, the transitions and the long stays" {
+  usual = "w: idle/w: call 7 Amina/w: call 7 Amina/".repeat(8) + "w: idle"
+  slow = "-/w: idle/" + "w: call 8 Bo/".repeat(10) + "w: call 9 Bo/w: idle"
+  stuck = "w: lock 1/".repeat(24) + "w: lock 1"
+  report = of(Summary.of(watched([usual, usual, slow, stuck], ["w: lock *"]), 3), Moment.epoch())
+  expect report == """
+    Watched 4 workers for 24.0s from 1970-01-01T00:00:00.000Z, in 25 samples 1s apart.
+
+    STATES
+        workers   time  share  complete  incomplete  median   p90  longest  template
+    S1        3  18.0s  21.2%        16           4    1.0s  1.0s     1.0s  w: idle
+    S2        3  43.0s  50.6%        17           0    2.0s  2.0s    11.0s  w: call *
+    S3        1  24.0s  28.2%         0           1       -     -        -  w: lock *  (pinned)
+    A * stands for variable parts. The median, p90 and longest are of complete visits only.
+
+    TRANSITIONS
+    (worker starts)
+      └─  1  100.0%  ─▶ S1 w: idle
+    S1 w: idle
+      ├─  17  94.4%  ─▶ S2 w: call *
+      └─   1   5.6%  ─▶ (worker exits)
+    S2 w: call *
+      └─  17  100.0%  ─▶ S1 w: idle
+
+    UNUSUALLY LONG STAYS
+    pid  state             for  limit  times  began   ended        title changes
+      4  S3     at least 24.0s  ~9.0s      1  unseen  STILL THERE              0
+      3  S2              11.0s   9.0s      1  +2.0s   +13.0s                   1
+    A state's limit is 3 times the sum of its p90 and the sampling interval.
+    A ~ marks the slowest state's limit, used because this one has had too few visits.
+
+    """
+}
+
+test "a report says what it couldn't find out" {
+  var history = new_history()
+  history.add_sample(0s, [sighting(1, "talking to amina")])
+  history.add_sample(1m, [sighting(1, "talking to amina")])
+  report = of(Summary.of(history, 3), Moment.epoch())
+  expect report.contains("Sampling stalled 1 time.")
+  expect report.contains("It takes 3 workers to learn a word")
+  expect report.contains("TRANSITIONS\nNone were seen.")
+  expect report.ends_with("Too early to say: no state has had 5 complete visits.\n")
+}

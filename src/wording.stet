@@ -1,0 +1,152 @@
+// The sentences and tables that the text report and the HTML report share.
+import unicode { Align }
+import ./summary { LongStay, Row, Summary }
+import ./visits { Visit }
+import ./waits
+
+// A table with no rows isn't shown, but its notes are.
+pub data Table { columns: List<(Text, Align)>, rows: List<List<Text>>, notes: List<Text> }
+
+pub fn state_name(row: Int) -> Text { "S{row + 1}" }
+
+// This rounds down, so that "at least" stays true.
+pub fn duration(length: Duration) -> Text {
+  seconds = length.seconds()
+  if length < 1s { return "{length.ms()}ms" }
+  if length < 1m { return "{seconds}.{length.ms() % 1000 / 100}s" }
+  if length < 1h { return "{seconds / 60}m{(seconds % 60).zero_pad(2)}s" }
+  "{seconds / 3600}h{(seconds / 60 % 60).zero_pad(2)}m"
+}
+
+pub fn percent(part: Int, whole: Int) -> Text {
+  if whole == 0 { "-" } else { "{(F64(part) * 100.0 / F64(whole)).to_fixed(1)}%" }
+}
+
+pub fn overview(summary: Summary, started: Moment) -> List<Text> {
+  workers = summary.worker_count.with_noun("worker", "workers")
+  samples = summary.sample_count.with_noun("sample", "samples")
+  var lines: List<Text> = [
+    "Watched {workers} for {duration(summary.length)} from {started}, in {samples} {summary.interval} apart.",
+  ]
+  if summary.gap_count > 0 {
+    times = summary.gap_count.with_noun("time", "times")
+    lines.push("Sampling stalled {times}. The visits that this cut count as incomplete.")
+  }
+
+  if 0 < summary.worker_count < summary.min_workers {
+    lines.push("It takes {summary.min_workers} workers to learn a word, so only pins have any.")
+  }
+
+  lines
+}
+
+pub fn states(summary: Summary) -> Table {
+  var all_time = 0s
+  for row in summary.rows { all_time += row.total_time }
+
+  var rows = List<List<Text>>()
+  for at, row in summary.rows {
+    usual = if row.waits is some(known) {
+      [duration(known.median), duration(known.p90), duration(known.longest)]
+    } else {
+      [copy "-", copy "-", copy "-"]
+    }
+
+    rows.push([
+      state_name(at),
+      "{row.worker_count}",
+      duration(row.total_time),
+      percent(row.total_time.micros(), all_time.micros()),
+      "{row.waits?.count else 0}",
+      "{row.incomplete_count}",
+      usual[0],
+      usual[1],
+      usual[2],
+      label(row),
+    ])
+  }
+
+  numbers: List<Text> = [
+    "workers", "time", "share", "complete", "incomplete", "median", "p90", "longest",
+  ]
+  Table {
+    columns: [("", :left)] + numbers.map(name => (copy name, Align.right)) + [("template", :left)],
+    rows,
+    notes: [
+      "A * stands for variable parts. The median, p90 and longest are of complete visits only.",
+    ],
+  }
+}
+
+pub fn label(row: Row) -> Text {
+  if row.state.pin is none {
+    row.state.template.text()
+  } else {
+    "{row.state.template.text()}  (pinned)"
+  }
+}
+
+// Those that are still going on come first, and then the longest.
+pub fn long_stays(summary: Summary) -> Table {
+  var stays = List<(Int, LongStay)>()
+  for at, row in summary.rows {
+    for stay in row.long_stays { stays.push((at, stay)) }
+  }
+
+  stays.sort_by(((_, stay)) => (stay.visit.end is not :still_there, -stay.visit.length()))
+  Table {
+    columns: [
+      ("pid", :right),
+      ("state", :left),
+      ("for", :right),
+      ("limit", :right),
+      ("times", :right),
+      ("began", :left),
+      ("ended", :left),
+      ("title changes", :right),
+    ],
+    rows: stays.map(((at, stay)) => long_stay_cells(at, summary.rows[at], stay)),
+    notes: long_stay_notes(summary),
+  }
+}
+
+fn long_stay_cells(at: Int, row: Row, stay: LongStay) -> List<Text> {
+  limit = row.limit else panic("a stay is only long by a limit")
+  visit = stay.visit
+  [
+    "{visit.worker.pid}",
+    state_name(at),
+    "{if visit.is_complete() { "" } else { "at least " }}{duration(visit.length())}",
+    "{if limit.is_borrowed { "~" } else { "" }}{duration(limit.length)}",
+    "{stay.count}",
+    if visit.was_start_seen { "+{duration(visit.since)}" } else { "unseen" },
+    ending(visit),
+    "{visit.rewrites}",
+  ]
+}
+
+fn ending(visit: Visit) -> Text {
+  match visit.end {
+    :seen => "+{duration(visit.until)}"
+    :still_there => "STILL THERE"
+    :lost_in_gap => "unseen"
+  }
+}
+
+fn long_stay_notes(summary: Summary) -> List<Text> {
+  if summary.rows.all(row => row.limit is none) {
+    return ["Too early to say: no state has had {waits.min_visits_to_judge} complete visits."]
+  }
+
+  with_stays = summary.rows.filter(row => not row.long_stays.is_empty())
+  if with_stays.is_empty() { return ["None."] }
+
+  var notes: List<Text> = [
+    "A state's limit is {waits.unusual_factor} times the sum of its p90 and the sampling interval.",
+  ]
+  if with_stays.any(row => row.limit is some(limit) and limit.is_borrowed) {
+    notes.push("A ~ marks the slowest state's limit, used because this one has had too few visits.")
+  }
+
+  notes
+}
