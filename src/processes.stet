@@ -12,6 +12,10 @@ pub data Selection {
 
 pub data BadStat { pid: Int }
 
+pub BadStat is Shown {
+  fn text(self) -> LogLine { "/proc/{@pid}/stat isn't in Linux's format" }
+}
+
 // Returns the title of each worker that's running. A process that was once selected stays a worker,
 // even if it takes a title with another prefix, or outlives its parent.
 pub fn sample(selection: Selection, history: History) -> List<Sighting> {
