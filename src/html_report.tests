@@ -1,0 +1,31 @@
+import ./helpers { watched }
+
+fn page(scripts: [Str], pins: [Str] = []) -> Text {
+  of(Summary.of(watched(scripts, pins), 3), Moment.epoch()).into_text()
+}
+
+test "the diagram has a box for each state, and an arrow for each transition" {
+  usual = "idle/busy/".repeat(8) + "idle"
+  html = page([usual, usual, "idle/" + "busy/".repeat(15) + "busy"])
+  expect html.count("<rect") == 2 and html.count("<polyline") == 2
+  expect html.contains(">S2 busy</text>") and html.contains("1 long stay<")
+  expect html.count(`class="alarm"`) == 1
+}
+
+test "starts and exits have boxes of their own" {
+  html = page(["a/a/a/a", "-/a/a"])
+  expect html.count("<rect") == 3 and html.count("<polyline") == 2
+  expect html.contains("worker starts") and html.contains("worker exits")
+}
+
+test "a title can't put markup in the report" {
+  title = "<script>alert(x)</script>"
+  html = page([title, title, title])
+  expect html.contains("&lt;script&gt;") and not html.contains("<script")
+}
+
+test "a long template is cut in its box, and whole in the table" {
+  pin = "é".repeat(200)
+  html = page([pin], [pin])
+  expect html.contains("S1 {"é".repeat(69)}…<") and html.contains(pin)
+}
