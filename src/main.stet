@@ -1,4 +1,4 @@
-// titles [--parent PID]... [--pid PID]... [--prefix TEXT] [--pin TEMPLATE]... [--for DURATION]
+// titles [--parent PID]... [--pid PID]... [--prefix TEXT] [--pin TEMPLATE]... [--out FILE]
 //
 // Samples the workers' titles until the time is up or a signal arrives, and then reports.
 import cli
@@ -6,6 +6,7 @@ import io
 import sockets
 import system
 import ./history { History }
+import ./html_report
 import ./pins
 import ./processes { Selection }
 import ./summary { Summary }
@@ -21,6 +22,7 @@ data Options {
   pins: List<Text>,             // a template that's never merged, such as 'talking to *'
   interval: Interval = 100ms,   // the time between samples
   length: Length?,              // stop after this long
+  out: cli.File?,               // also save the report as HTML, with a diagram
   min_workers: MinWorkers = 3,  // how many workers have to show a word before it can be fixed
 }
   where not (parents.is_empty() and pids.is_empty() and prefix is none),
@@ -33,6 +35,7 @@ Options is cli.Cli {
   pins as "--pin TEMPLATE"
   interval as "--every DURATION"
   length as "--for DURATION"
+  out as "--out FILE"
   min_workers as "--min-workers N"
 }
 
@@ -44,7 +47,7 @@ type Length = Duration where it > 0s, "must be more than 0s"
 // With one, every word of every title would pass, including each caller's name.
 type MinWorkers = Int where it >= 2
 
-type Watch { options: Options, started: Moment, history: History }
+type Watch { options: Options, out: Path?, started: Moment, history: History }
 
 // Returns the exit code.
 fn Watch.run(edit self, signals: sockets.SignalQueue) -> u8 {
@@ -83,15 +86,31 @@ fn Watch.take_samples(edit self, signals: sockets.SignalQueue) {
   }
 }
 
-// Returns false if the report couldn't be delivered.
+// Returns false if the report couldn't be saved or printed. It tries the one even if the other
+// fails.
 fn Watch.report(self) -> Bool {
   found = Summary.of(@history, @options.min_workers)
-  io.write_stdout(text_report.of(found, @started)) catch e {
-    Log.line("titles: the report wasn't printed: {e}")
-    return false
+  var is_delivered = true
+  if @out is some(path) {
+    io.save(path, html_report.of(found, @started).text()) catch e {
+      Log.line("titles: the report wasn't saved: {e}")
+      is_delivered = false
+    }
   }
 
-  true
+  io.write_stdout(text_report.of(found, @started)) catch e {
+    Log.line("titles: the report wasn't printed: {e}")
+    is_delivered = false
+  }
+
+  is_delivered
+}
+
+type Abandoned {}
+
+// Begins a save and abandons it, so that a wrong path shows before a long watch and not after it.
+fn check_can_save(path: Path) {
+  io.save_with(path, _ => fail Abandoned {}) catch Abandoned(_) {}
 }
 
 fn main() -> u8 {
@@ -103,8 +122,14 @@ fn main() -> u8 {
     }
   }
 
+  out = options.out?.path()
+  if out is some(path) {
+    check_can_save(path) catch e { return io.report(2, "titles: {e}") }
+  }
+
   var watch = Watch {
     options,
+    out,
     started: Moment.from_seconds(Clock.now().seconds()),
     history: History.new(pinned, options.interval),
   }

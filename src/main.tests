@@ -1,5 +1,7 @@
 // These tests run the real main on a simulated machine. test/run.sh uses real workers.
-import server/scenarios { CommandResult, remove_file, run_command, start_command, wait, write_file }
+import server/scenarios {
+  CommandResult, read_file, remove_file, run_command, start_command, wait, write_file,
+}
 import ./helpers { stat_line }
 
 const workers = [11, 12, 13]
@@ -45,6 +47,45 @@ test "a watch learns the states, times them and finds the stuck worker" with sce
     expect report.contains("24           0    2.0s  2.0s     2.0s  advice: talking to * [call *]\n")
     expect report.contains(" 13  S1     at least 15.5s   4.5s      1  +24.5s  STILL THERE")
     expect not report.contains(each("amina", "joseph", "Grace", "Otieno", "254", "77"))
+  })
+}
+
+test "the saved report has the templates, and none of their variable parts" with scenarios {
+  with_workers(() => {
+    process = start_command("--parent 10 --every 500ms --for 25s --out report.html")
+    wait(250ms)
+    take_calls(8)
+    expect process.wait_for_exit(1m) == 0
+
+    page = read_file("report.html") else panic("nothing was saved")
+    expect page.contains("advice: talking to * [call *]")
+    expect not page.contains(each("amina", "joseph", "Grace", "Otieno", "700123", "call 77"))
+  })
+}
+
+test "a report that can't be saved is still printed, and leaves the old one" with scenarios {
+  with_workers(() => {
+    write_file("report.html", "old")
+    process = start_command("--parent 10 --for 5s --out report.html")
+    wait(1s)
+    scenarios.set_disk_fault(:full)
+    expect process.wait_for_exit(1m) == 3
+    expect process.stderr().contains("wasn't saved") and process.stdout().contains("advice: idle")
+    expect read_file("report.html") == "old"
+  })
+}
+
+test "the old report stays until SIGUSR1 saves one, which outlasts a kill" with scenarios {
+  with_workers(() => {
+    write_file("report.html", "old")
+    process = start_command("--parent 10 --out report.html")
+    wait(1s)
+    expect read_file("report.html") == "old"
+
+    process.signal(:usr1)
+    wait(1s)
+    process.signal(:kill)
+    expect (read_file("report.html") else "").ends_with("</html>\n")
   })
 }
 
@@ -94,6 +135,7 @@ test "a wrong command line is refused before watching" with scenarios {
     cases = [
       ("--for 1s", "say which workers to watch"),
       ("--pid 0", "--pid"),
+      ("--pid 11 --out missing/report.html", "no such file or folder"),
       ("--prefix=", "can't be empty"),
       ("--pid 11 --every 0s", "at least 1ms"),
       ("--pid 11 --min-workers 1", "--min-workers"),

@@ -17,7 +17,8 @@ perl "$(dirname "$0")/../demo/advice-line.pl" 60 &
 line=$!
 trap 'kill $line' EXIT
 
-"$PROGRAM" --parent $line --prefix advice: --every 20ms --for 12s --pin 'advice: saving * call=*' > report
+"$PROGRAM" --parent $line --prefix advice: --every 20ms --for 12s \
+  --pin 'advice: saving * call=*' --out report.html > report
 expect_line report '^Watched 8 workers for 12\.'
 expect_line report '  advice: idle \(\* served\)$'
 expect_line report '  advice: ringing call=\*$'
@@ -26,6 +27,8 @@ expect_line report '  advice: saving \* call=\*  \(pinned\)$'
 expect_line report '▶ S[0-9] advice: looking up \* call=\*$'
 expect_line report 'at least .* STILL THERE'
 expect_no_variable_parts report
+expect_line report.html 'class="alarm"'
+expect_no_variable_parts report.html
 
 # The stuck worker is found by a watch that begins late, too.
 stuck=$(awk '/STILL THERE/ { print $1; exit }' report)
