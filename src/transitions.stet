@@ -24,8 +24,9 @@ pub fn Counter.transitions(self) -> List<Transition> {
   @counts.map(((from, to), count) => Transition { from, to, count }).sorted_by(each => -each.count)
 }
 
-// Orders the states so that they read as a worker's round: it starts at the most visited one, and
-// follows the most frequent transitions, which have to be listed first.
+// Orders the states so that they read as a worker's round. It begins where workers start, or else
+// at the most visited state, and follows the most frequent transitions, which have to be listed
+// first.
 pub fn reading_order(transitions: [Transition], visit_counts: [Int]) -> List<Size> {
   var successors = List.filled(visit_counts.size, List<Size>())
   for transition in transitions {
@@ -35,6 +36,7 @@ pub fn reading_order(transitions: [Transition], visit_counts: [Int]) -> List<Siz
   // This is a stack, so what should come first goes on last.
   all_states = List.filled_by(visit_counts.size, state => Size(state))
   var waiting = all_states.sorted_by(state => -visit_counts[state]).reversed()
+  if transitions.first_where(each => each.from is none)?.to is some(start) { waiting.push(start) }
   var order = Set<Size>()
   while waiting.pop() is some(state) {
     if order.add(state) { waiting.append(successors[state].reversed()) }

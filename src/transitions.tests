@@ -19,5 +19,8 @@ test "states are read along the busiest transitions, and none is left out" {
     Transition { from: 1, to: 0, count: 1 },
   ]
   expect reading_order(transitions, [1, 9, 0, 10, 8]) == [3, 1, 4, 0, 2]
+
+  with_start = transitions[..] + [Transition { from: none, to: 4, count: 1 }]
+  expect reading_order(with_start, [1, 9, 0, 10, 8]) == [4, 3, 1, 0, 2]
   expect reading_order([], []).is_empty()
 }
