@@ -51,7 +51,7 @@ pub fn History.new(take pins: List<Template>, interval: Duration) -> History {
 pub fn History.is_watching(self, worker: Worker) -> Bool { @watched.has(worker) }
 
 // After a pause this long, as when the watcher was suspended, nobody knows what happened meanwhile.
-fn is_gap(pause: Duration, interval: Duration) -> Bool { pause > max(interval * 10, 2s) }
+fn is_gap(pause: Duration, interval: Duration) -> Bool { pause > max(interval * 3, 1s) }
 
 // Adds a sample of all the workers. One that isn't in it has exited.
 pub fn History.add_sample(edit self, at: Duration, sightings: [Sighting]) {

@@ -24,14 +24,14 @@ test "a reused process ID is another worker" {
 test "a long pause between samples ends every track where it was last seen" {
   var history = new_history()
   history.add_sample(0s, [sighting(1, "a"), sighting(2, "a")])
-  history.add_sample(10s, [sighting(1, "a"), sighting(2, "a")])
-  history.add_sample(21s, [sighting(1, "b"), sighting(3, "a")])
+  history.add_sample(3s, [sighting(1, "a"), sighting(2, "a")])
+  history.add_sample(7s, [sighting(1, "b"), sighting(3, "a")])
   expect history.gap_count == 1
   expect history.tracks.map(track => (track.was_start_seen, track.until, track.ending)) == [
-    (false, 10s, :lost_in_gap),
-    (false, 10s, :lost_in_gap),
-    (false, 21s, :still_watched),
-    (false, 21s, :still_watched),
+    (false, 3s, :lost_in_gap),
+    (false, 3s, :lost_in_gap),
+    (false, 7s, :still_watched),
+    (false, 7s, :still_watched),
   ]
 }
 

@@ -1,4 +1,4 @@
-import ./helpers { new_history, watched }
+import ./helpers { new_history, sighting, watched }
 import ./history { Sighting }
 
 fn Summary.row(self, template: Str) -> read Row {
@@ -23,6 +23,16 @@ test "a worker's past long stays are one entry, and its present one is another" 
   slow = [8, 12, 7, 9].map(seconds => "w: idle/" + "w: busy/".repeat(seconds)).join("") + "w: busy"
   expect Summary.of(watched([usual, usual, rounds(10) + slow]), 3).row("w: busy").stays()
     == [(3, 12s, 3), (3, 9s, 1)]
+}
+
+test "a stall in the watcher doesn't look like a long stay" {
+  var history = new_history(["idle", "busy"])
+  for second in 0..20 {
+    history.add_sample(second * 1s, [sighting(1, if second % 2 == 0 { "idle" } else { "busy" })])
+  }
+
+  history.add_sample(19s + each(1..30) * 1s, [sighting(1, "idle")])
+  expect Summary.of(history, 3).rows.all(row => row.long_stays.is_empty())
 }
 
 table Activity | title: Str             | template: Str {
