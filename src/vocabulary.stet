@@ -29,16 +29,22 @@ pub fn fixed_words(history: History, min_workers: Int) -> Set<Text> {
 // from hiding a word that names a busy state.
 data Vote { as_state: Int = 0, as_value: Int = 0 }
 
+// Names differ in length, so a state word after a short name shares its place with the surnames of
+// longer ones. Such a place mustn't outvote the one after the longest names, where it's plainly a
+// state.
+const full_vote = 10
+const weak_vote = 1
+
 // The position `depth` in some shapes whose earlier parts make the same template.
 data Place {
   depth: Size,
   shapes: List<Size>,
-  moves: List<Move>,  // those from one of these shapes to another
-  follows_variable: Bool,
+  moves: List<Move>,            // those from one of these shapes to another
+  follows_variable_word: Bool,  // whether the variables just before it stand for any words
 }
 
-// What the words at a place are. With no other word to compare it with, a lone word gets no votes.
-type Role = states | values | lone_word
+// What a word is at one place. With no other word to compare it with, a lone word gets no votes.
+type Role = state | value | lone_word
 
 fn count_votes(seen: Evidence, fixed: Set<Text>, min_workers: Int) -> Map<Text, Vote> {
   var votes = Map<Text, Vote>()
@@ -47,22 +53,26 @@ fn count_votes(seen: Evidence, fixed: Set<Text>, min_workers: Int) -> Map<Text, 
       depth: 0,
       shapes: List.filled_by(seen.parts.size, at => Size(at)),
       moves: seen.moves,
-      follows_variable: false,
+      follows_variable_word: false,
     },
   ]
   while waiting.pop() is some(place) {
-    role = place.role(seen, fixed, min_workers)
+    roles = place.roles(seen, fixed, min_workers)
+    value_vote = if place.follows_variable_word { weak_vote } else { full_vote }
     for shape in place.shapes {
-      some(:word(word)) = seen.parts[shape].get(place.depth) else continue
+      part = seen.parts[shape].get(place.depth) else continue
+      :word(word) = part else continue
       weight = seen.arrivals[shape] + 1  // A title that was there from the start counts too.
-      match role {
-        :states => votes.get_or_insert(word, Vote {}).as_state += weight
-        :values => votes.get_or_insert(word, Vote {}).as_value += weight
+      match roles[part] {
+        :state => votes.get_or_insert(word, Vote {}).as_state += weight * full_vote
+        :value => votes.get_or_insert(word, Vote {}).as_value += weight * value_vote
         :lone_word => {}
       }
     }
 
-    waiting.append(place.next_places(seen, word => role is not :values and fixed.has(word)))
+    waiting.append(
+      place.next_places(seen, word => fixed.has(word) and roles[:word(word)] is not :value)
+    )
   }
 
   votes
@@ -71,9 +81,14 @@ fn count_votes(seen: Evidence, fixed: Set<Text>, min_workers: Int) -> Map<Text, 
 fn Place.next_places(self, seen: Evidence, is_fixed: fn(Str) -> Bool) -> List<Place> {
   var places = Map<Part, Place>()
   for shape in @shapes {
-    part = masked(seen.parts[shape].get(@depth) else continue, is_fixed)
-    empty = Place { depth: @depth + 1, shapes: [], moves: [], follows_variable: part is :variable }
-    places.get_or_insert(part, empty).shapes.push(shape)
+    part = seen.parts[shape].get(@depth) else continue
+    key = masked(part, is_fixed)
+    empty = Place { depth: @depth + 1, shapes: [], moves: [], follows_variable_word: false }
+    edit next = places.get_or_insert(key, empty)
+    next.shapes.push(shape)
+    if key is :variable and (part is :word(_) or @follows_variable_word) {
+      next.follows_variable_word = true
+    }
   }
 
   for move in @moves {
@@ -89,31 +104,54 @@ fn masked(part: Part, is_fixed: fn(Str) -> Bool) -> Part {
   if part is :word(word) and not is_fixed(word) { :variable } else { part }
 }
 
-fn Place.role(self, seen: Evidence, fixed: Set<Text>, min_workers: Int) -> Role {
-  // All the numbers and names here are one choice, since their shapes don't tell them apart.
-  var arrivals_by_choice = Map<Part, Int>()
+// Returns the role of each choice at this place.
+fn Place.roles(self, seen: Evidence, fixed: Set<Text>, min_workers: Int) -> Map<Part, Role> {
+  choices = @traffic(seen)
+  role: Role = if choices.size <= 1 {
+    if @continues_a_value(seen) { :value } else { :lone_word }
+  } else if is_open_ended(choices, fixed) or not has_switching(choices.values(), min_workers) {
+    :value
+  } else {
+    :state
+  }
+
+  // A surname can share its place with the state words that follow shorter names.
+  Map.of_pairs(choices.map((choice, traffic) => {
+    (
+      copy choice,
+      if role is :state and not traffic.joins_in_switching() { Role.value } else { role },
+    )
+  }))
+}
+
+// How workers came to one choice at a place, and left it.
+data Traffic {
+  entries: Int = 0,      // from a title that has no choice at this place
+  switches_in: Int = 0,  // from another choice
+  switches_out: Int = 0,
+}
+
+fn Traffic.arrivals(self) -> Int { @entries + @switches_in }
+
+// All the numbers and names at a place are one choice, since their shapes don't tell them apart.
+fn Place.traffic(self, seen: Evidence) -> Map<Part, Traffic> {
+  var choices = Map<Part, Traffic>()
   for shape in @shapes {
     choice = @choice(seen, shape) else continue
-    arrivals_by_choice.get_or_insert(choice, 0) += seen.arrivals[shape]
+    choices.get_or_insert(choice, Traffic {}).entries += seen.arrivals[shape]
   }
 
-  if arrivals_by_choice.size <= 1 {
-    return if @continues_a_value(seen) { :values } else { :lone_word }
+  for move in @moves {
+    from = @choice(seen, move.from) else continue
+    to = @choice(seen, move.to) else continue
+    choices[to].entries -= move.count
+    if from != to {
+      choices[to].switches_in += move.count
+      choices[from].switches_out += move.count
+    }
   }
 
-  var known = Tally {}, unknown = Tally {}
-  for choice, arrivals in arrivals_by_choice {
-    edit tally = if masked(choice, word => fixed.has(word)) is :variable { unknown } else { known }
-    tally.choices += 1
-    tally.arrivals += arrivals
-  }
-
-  if known.choices > max_states_at_a_place or is_open_ended(known, unknown) { return :values }
-  if @has_switching(seen, known.arrivals + unknown.arrivals, min_workers) {
-    :states
-  } else {
-    :values
-  }
+  choices
 }
 
 // The word or variable that a shape has at this place, or none if it has a mark or has ended.
@@ -124,28 +162,35 @@ fn Place.choice(self, seen: Evidence, shape: Size) -> read Part? {
 
 data Tally { choices: Int = 0, arrivals: Int = 0 }
 
-// Whether most of the choices are rare or variable, and those are at least a tenth of the traffic.
-fn is_open_ended(known: Tally, unknown: Tally) -> Bool {
-  unknown.choices >= known.choices and unknown.arrivals * 9 >= known.arrivals
+// Whether there are too many choices for states, or most of them are rare or variable. A few odd
+// titles don't count for that until they're a tenth of the traffic.
+fn is_open_ended(choices: Map<Part, Traffic>, fixed: Set<Text>) -> Bool {
+  var known = Tally {}, unknown = Tally {}
+  for choice, traffic in choices {
+    edit tally = if choice is :word(word) and fixed.has(word) { known } else { unknown }
+    tally.choices += 1
+    tally.arrivals += traffic.arrivals()
+  }
+
+  known.choices > max_states_at_a_place
+    or (unknown.choices >= known.choices and unknown.arrivals * 9 >= known.arrivals)
 }
 
 // A worker goes straight from one state to another, as from `ringing` to `talking`. It seldom goes
 // straight from one caller to another, but comes to `talking to amina` from some other title.
-fn Place.has_switching(self, seen: Evidence, arrivals: Int, min_switches: Int) -> Bool {
-  var switches = 0, stays = 0
-  for move in @moves {
-    from = @choice(seen, move.from) else continue
-    to = @choice(seen, move.to) else continue
-    if from == to { stays += move.count } else { switches += move.count }
-  }
+fn has_switching(choices: [Traffic], min_switches: Int) -> Bool {
+  switches = choices.sum(traffic => traffic.switches_in)
+  switches >= min_switches and switches * 2 >= choices.sum(traffic => traffic.entries)
+}
 
-  entries = arrivals - switches - stays
-  switches >= min_switches and switches * 2 >= entries
+fn Traffic.joins_in_switching(self) -> Bool {
+  switches = @switches_in + @switches_out
+  switches > 0 and switches * 4 >= @entries
 }
 
 // Whether the only word here always follows the same variable word, as a surname does.
 fn Place.continues_a_value(self, seen: Evidence) -> Bool {
-  if not @follows_variable { return false }
+  if not @follows_variable_word { return false }
 
   var before = Set<Part>()
   for shape in @shapes {

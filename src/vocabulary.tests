@@ -3,8 +3,8 @@ import ./helpers { watched }
 
 // Four workers take 30 calls each. In the script for a call, NAME is one of the callers, and N is
 // the call's number. `extra` is what a fifth worker shows. Returns the fixed words, sorted.
-fn learned(call: Str, callers: [Str] = ["nobody"], extra: Str = "-") -> Text {
-  var rng = random.new(1), scripts: List<Text> = [extra]
+fn learned(call: Str, callers: [Str] = ["nobody"], extra: Str = "-", seed: u64 = 1) -> Text {
+  var rng = random.new(seed), scripts: List<Text> = [extra]
   for worker in 0..4 {
     calls = List.filled_by(30, at => {
       caller = callers[rng.below(callers.size)]
@@ -55,6 +55,23 @@ test "the only surname goes with its first name" {
   expect learned("w: idle/w: to NAME today", ["amina", "joseph"]) == "idle to today w"
 }
 
+test "a surname isn't taken for one of the state words that share its place" {
+  expect learned("idle/call N NAME ringing/call N NAME talking", ["amina yusuf", "joseph"])
+    == "call idle ringing talking"
+}
+
+test "a state word is found after names of one word and of two" {
+  names = strangers(134)
+  callers = List.filled_by(67, at => if at % 2 == 0 {
+    "{names[at]} {names[67 + at]}"
+  } else {
+    copy names[at]
+  })
+
+  expect learned("idle/call NAME N ringing/call NAME N talking", callers.map(name => name[..]))
+    == "call idle ringing talking"
+}
+
 test "calls that follow each other with no pause are told from states by their number" {
   regulars = strangers(13)
   expect learned("w: serving NAME", regulars.map(name => name[..])) == "serving w"
@@ -85,4 +102,30 @@ test "nothing is fixed without evidence" {
   expect fixed_words(watched([]), 3).is_empty()
   expect fixed_words(watched(["a/b/a/b", "a/b/a/b"]), 3).is_empty()
   expect fixed_words(watched(["to al", "to al", "to al", "to bo"]), 3) == Set.of(["to"])
+}
+
+table Wording | script: Str {
+  sentence    | "w: idle/w: ringing NAME/w: talking to NAME about maize/w: saving notes"
+  fields      | "w N state=idle/w N state=ringing from=NAME/w N state=talking from=NAME (N)"
+  name_first  | "idle/call NAME N ringing/call NAME N talking"
+  state_last  | "idle/call N NAME ringing/call N NAME talking"
+  brackets    | "w[N]: idle/w[N]: ringing [NAME]/w[N]: talking [NAME, N]"
+}
+
+type CallerCount = Int where 2 <= it <= 150
+
+test "no caller is fixed, however many there are and however they're written" (
+  wording: Wording,
+  count: CallerCount,
+  has_surnames: Bool,
+  seed: u64,
+) {
+  names = strangers(2 * count)
+  callers = List.filled_by(count, at => {
+    if has_surnames and at % 2 == 0 { "{names[at]} {names[count + at]}" } else { copy names[at] }
+  })
+
+  fixed = learned(wording.script, callers.map(name => name[..]), seed: seed)
+  expect not fixed.contains("x")
+  expect ["idle", "ringing", "talking"].all(word => fixed.contains(word))
 }
