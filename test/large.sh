@@ -1,0 +1,43 @@
+#!/bin/sh
+# Runs the built program, $PROGRAM, on many workers, on workers that come and go, and on a huge title.
+set -eu
+
+expect_line() {
+  grep -qE -- "$2" "$1" || { echo "expected '$2' in $1, but got:"; head -c 4000 "$1"; exit 1; }
+}
+
+server=
+trap 'kill $server 2> /dev/null || true' EXIT
+
+perl "$(dirname "$0")/../demo/advice-line.pl" 60 300 &
+server=$!
+"$PROGRAM" --parent $server --prefix advice: --for 6s > many
+expect_line many '^Watched 300 workers'
+expect_line many '  advice: talking to \* call=\*$'
+kill $server
+
+# A process for each call, so that many of them exit while they're being read.
+perl -e '
+  $SIG{CHLD} = "IGNORE";
+  alarm 60;
+  while (1) {
+    unless (fork) {
+      srand;
+      my $name = join "", "caller", map { chr(97 + rand 26) } 1 .. 4;
+      for my $state ("reading from", "answering") { $0 = "w: $state $name"; select undef, undef, undef, rand 0.1 }
+      exit;
+    }
+    select undef, undef, undef, 0.005;
+  }' &
+server=$!
+"$PROGRAM" --parent $server --prefix w: --every 2ms --for 4s > brief
+expect_line brief '▶ S[0-9] w: answering \*$'
+expect_line brief '▶ \(worker exits\)$'
+if grep caller brief; then echo "a caller's name was reported"; exit 1; fi
+kill $server
+
+# About a megabyte of arguments.
+perl -e 'sleep 60' $(seq 60000 | sed 's/$/;word/') &
+server=$!
+"$PROGRAM" --pid $server --for 1s --pin '* word * word * missing' --out huge.html > huge
+expect_line huge '^Watched 1 worker'
