@@ -5,6 +5,7 @@ import cli
 import io
 import sockets
 import system
+import unix
 import ./history { History }
 import ./html_report
 import ./pins
@@ -114,6 +115,9 @@ fn check_can_save(path: Path) {
 }
 
 fn main() -> u8 {
+  // Workers are only read, and never signaled.
+  claim never uses ProcessControl
+
   options = cli.read<Options>("titles") catch e { return cli.report(e) }
   var pinned = List<Template>()
   for text in options.pins {
