@@ -4,6 +4,7 @@
 - **What counts as a variable part, if it was never seen to vary?** Samples can't tell a caller who
   is on the line all through the watch from a fixed word. So a word is hidden until there's evidence
   that it's fixed, and doubt is settled for the caller's privacy, even if two states then become one.
+  README.md says which names can still get through, and how pins rule that out.
 - **Is a new call number a new visit?** Nothing tells a call number from a counter, so it isn't. A
   visit lasts for as long as the template stays the same.
 
@@ -16,3 +17,22 @@
 5. Each moment that a worker was watched is counted once, in one state, and no transition is made up.
 6. A worker that's stuck is pointed out, even if it got stuck before watching began.
 7. Watching doesn't disturb the workers: they're only read, and never signaled or traced.
+
+## Other rules
+- A title is the process's command line. The 15-byte name that `prctl` sets isn't read.
+- A worker is a process ID with its start time. Once selected, it's watched until it exits, whatever
+  its title or parent becomes. The watcher itself, zombies and processes that /proc hides aren't workers.
+- A worker's first visit is complete if the worker appeared between two samples and the visit's end
+  was seen. A visit that's still going on at the report is incomplete.
+- A pause between samples of more than three intervals, and more than a second, is a gap. It cuts
+  every visit, isn't counted as time in any state, and has no transition across it.
+- Spacing doesn't matter in a title or a pin, and reports use their own. The marks `:;,=|#()[]{}<>`
+  separate words, and stay in templates, except for colons and commas between two variables.
+- Of two pins with equally many fixed parts, the longer gets a title that both fit, and then the
+  earlier. A pin that's empty, repeated or has a `*` inside a word is refused. One that no title fits
+  is still listed.
+- A pin's own words are always shown, even if they're numbers or names, since the operator wrote them.
+- A worker's long stays in one state are one line, with the longest and their number. One that's still
+  going on has a line of its own, at the top.
+- `--out` is checked before watching, and an old report there stays until the new one is whole.
+- If sampling fails, the watch ends, and what was seen until then is reported.
