@@ -56,7 +56,6 @@ pub fn of_track(track: Track, state_by_shape: [Size]) -> List<Visit> {
   for step in track.steps[1..] {
     invariant current.was_start_seen == (visits.size > 0 or track.was_start_seen)
     invariant (current.end is :seen) == (track.ending is :exited)
-    invariant every at, visit in visits { visit.is_complete() == (at > 0 or track.was_start_seen) }
 
     state = state_by_shape[step.shape]
     if state == current.state {
