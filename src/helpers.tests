@@ -1,4 +1,5 @@
 // Makes histories for the other tests.
+import random
 import ./history { History, Sighting, Worker }
 import ./pins
 import ./templates { Template }
@@ -33,6 +34,33 @@ pub fn watched(scripts: [Str], pin_texts: [Str] = []) -> History {
   }
 
   history
+}
+
+pub const regulars: List<Text> = ["Amina", "Joseph", "Grace", "Baraka", "Wanjiku", "Otieno"]
+
+// Eight workers make 15 rounds each, out of step, and every title begins with `advice: `. In each
+// round NAME is one of the callers, `name` is the same in lower case, and N is a new number.
+pub fn advice_line(
+  round: Str,
+  callers: [Text] = regulars,
+  pin_texts: [Text] = [],
+  seed: u64 = 1,
+) -> History {
+  var rng = random.new(seed), scripts = List<Text>()
+  for worker in 0..8 {
+    var titles = List<Text>()
+    for at in 0..15 {
+      caller = callers[rng.below(callers.size)]
+      call = round.replace("NAME", caller).replace("name", caller.lower_ascii())
+      for title in call.replace("N", "{48000 + worker * 100 + at}").split('/') {
+        titles.grow_by(1 + rng.below(2), "advice: {title}")
+      }
+    }
+
+    scripts.push(titles.join("/"))
+  }
+
+  watched(scripts.map(script => script[..]), pin_texts.map(text => text[..]))
 }
 
 // A line of /proc/PID/stat. The name in it is as awkward as a name can be.
