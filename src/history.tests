@@ -41,3 +41,41 @@ test "names, and the words behind a pin's stars, are private" {
   expect history.shapes.keys()
     == [:unpinned(Template { parts: [:word("Calling"), :variable] }), :pinned(0)]
 }
+
+table Piece | text: Str {
+  word      | "mary"
+  space     | " "
+  comma     | ","
+  opening   | "("
+  closing   | ")"
+  backslash | "\\"
+}
+
+fn shape_of(title: [u8]) -> Shape {
+  var history = new_history()
+  history.add_sample(0s, [Sighting { worker: Worker { pid: 1, start_time: 0 }, title }])
+  history.shapes.key_at(0)
+}
+
+// Templates are learned from shapes alone, so what leaves no trace in a shape can't reach one.
+test "whatever is quoted, its title has the shape that it would have with a number there" (
+  stretches: List<(List<Piece>, List<Piece>, List<u8>)>,
+  is_cut_short: Bool,
+) {
+  var quoted = List<u8>(), numbered = List<u8>()
+  for (outside, inside, noise) in stretches {
+    before = outside.map(piece => piece.text).join("")
+    quote = concat([inside.map(piece => piece.text).join(""), noise.filter(byte => byte != '"')])
+    quoted.extend(concat([before, "\"", quote, "\""]))
+    numbered.extend("{before}7")
+  }
+
+  if is_cut_short {
+    _ = quoted.pop()
+  } else {
+    quoted.extend(" end")
+    numbered.extend(" end")
+  }
+
+  expect shape_of(quoted) == shape_of(numbered)
+}
