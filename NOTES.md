@@ -17,6 +17,7 @@
 5. Each moment that a worker was watched is counted once, in one state, and no transition is made up.
 6. A worker that's stuck is pointed out, even if it got stuck before watching began.
 7. Watching doesn't disturb the workers: they're only read, and never signaled or traced.
+8. Quoted text never shows in its title's learned template.
 
 ## Other rules
 - A title is the process's command line. The 15-byte name that `prctl` sets isn't read.
@@ -31,6 +32,8 @@
 - Of two pins with equally many fixed parts, the longer gets a title that both fit, and then the
   earlier. A pin that's empty, repeated or has a `*` inside a word is refused. One that no title fits
   is still listed.
+- A word that touches a `"` is hidden with the quote, and a backslash doesn't escape one. Pins are
+  fitted to the title as it is, quoted words and all.
 - A pin's own words are always shown, even if they're numbers or names, since the operator wrote them.
 - A worker's long stays in one state are one line, with the longest and their number. One that's still
   going on has a line of its own, at the top.

@@ -115,8 +115,9 @@ fn History.add_shape(edit self, title: [u8]) -> Size {
     @private_words.extend(words_outside(@pins[pin], parts))
     Shape.pinned(pin)
   } else {
+    unquoted = templates.mask_quotes(parts)
     Shape.unpinned(
-      Template.of(parts, word => not (templates.looks_like_data(word) or names.has(word)))
+      Template.of(unquoted, word => not (templates.looks_like_data(word) or names.has(word)))
     )
   }
 

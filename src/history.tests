@@ -79,3 +79,8 @@ test "whatever is quoted, its title has the shape that it would have with a numb
 
   expect shape_of(quoted) == shape_of(numbered)
 }
+
+test "a pin is fitted to the words inside quotes too" {
+  history = watched([`asked "when to sow"`], ["asked * to *"])
+  expect history.shapes.keys() == [:pinned(0)]
+}

@@ -25,6 +25,18 @@ pub fn split(title: [u8]) -> List<Part> {
   parts
 }
 
+// Makes a variable of every part from a `"` to the next one, or to the end if there's none.
+pub fn mask_quotes(parts: [Part]) -> List<Part> {
+  var masked = List<Part>(), is_in_quotes = false
+  for part in parts {
+    quotes = if part is :word(word) { word.count("\"") } else { 0 }
+    masked.push(if is_in_quotes or quotes > 0 { :variable } else { part })
+    if quotes % 2 == 1 { is_in_quotes = not is_in_quotes }
+  }
+
+  masked
+}
+
 // Numbers, addresses and quoted text are data wherever they stand. So is whatever can't be printed.
 pub fn looks_like_data(word: Str) -> Bool {
   word.chars.any(c => {
