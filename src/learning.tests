@@ -2,11 +2,12 @@
 import ./helpers { advice_line, regulars }
 import ./history { History }
 import ./html_report
-import ./summary { Summary }
+import ./states { State }
+import ./summary { Row, Summary }
 import ./text_report
 
 // Returns the templates, sorted and without their `advice: `. No regular may be in either report.
-fn states(history: History) -> List<Text> {
+fn templates_in(history: History) -> List<Text> {
   found = Summary.of(history, 3)
   reports = text_report.of(found, Moment.epoch()) + html_report.of(found, Moment.epoch()).text()
   for caller in regulars {
@@ -22,10 +23,34 @@ const call_states: List<Text> = ["idle", "ringing call=*", "saving call=*", "tal
 
 test "a quoted name is one variable, even if every call is from that caller" {
   name = each("mary wanjiku otieno", "otieno, mary (kisumu east) farm")
-  expect states(advice_line(call_with("talking to \"{name}\" call=N"))) == call_states
+  expect templates_in(advice_line(call_with("talking to \"{name}\" call=N"))) == call_states
 }
 
 test "a quote that's never closed runs to the end of the title" {
-  expect states(advice_line(call_with(`talking to "mary wanjiku oti`)))
+  expect templates_in(advice_line(call_with(`talking to "mary wanjiku oti`)))
     == ["idle", "ringing call=*", "saving call=*", "talking to *"]
+}
+
+// Returns each state's times, and the count of each transition, by their templates.
+fn measures(history: History) -> (Map<Text, Row>, Map<(Text?, Text?), Int>) {
+  found = Summary.of(history, 3)
+  names = found.rows.map(row => row.state.template.text())
+  rows = Map.of(found.rows, row => {
+    (row.state.template.text(), Row { ..row, state: State { ..row.state, pin: none } })
+  })
+
+  expect rows.size == found.rows.size
+  moves = Map.of(found.transitions, move => {
+    ((move.from.map(at => copy names[at]), move.to.map(at => copy names[at])), move.count)
+  })
+
+  (rows, moves)
+}
+
+test "any choice of a call's states can be pinned, and nothing else changes" {
+  round = call_with("talking to NAME call=N")
+  pins = call_states.filter(_ => each(false, true)).map(state => "advice: {state}")
+  pinned = advice_line(round, pin_texts: pins)
+  expect templates_in(pinned) == call_states
+  expect measures(pinned) == measures(advice_line(round))
 }
