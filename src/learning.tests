@@ -2,6 +2,7 @@
 import ./helpers { advice_line, regulars }
 import ./history { History }
 import ./html_report
+import ./pins
 import ./states { State }
 import ./summary { Row, Summary }
 import ./text_report
@@ -49,8 +50,47 @@ fn measures(history: History) -> (Map<Text, Row>, Map<(Text?, Text?), Int>) {
 
 test "any choice of a call's states can be pinned, and nothing else changes" {
   round = call_with("talking to NAME call=N")
-  pins = call_states.filter(_ => each(false, true)).map(state => "advice: {state}")
-  pinned = advice_line(round, pin_texts: pins)
+  pin_texts = call_states.filter(_ => each(false, true)).map(state => "advice: {state}")
+  pinned = advice_line(round, pin_texts: pin_texts)
   expect templates_in(pinned) == call_states
   expect measures(pinned) == measures(advice_line(round))
+}
+
+table Doing | title: Str {
+  idle      | "idle"
+  counting  | "resting (N served)"
+  ringing   | "ringing call=N"
+  talking   | "talking to NAME call=N"
+  quoting   | `asked "when, N, to sow" call=N`
+  waiting   | "waiting for name"
+  locked    | "waiting for lock"
+  greeting  | "name greeting"
+  listening | "name listening"
+  fields    | "caller=name state=held"
+}
+
+type Round = List<Doing> where 1 <= it.size <= 6
+
+test "pinning states as they were learned changes no state, time or transition" (
+  round: Round,
+  is_pinned: [Bool; 5],
+  seed: u64,
+) {
+  script = round.map(doing => doing.title).join("/")
+  unpinned = advice_line(script, seed: seed)
+  learned = Summary.of(unpinned, 3).rows.map(row => row.state.template)
+  var pin_texts = List<Text>()
+  for at, template in learned {
+    takes_just_its_own = learned.count(other => pins.fits(template, other.parts)) == 1
+    if is_pinned[at % 5] and takes_just_its_own { pin_texts.push(template.text()) }
+  }
+
+  expect measures(advice_line(script, regulars, pin_texts, seed)) == measures(unpinned)
+}
+
+test "a word behind a pin's star is hidden in the other states, and no other word is" {
+  round = call_with(`talking to "mary saving otieno" call=N`)
+  expect templates_in(advice_line(round)) == call_states
+  expect templates_in(advice_line(round, pin_texts: ["advice: talking to * call=*"]))
+    == ["* call=*", "idle", "ringing call=*", "talking to * call=*"]
 }
