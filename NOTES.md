@@ -1,12 +1,7 @@
 # Notes
 
 ## Open questions
-- **What counts as a variable part, if it was never seen to vary?** Samples can't tell a caller who
-  is on the line all through the watch from a fixed word. So a word is hidden until there's evidence
-  that it's fixed, and doubt is settled for the caller's privacy, even if two states then become one.
-  README.md says which names can still get through, and how pins rule that out.
-- **Is a new call number a new visit?** Nothing tells a call number from a counter, so it isn't. A
-  visit lasts for as long as the template stays the same.
+None.
 
 ## Rules that must always hold
 1. Every sampled title belongs to exactly one template.
@@ -18,8 +13,12 @@
 6. A worker that's stuck is pointed out, even if it got stuck before watching began.
 7. Watching doesn't disturb the workers: they're only read, and never signaled or traced.
 8. Quoted text never shows in its title's learned template.
+9. Pinning a state as it was learned changes no other state, except to hide a word that stood behind
+   the pin's `*`.
 
 ## Other rules
+- Doubt hides a word, even if two states then become one.
+- A new call number isn't a new visit. A visit lasts for as long as the template stays the same.
 - A title is the process's command line. The 15-byte name that `prctl` sets isn't read.
 - A worker is a process ID with its start time. Once selected, it's watched until it exits, whatever
   its title or parent becomes. The watcher itself, zombies and processes that /proc hides aren't workers.

@@ -1,12 +1,12 @@
 // Adds up what a history says about each shape and each word, for learning which words are fixed.
-import ./history { History, Shape, Worker }
+import ./history { History, Worker }
 import ./templates { Part }
 
 // How often a worker's title went straight from one shape to another.
 pub data Move { from: Size, to: Size, count: Int }
 
 pub data Evidence {
-  parts: List<List<Part>>,  // by shape. A pinned shape has none, as there's nothing to learn of it
+  parts: List<List<Part>>,  // by shape, pinned or not
   arrivals: List<Int>,      // by shape: how often a worker was seen to take it on
   moves: List<Move>,
 }
@@ -21,23 +21,16 @@ pub fn Evidence.of(history: History) -> Evidence {
   }
 
   Evidence {
-    parts: history.shapes.map(shape => copy parts_of(shape)),
+    parts: history.shapes.map(shape => shape.template.parts),
     arrivals,
     moves: moves.map(((from, to), count) => Move { from, to, count }),
   }
 }
 
-fn parts_of(shape: Shape) -> [Part] {
-  match shape {
-    :pinned(_) => []
-    :unpinned(template) => template.parts
-  }
-}
-
-// Returns the words that at least `min_workers` different workers showed, and that aren't private.
+// Returns the words that at least `min_workers` different workers showed, and that aren't names.
 // A call is handled by one worker or two, while all of them go through the same states.
 pub fn common_words(history: History, min_workers: Int) -> Set<Text> {
-  claim every word in result { not history.private_words.has(word) }
+  claim every word in result { not history.names.has(word) }
 
   // There's no need to remember more workers than are asked for.
   var workers_by_shape = List.filled(history.shapes.size, List<Worker>())
@@ -49,7 +42,7 @@ pub fn common_words(history: History, min_workers: Int) -> Set<Text> {
 
   var workers_by_word = Map<Text, List<Worker>>()
   for shape, workers in workers_by_shape {
-    for part in parts_of(history.shapes.key_at(shape)) {
+    for part in history.shapes.key_at(shape).template.parts {
       :word(word) = part else continue
       edit known = workers_by_word.get_or_insert(word, [])
       for worker in workers { add_worker(edit known, worker, min_workers) }
@@ -58,7 +51,7 @@ pub fn common_words(history: History, min_workers: Int) -> Set<Text> {
 
   var common = Set<Text>()
   for word, workers in workers_by_word {
-    if workers.size >= min_workers and not history.private_words.has(word) { common.add(word) }
+    if workers.size >= min_workers and not history.names.has(word) { common.add(word) }
   }
 
   common

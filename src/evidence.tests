@@ -12,9 +12,9 @@ test "a worker counts once, however many gaps cut its track" {
   expect history.tracks.size == 5 and common_words(history, 2).is_empty()
 }
 
-test "a word that was private in one title isn't common in another" {
-  script = "note for amina/amina waits/to Joseph/Joseph waits"
-  expect common_words(watched([script, script], ["note for *"]), 2) == Set.of(["waits", "to"])
+test "a word that was a name in one title isn't common in another" {
+  script = "to Joseph/Joseph waits"
+  expect common_words(watched([script, script]), 2) == Set.of(["waits", "to"])
 }
 
 test "a title that was there from the start is no arrival" {

@@ -8,7 +8,10 @@ import ./templates { Part, Template }
 pub data Worker { pid: Int, start_time: Int }
 pub data Sighting { worker: Worker, title: List<u8> }
 
-pub type Shape = pinned(Size) | unpinned(Template)
+pub data Shape {
+  template: Template,  // kept for a pinned title too, so that a pin doesn't change what's learned
+  pin: Size?,          // the position of the pin that takes the title, if one does
+}
 
 // A run of samples with one shape. Times count from the start of the watch.
 pub data Step {
@@ -35,9 +38,8 @@ pub type History {
   pub readonly interval: Duration,
   pub readonly shapes: Set<Shape> = Set(),
   pub readonly tracks: List<Track> = [],
-
-  // Words that looked like a name, or that stood where a pin has a variable.
-  pub readonly private_words: Set<Text> = Set(),
+  pub readonly names: Set<Text> = Set(),         // words that looked like a name
+  pub readonly behind_stars: Set<Text> = Set(),  // words that stood where a pin has a variable
   pub readonly sample_count: Int = 0,
   pub readonly gap_count: Int = 0,
   pub readonly latest: Duration = 0s,
@@ -49,6 +51,10 @@ pub fn History.new(take pins: List<Template>, interval: Duration) -> History {
 }
 
 pub fn History.is_watching(self, worker: Worker) -> Bool { @watched.has(worker) }
+
+pub spec fn History.is_private(self, word: Str) -> Bool {
+  @names.has(word) or @behind_stars.has(word)
+}
 
 // After a pause this long, as when the watcher was suspended, nobody knows what happened meanwhile.
 fn is_gap(pause: Duration, interval: Duration) -> Bool { pause > max(interval * 3, 1s) }
@@ -109,18 +115,14 @@ fn History.extend_track(edit self, at: Duration, sighting: Sighting) {
 fn History.add_shape(edit self, title: [u8]) -> Size {
   parts = templates.split(title)
   names = Set.of(names_in(parts))
-  @private_words.add_all(names)
+  @names.add_all(names)
 
-  shape = if pins.choose(@pins, parts) is some(pin) {
-    @private_words.extend(words_outside(@pins[pin], parts))
-    Shape.pinned(pin)
-  } else {
-    unquoted = templates.mask_quotes(parts)
-    Shape.unpinned(
-      Template.of(unquoted, word => not (templates.looks_like_data(word) or names.has(word)))
-    )
-  }
+  pin = pins.choose(@pins, parts)
+  if pin is some(at) { @behind_stars.extend(words_outside(@pins[at], parts)) }
 
+  unquoted = templates.mask_quotes(parts)
+  template = Template.of(unquoted, word => not (templates.looks_like_data(word) or names.has(word)))
+  shape = Shape { template, pin }
   @shapes.add(shape)
   @shapes.position(shape) else panic("the shape was just added")
 }

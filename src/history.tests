@@ -2,7 +2,7 @@ import ./helpers { new_history, sighting, watched }
 
 test "a counter that ticks adds no steps and no shapes" {
   history = watched(["call 7 1s/call 7 2s/call 7 2s/call 8 1s/idle"])
-  expect history.shapes.size == 2 and history.private_words.is_empty()
+  expect history.shapes.size == 2 and history.names.is_empty()
   expect history.tracks[0].steps
     == [Step { shape: 0, since: 0s, rewrites: 2 }, Step { shape: 1, since: 4s }]
 }
@@ -37,9 +37,9 @@ test "a long pause between samples ends every track where it was last seen" {
 
 test "names, and the words behind a pin's stars, are private" {
   history = watched(["Calling Amina/note for joseph 12"], ["note for *"])
-  expect history.private_words == Set.of(["Amina", "joseph"])
-  expect history.shapes.keys()
-    == [:unpinned(Template { parts: [:word("Calling"), :variable] }), :pinned(0)]
+  expect history.names == Set.of(["Amina"]) and history.behind_stars == Set.of(["joseph"])
+  expect history.shapes.map(shape => (shape.template.text(), shape.pin))
+    == [("Calling *", none), ("note for joseph *", some(0))]
 }
 
 table Piece | text: Str {
@@ -82,5 +82,5 @@ test "whatever is quoted, its title has the shape that it would have with a numb
 
 test "a pin is fitted to the words inside quotes too" {
   history = watched([`asked "when to sow"`], ["asked * to *"])
-  expect history.shapes.keys() == [:pinned(0)]
+  expect history.shapes.key_at(0).pin == 0
 }

@@ -61,7 +61,7 @@ table Doing | title: Str {
   counting  | "resting (N served)"
   ringing   | "ringing call=N"
   talking   | "talking to NAME call=N"
-  quoting   | `asked "when, N, to sow" call=N`
+  quoting   | `asked "when, N, and how" call=N`
   waiting   | "waiting for name"
   locked    | "waiting for lock"
   greeting  | "name greeting"

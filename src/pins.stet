@@ -1,4 +1,4 @@
-// Templates that the operator wrote. They're matched against titles, and learning never sees them.
+// Templates that the operator wrote. They're matched against titles, and have no say in learning.
 import ./templates { Part, Template }
 
 pub table PinError | message: Str {

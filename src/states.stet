@@ -14,13 +14,8 @@ pub data Catalog {
 }
 
 fn state_of(shape: Shape, pins: [Template], fixed: Set<Text>) -> State {
-  match shape {
-    :pinned(pin) => State { template: pins[pin], pin }
-    :unpinned(template) => State {
-      template: Template.of(template.parts, word => fixed.has(word)),
-      pin: none,
-    }
-  }
+  if shape.pin is some(pin) { return State { template: pins[pin], pin } }
+  State { template: Template.of(shape.template.parts, word => fixed.has(word)), pin: none }
 }
 
 pub spec fn shows_only(state: State, pins: [Template], fixed: Set<Text>) -> Bool {
@@ -39,10 +34,7 @@ pub fn Catalog.of(shapes: [Shape], pins: [Template], fixed: Set<Text>) -> Catalo
   claim every position in result.by_shape { position < result.states.size }
 
   // A pin's titles are in that pin's state, and no other titles are.
-  claim every at, shape in shapes {
-    result.states.key_at(result.by_shape[at]).pin
-      == if shape is :pinned(pin) { some(pin) } else { none }
-  }
+  claim every at, shape in shapes { result.states.key_at(result.by_shape[at]).pin == shape.pin }
 
   // A state is a pin as it was written, or has only fixed words.
   claim every state in result.states { shows_only(state, pins, fixed) }

@@ -37,7 +37,7 @@ pub fn Summary.of(history: History, min_workers: Int) -> Summary {
       pin < history.pins.size and row.state.template == history.pins[pin]
     } else {
       every part in row.state.template.parts {
-        if part is :word(word) { not history.private_words.has(word) }
+        if part is :word(word) { not history.is_private(word) }
       }
     }
   }

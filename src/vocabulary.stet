@@ -11,8 +11,17 @@ const max_states_at_a_place = 12
 
 pub fn fixed_words(history: History, min_workers: Int) -> Set<Text> {
   // A word that looked like a name, or stood behind a pin's star, is never fixed.
-  claim every word in result { not history.private_words.has(word) }
+  claim every word in result { not history.is_private(word) }
 
+  var fixed = voted_fixed(history, min_workers)
+
+  // Pins come after the vote. In it, a hidden word would count against the words beside it.
+  fixed.remove_all(history.behind_stars)
+  fixed
+}
+
+// Returns the common words that don't behave like values.
+fn voted_fixed(history: History, min_workers: Int) -> Set<Text> {
   seen = Evidence.of(history)
   var fixed = evidence.common_words(history, min_workers)
 

@@ -85,6 +85,12 @@ test "a name that's exposed in one title is hidden in the others" {
   expect learned(script, ["amina", "joseph"]) == "idle to voicemail w"
 }
 
+test "a word that stood behind a pin's star isn't fixed in another title" {
+  script = "note amina/idle/amina waits/idle"
+  expect fixed_words(watched([script, script]), 2) == Set.of(["note", "amina", "idle", "waits"])
+  expect fixed_words(watched([script, script], ["note *"]), 2) == Set.of(["note", "idle", "waits"])
+}
+
 test "a label that each worker keeps isn't a state" {
   scripts = List.filled_by(
     6,
