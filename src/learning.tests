@@ -94,3 +94,25 @@ test "a word behind a pin's star is hidden in the other states, and no other wor
   expect templates_in(advice_line(round, pin_texts: ["advice: talking to * call=*"]))
     == ["* call=*", "idle", "ringing call=*", "talking to * call=*"]
 }
+
+test "callers who ring and then talk aren't states" {
+  two_words: List<Text> = ["amina yusuf", "joseph kamau", "grace"]
+  history = advice_line("idle/NAME ringing/NAME talking", each(regulars, two_words))
+  expect templates_in(history) == ["* ringing", "* talking", "idle"]
+}
+
+test "callers in a field aren't states" {
+  round = "caller=none state=idle/caller=name state=ringing/caller=name state=talking"
+  expect templates_in(advice_line(round))
+    == ["caller=* state=ringing", "caller=* state=talking", "caller=none state=idle"]
+}
+
+test "a word that follows every caller stays" {
+  round = "name farmdb idle/name farmdb SELECT/name farmdb COMMIT/name farmdb idle"
+  expect templates_in(advice_line(round)) == ["* farmdb COMMIT", "* farmdb SELECT", "* farmdb idle"]
+}
+
+test "two states aren't taken for callers when the same names follow both" {
+  expect templates_in(advice_line("idle/ringing name/talking name"))
+    == ["idle", "ringing *", "talking *"]
+}
