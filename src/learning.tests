@@ -5,6 +5,7 @@ import ./html_report
 import ./pins
 import ./states { State }
 import ./summary { Row, Summary }
+import ./templates
 import ./text_report
 
 // Returns the templates, sorted and without their `advice: `. No regular may be in either report.
@@ -115,4 +116,45 @@ test "a word that follows every caller stays" {
 test "two states aren't taken for callers when the same names follow both" {
   expect templates_in(advice_line("idle/ringing name/talking name"))
     == ["idle", "ringing *", "talking *"]
+}
+
+table Caller | text: Str {
+  plain      | "amina"
+  longer     | "amina yusuf"
+  capital    | "Joseph"
+  surnamed   | "Baraka Otieno"
+  long       | "mary wanjiku njeri"
+  with_comma | "kamau, peter"
+  with_town  | "grace (kisumu)"
+  number     | "+254700N"
+}
+
+table Wording | round: Str {
+  name_first  | "idle/NAME ringing/NAME talking"
+  no_pause    | "NAME ringing/NAME talking"
+  fields      | "caller=none state=idle/caller=NAME state=ringing/caller=NAME state=talking"
+  numbered    | "idle/N NAME ringing call=N/N NAME talking call=N"
+  timed       | "idle/NAME ringing/NAME N talking"
+  brackets    | "[idle]/[NAME] ringing/[NAME] talking"
+  elsewhere   | "idle/NAME ringing/NAME talking/note left by NAME"
+}
+
+test "callers who go through the same two states are in no template, whatever is pinned" (
+  wording: Wording,
+  first: Caller,
+  second: Caller,
+  others: List<Caller>,
+  has_pin: Bool,
+  seed: u64,
+) {
+  if first == second { return }
+
+  callers = Set.of([first, second] + others).map(caller => copy caller.text)
+  pin_texts: List<Text> = if has_pin { ["advice: idle", "advice: * ringing"] } else { [] }
+  shown = templates_in(advice_line(wording.round, callers, pin_texts, seed)).join(" ")
+  for part in templates.split(callers.join(" ")) {
+    if part is :word(name) { expect not shown.contains(name) }
+  }
+
+  expect shown.contains("ringing") and shown.contains("talking")
 }
