@@ -74,8 +74,25 @@ pub fn Template.of(parts: [Part], is_fixed: fn(Str) -> Bool) -> Template {
 }
 
 fn variable_to_join(parts: [Part]) -> Int? {
-  at = try parts.find_last_where(part => part is not :mark(':' | ','))
+  at = try parts.find_last_where(part => not joins_variables(part))
   if parts[at] is :variable { at } else { none }
+}
+
+pub fn joins_variables(part: Part) -> Bool { part is :mark(':' | ',') }
+
+// Returns what each variable in the template of these parts stands for, without the marks.
+pub fn hidden_runs(parts: [Part], is_fixed: fn(Str) -> Bool) -> List<List<Part>> {
+  runs = parts.split_where(part => match part {
+    :word(word) => is_fixed(word)
+    :mark(_) => not joins_variables(part)
+    :variable => false
+  })
+
+  runs.map(run => run.filter(part => part is not :mark(_))).filter(run => not run.is_empty())
+}
+
+pub fn words_in(parts: [Part]) -> List<Text> {
+  parts.filter_map(part => if part is :word(word) { some(copy word) } else { none })
 }
 
 // Writes each variable as `*`. The spacing is the same for every title, so it reveals nothing.

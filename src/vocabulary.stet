@@ -2,8 +2,10 @@
 //
 // It starts from the words that several workers showed. But a regular caller's name is one of those
 // too, so it then looks at each place in the titles, and drops the words that behave like values.
+// Last, it drops the phrases that stand in for each other.
 import ./evidence { Evidence, Move }
 import ./history { History }
+import ./phrases
 import ./templates { Part }
 
 // More words than this at one place are taken for a list of values, and not for a server's states.
@@ -13,15 +15,20 @@ pub fn fixed_words(history: History, min_workers: Int) -> Set<Text> {
   // A word that looked like a name, or stood behind a pin's star, is never fixed.
   claim every word in result { not history.is_private(word) }
 
-  var fixed = voted_fixed(history, min_workers)
+  // The vote comes first, or the names in `ringing amina` and `talking amina` would pass for two
+  // endings. It isn't held again, as a hidden word counts in it against the words beside it.
+  shapes = history.shapes.map(shape => shape.template)
+  learned = phrases.still_fixed(shapes, voted_fixed(history, min_workers))
 
-  // Pins come after the vote. In it, a hidden word would count against the words beside it.
-  fixed.remove_all(history.behind_stars)
-  fixed
+  // Pins have no say until here, so one that hides no learned word changes nothing.
+  shown = learned.difference(history.behind_stars)
+  if shown.size == learned.size { shown } else { phrases.still_fixed(shapes, shown) }
 }
 
 // Returns the common words that don't behave like values.
 fn voted_fixed(history: History, min_workers: Int) -> Set<Text> {
+  claim every word in result { not history.names.has(word) }
+
   seen = Evidence.of(history)
   var fixed = evidence.common_words(history, min_workers)
 

@@ -1,5 +1,5 @@
 #!/bin/sh
-# Runs the built program, $PROGRAM, on many workers, on workers that come and go, and on a huge title.
+# Runs the built program, $PROGRAM, on many workers, on workers that come and go, and on huge titles.
 set -eu
 
 expect_line() {
@@ -41,3 +41,21 @@ perl -e 'sleep 60' $(seq 60000 | sed 's/$/;word/') &
 server=$!
 "$PROGRAM" --pid $server --for 1s --pin '* word * word * missing' --out huge.html > huge
 expect_line huge '^Watched 1 worker'
+kill $server
+
+# Huge titles that repeat themselves, so that nearly every beginning and every ending is shared.
+perl -e '
+  my $parent = $$;
+  for my $worker (1 .. 4) {
+    next if fork;
+    alarm 60;
+    for (my $call = $worker; ; $call++) {
+      my $long = " 1;word" x (20000 + $call % 4);
+      for my $state ("ringing", "talking") { $0 = "w:$long $state"; select undef, undef, undef, 0.2 }
+      exit if getppid != $parent;
+    }
+  }
+  sleep 60' $(seq 60000) &
+server=$!
+timeout 60 "$PROGRAM" --parent $server --prefix w: --for 3s > repeating
+expect_line repeating '^Watched 4 workers'
