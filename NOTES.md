@@ -1,7 +1,11 @@
 # Notes
 
 ## Open questions
-None.
+- **Should a word that begins every caller's name be hidden?** If the only callers are `amina` and
+  `amina yusuf`, and `yusuf` runs together with a number or another hidden word, their titles have one
+  template, such as `amina * ringing`. That can't be told from `call * ringing`, so `amina` stays.
+- **Which wins if rules 9 and 10 clash?** Hiding a word that stood behind a pin's `*` can make two
+  callers' endings the same. Rule 10 wins, so the callers are then hidden too.
 
 ## Rules that must always hold
 1. Every sampled title belongs to exactly one template.
@@ -15,6 +19,8 @@ None.
 8. Quoted text never shows in its title's learned template.
 9. Pinning a state as it was learned changes no other state, except to hide a word that stood behind
    the pin's `*`.
+10. A caller who goes through the same two states as another caller, by README.md's rule for phrases,
+    is in no report, printed or saved, unless I wrote that name in a pin.
 
 ## Other rules
 - Doubt hides a word, even if two states then become one.
@@ -31,6 +37,11 @@ None.
 - Of two pins with equally many fixed parts, the longer gets a title that both fit, and then the
   earlier. A pin that's empty, repeated or has a `*` inside a word is refused. One that no title fits
   is still listed.
+- In the rule for phrases, a phrase may have any marks inside it, but only brackets at its ends. Its
+  marks stay in the template. A `*` counts as a phrase, and as two if it stood for two different ones,
+  or for a number or a capitalized name.
+- A word that always follows one hidden word is taken for a surname. So `farmdb` is hidden if just one
+  of the callers before it was shown by too few workers.
 - A word that touches a `"` is hidden with the quote, and a backslash doesn't escape one. Pins are
   fitted to the title as it is, quoted words and all.
 - A pin's own words are always shown, even if they're numbers or names, since the operator wrote them.
