@@ -4,13 +4,13 @@ import ./history { History, Sighting, Worker }
 import ./pins
 import ./templates { Template }
 
-pub fn new_history(pin_texts: [Str] = []) -> History {
+pub fn new_history(pin_texts: [Str] = [], interval: Duration = 1s) -> History {
   var pinned = List<Template>()
   for text in pin_texts {
     pins.add(edit pinned, text) catch e { panic("a bad pin: {e.message}") }
   }
 
-  History.new(pinned, interval: 1s)
+  History.new(pinned, interval)
 }
 
 pub fn sighting(pid: Int, title: Str, start_time: Int = 0) -> Sighting {

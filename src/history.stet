@@ -57,7 +57,11 @@ pub spec fn History.is_private(self, word: Str) -> Bool {
 }
 
 // After a pause this long, as when the watcher was suspended, nobody knows what happened meanwhile.
-fn is_gap(pause: Duration, interval: Duration) -> Bool { pause > max(interval * 3, 1s) }
+fn is_gap(pause: Duration, interval: Duration) -> Bool {
+  claim result == (pause > 1s and pause > interval * 3)
+
+  pause > max(interval * 3, 1s)
+}
 
 // Adds a sample of all the workers. One that isn't in it has exited.
 pub fn History.add_sample(edit self, at: Duration, sightings: [Sighting]) {

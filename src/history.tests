@@ -35,6 +35,13 @@ test "a long pause between samples ends every track where it was last seen" {
   ]
 }
 
+test is_gap {
+  1s, 1ms         => false
+  1000001us, 1ms  => true
+  30s, 10s        => false
+  30000001us, 10s => true
+}
+
 test "names, and the words behind a pin's stars, are private" {
   history = watched(["Calling Amina/note for joseph 12"], ["note for *"])
   expect history.names == Set.of(["Amina"]) and history.behind_stars == Set.of(["joseph"])

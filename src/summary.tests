@@ -35,6 +35,17 @@ test "a stall in the watcher doesn't look like a long stay" {
   expect Summary.of(history, 3).rows.all(row => row.long_stays.is_empty())
 }
 
+test "a brief delay at a short interval doesn't cut a stuck worker's stay" {
+  var history = new_history(["idle", "busy", "locked"], interval: 10ms), now = 0s
+  for sample in 0..100 {
+    title = if sample % 2 == 0 { "idle" } else { "busy" }
+    history.add_sample(now, [sighting(1, title), sighting(2, "locked")])
+    now += if sample == 50 { 1s } else { 10ms }
+  }
+
+  expect Summary.of(history, 3).row("locked").stays() == [(2, 1980ms, 1)]
+}
+
 table Activity | title: Str             | template: Str {
   absent       | "-"                    | ""
   idle         | "idle"                 | "idle"
