@@ -31,7 +31,8 @@
 - A worker's first visit is complete if the worker appeared between two samples and the visit's end
   was seen. A visit that's still going on at the report is incomplete.
 - A pause between samples of more than three intervals, and more than a second, is a gap. It cuts
-  every visit, isn't counted as time in any state, and has no transition across it.
+  every visit, isn't counted as time in any state, and has no transition across it. A sample that
+  itself takes that long is thrown away, and taken once more.
 - Spacing doesn't matter in a title or a pin, and reports use their own. The marks `:;,=|#()[]{}<>`
   separate words, and stay in templates, except for colons and commas between two variables.
 - Of two pins with equally many fixed parts, the longer gets a title that both fit, and then the

@@ -57,7 +57,7 @@ pub spec fn History.is_private(self, word: Str) -> Bool {
 }
 
 // After a pause this long, as when the watcher was suspended, nobody knows what happened meanwhile.
-fn is_gap(pause: Duration, interval: Duration) -> Bool {
+pub fn is_gap(pause: Duration, interval: Duration) -> Bool {
   claim result == (pause > 1s and pause > interval * 3)
 
   pause > max(interval * 3, 1s)

@@ -73,9 +73,8 @@ fn Watch.take_samples(edit self, signals: sockets.SignalQueue) {
   start = Clock.monotonic()
   length = @options.length else forever
   loop {
-    at = Clock.monotonic() - start
-    @history.add_sample(at, processes.sample(selection, @history))
-    if at >= length { return }
+    @take_sample(selection, start)
+    if @history.latest >= length { return }
 
     // Samples keep to the beat, and a beat that was missed isn't made up.
     due = start
@@ -85,6 +84,18 @@ fn Watch.take_samples(edit self, signals: sockets.SignalQueue) {
       _ = @report()
     }
   }
+}
+
+// A sample that stalled midway has titles from both sides of a gap, so it's taken again. If that
+// one stalls too it can do no harm, since it then has a gap on each side.
+fn Watch.take_sample(edit self, selection: Selection, start: MonotonicTime) {
+  var began = Clock.monotonic(), sightings = processes.sample(selection, @history)
+  if history.is_gap(Clock.monotonic() - began, @options.interval) {
+    began = Clock.monotonic()
+    sightings = processes.sample(selection, @history)
+  }
+
+  @history.add_sample(began - start, sightings)
 }
 
 // Returns false if the report couldn't be saved or printed. It tries the one even if the other

@@ -104,6 +104,24 @@ test "SIGUSR1 asks for a report, and the other signals end the watch with one" w
   })
 }
 
+// Worker 11 is read before the stall, and 13 after it. Neither skips `talking`.
+test "a stall in the middle of a sample has no transition across it" with scenarios {
+  with_workers(() => {
+    process = start_command("--parent 10 --every 1s --for 70s --pin '* idle' --pin '* saving'")
+    wait(2500ms)
+    scenarios.set_disk_fault(:stalled("/proc/12"))
+    for title in ["advice: talking", "advice: saving"] {
+      wait(30s)
+      for pid in [11, 13] { retitle(pid, title) }
+    }
+
+    scenarios.set_disk_fault(:ok)
+    expect process.wait_for_exit(1m) == 0
+    expect process.stdout().contains("Sampling stalled 1 time.")
+    expect process.stdout().contains("TRANSITIONS\nNone were seen.")
+  })
+}
+
 test "what was seen before sampling failed is still reported" with scenarios {
   with_workers(() => {
     process = start_command("--pid 11 --pin 'advice: idle' --every 1s")
