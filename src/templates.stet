@@ -25,10 +25,27 @@ pub fn split(title: [u8]) -> List<Part> {
   parts
 }
 
+pub spec fn quotes_in(part: Part) -> Int {
+  if part is :word(word) { word.bytes.count_of('"') } else { 0 }
+}
+
+// A part is quoted if it touches a `"`, or comes after an odd number of them.
+pub spec fn is_quoted(parts: [Part], at: Int) -> Bool {
+  0 <= at < parts.size
+    and (quotes_in(parts[at]) > 0 or parts[..at].sum(part => quotes_in(part)) % 2 == 1)
+}
+
 // Makes a variable of every part from a `"` to the next one, or to the end if there's none.
 pub fn mask_quotes(parts: [Part]) -> List<Part> {
+  claim result.size == parts.size
+  claim every at, part in parts {
+    if is_quoted(parts, at) { result[at] is :variable } else { result[at] == part }
+  }
+
   var masked = List<Part>(), is_in_quotes = false
-  for part in parts {
+  for at, part in parts {
+    invariant is_in_quotes == (parts[..at].sum(earlier => quotes_in(earlier)) % 2 == 1)
+
     quotes = if part is :word(word) { word.count("\"") } else { 0 }
     masked.push(if is_in_quotes or quotes > 0 { :variable } else { part })
     if quotes % 2 == 1 { is_in_quotes = not is_in_quotes }
@@ -39,6 +56,8 @@ pub fn mask_quotes(parts: [Part]) -> List<Part> {
 
 // Numbers, addresses and quoted text are data wherever they stand. So is whatever can't be printed.
 pub fn looks_like_data(word: Str) -> Bool {
+  claim if word.chars.any(c => c is '0'..='9' | '@' | '"') { result }
+
   word.chars.any(c => {
     unicode.is_digit(c) or c is '@' | '"' | '*' | '\u{fffd}' or c.is_unsafe_to_print()
   })
@@ -46,6 +65,10 @@ pub fn looks_like_data(word: Str) -> Bool {
 
 // A capital says nothing about a word that begins a phrase. Anywhere else it suggests a name.
 pub fn looks_like_name(word: Str, previous: Part?) -> Bool {
+  claim if word.chars.any(c => c is 'A'..='Z') and word.chars.any(c => c is 'a'..='z') {
+    result == (previous is some(before) and before is not :mark(':' | ';' | '|' | '[' | ']'))
+  }
+
   if previous is none { return false }
   if previous is some(:mark(mark)) and marks_before_a_phrase.has(mark) { return false }
   word.chars.any(c => unicode.is_upper(c)) and word.chars.any(c => unicode.is_lower(c))
@@ -54,10 +77,12 @@ pub fn looks_like_name(word: Str, previous: Part?) -> Bool {
 // Replaces each word that isn't fixed by a variable. Variables that are next to each other, or have
 // only colons and commas between them, become one, so that `12:30` and `1,000` are like `7`.
 pub fn Template.of(parts: [Part], is_fixed: fn(Str) -> Bool) -> Template {
-  // A template has no words but fixed ones.
+  // A template has no words but fixed ones, and makes up no word or mark.
   claim every part in result.parts {
     if part is :word(word) { is_fixed(word) }
   }
+
+  claim every part in result.parts { part is :variable or parts.has(part) }
 
   var kept = List<Part>()
   for part in parts {
