@@ -1,17 +1,12 @@
 // What the samples showed, kept until a report is wanted. Which words are fixed isn't known till
 // then, so a title is kept as its shape, without the parts that are plainly variable. A counter
 // that ticks therefore takes no memory.
-import ./pins
-import ./templates { Part, Template }
+import ./readings { Reading, Shape }
+import ./templates { Template }
 
 // The kernel reuses process IDs, so it takes the start time too to tell workers apart.
 pub data Worker { pid: Int, start_time: Int }
 pub data Sighting { worker: Worker, title: List<u8> }
-
-pub data Shape {
-  template: Template,  // kept for a pinned title too, so that a pin doesn't change what's learned
-  pin: Size?,          // the position of the pin that takes the title, if one does
-}
 
 // A run of samples with one shape. Times count from the start of the watch.
 pub data Step {
@@ -117,39 +112,9 @@ fn History.extend_track(edit self, at: Duration, sighting: Sighting) {
 
 // Returns the position of the title's shape, which is added if it's new.
 fn History.add_shape(edit self, title: [u8]) -> Size {
-  parts = templates.split(title)
-  names = Set.of(names_in(parts))
-  @names.add_all(names)
-
-  pin = pins.choose(@pins, parts)
-  if pin is some(at) { @behind_stars.extend(words_outside(@pins[at], parts)) }
-
-  unquoted = templates.mask_quotes(parts)
-  template = Template.of(unquoted, word => not (templates.looks_like_data(word) or names.has(word)))
-  shape = Shape { template, pin }
-  @shapes.add(shape)
-  @shapes.position(shape) else panic("the shape was just added")
-}
-
-// Data is left out here and below, as it's never fixed anyway, and there's no end to it.
-fn names_in(parts: [Part]) -> List<Text> {
-  var names = List<Text>()
-  for at, part in parts {
-    :word(word) = part else continue
-    if templates.looks_like_name(word, parts.get(at - 1)) and not templates.looks_like_data(word) {
-      names.push(word)
-    }
-  }
-
-  names
-}
-
-fn words_outside(pin: Template, parts: [Part]) -> List<Text> {
-  var words = List<Text>()
-  for part in parts {
-    :word(word) = part else continue
-    if not pin.parts.has(part) and not templates.looks_like_data(word) { words.push(word) }
-  }
-
-  words
+  reading = Reading.of(title, @pins)
+  @names.add_all(reading.names)
+  @behind_stars.extend(reading.behind_stars)
+  @shapes.add(reading.shape)
+  @shapes.position(reading.shape) else panic("the shape was just added")
 }

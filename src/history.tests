@@ -49,6 +49,12 @@ test "names, and the words behind a pin's stars, are private" {
     == [("Calling *", none), ("note for joseph *", some(0))]
 }
 
+test "every word behind each of a pin's stars is private, and so is every name" {
+  history = watched(["to amina yusuf about Maize and Beans"], ["to * about *"])
+  expect history.behind_stars == Set.of(["amina", "yusuf", "Maize", "and", "Beans"])
+  expect history.names == Set.of(["Maize", "Beans"])
+}
+
 table Piece | text: Str {
   word      | "mary"
   space     | " "

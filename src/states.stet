@@ -1,5 +1,5 @@
 // Gives each shape its state.
-import ./history { Shape }
+import ./readings { Shape }
 import ./templates { Template }
 
 pub data State {
