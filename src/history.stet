@@ -40,6 +40,36 @@ pub type History {
   pub readonly latest: Duration = 0s,
   watched: Map<Worker, Watched> = Map(),
 }
+  claim @latest >= 0s and @sample_count >= 0
+
+  // Each watched worker has one open track, which lasts until the latest sample.
+  claim every worker, watched in @watched {
+    watched.track < @tracks.size
+      and @tracks[watched.track].worker == worker
+      and @tracks[watched.track].ending is :still_watched
+  }
+
+  claim every at, track in @tracks {
+    if track.ending is :still_watched {
+      @watched.get(track.worker)?.track == at and track.until == @latest
+    }
+  }
+
+  // No moment of a worker's is in two steps, or in two tracks.
+  claim every track in @tracks { track.is_in_order() and track.until <= @latest }
+  claim every later, track in @tracks {
+    every at in 0..later {
+      if @tracks[at].worker == track.worker {
+        @tracks[at].ending is not :still_watched and @tracks[at].until <= track.steps[0].since
+      }
+    }
+  }
+
+pub spec fn Track.is_in_order(self) -> Bool {
+  @steps.size > 0
+    and (every step in @steps { 0s <= step.since <= @until })
+    and every at in 1..@steps.size { @steps[at - 1].since <= @steps[at].since }
+}
 
 pub fn History.new(take pins: List<Template>, interval: Duration) -> History {
   History { pins, interval }
@@ -62,41 +92,153 @@ pub fn is_gap(pause: Duration, interval: Duration) -> Bool {
 pub fn History.add_sample(edit self, at: Duration, sightings: [Sighting]) {
   require at >= @latest
 
-  follows_gap = @sample_count > 0 and is_gap(at - @latest, @interval)
-  if follows_gap {
-    for _, watched in @watched { @tracks[watched.track].ending = :lost_in_gap }
-    @watched.clear()
-    @gap_count += 1
+  spec is_first = old @sample_count == 0
+  spec is_after_gap = not is_first and is_gap(at - old @latest, old @interval)
+  claim @latest == at and @sample_count == old @sample_count + 1
+  claim @gap_count == old @gap_count + if is_after_gap { 1 } else { 0 }
+
+  // A gap ends an open track where it was last seen. Otherwise the track lasts until this sample,
+  // and ends there just if its worker is missing.
+  claim @tracks.size >= (old @tracks).size and every position, before in old @tracks {
+    after = @tracks[position]
+    if before.ending is not :still_watched {
+      after == before
+    } else if is_after_gap {
+      after == Track { ..before, ending: :lost_in_gap }
+    } else if not is_sighted(before.worker, sightings) {
+      after == Track { ..before, until: at, ending: :exited }
+    } else {
+      continues(before, after, at)
+    }
   }
 
-  present = Set.of(sightings.map(sighting => sighting.worker))
+  // A new track begins at this sample. Its start was seen unless watching began or resumed here.
+  claim every position in (old @tracks).size..@tracks.size {
+    begins(@tracks[position], at, not is_first and not is_after_gap)
+      and is_sighted(@tracks[position].worker, sightings)
+  }
+
+  claim every sighting in sightings { @is_watching(sighting.worker) }
+
+  follows_gap = @sample_count > 0 and is_gap(at - @latest, @interval)
+  if follows_gap { @cut_tracks() }
+  @advance(at, Set.of(sightings.map(sighting => sighting.worker)))
+
+  was_start_seen = @sample_count > 0 and not follows_gap
+  spec advanced = @tracks
+  for done, sighting in sightings {
+    invariant @latest == at and @tracks.size >= advanced.size
+    invariant every position, before in advanced {
+      if before.ending is :still_watched {
+        continues(before, @tracks[position], at)
+      } else {
+        @tracks[position] == before
+      }
+    }
+
+    invariant every position in advanced.size..@tracks.size {
+      begins(@tracks[position], at, was_start_seen)
+        and is_sighted(@tracks[position].worker, sightings)
+    }
+
+    invariant every earlier in sightings[..done] { @is_watching(earlier.worker) }
+
+    if @is_watching(sighting.worker) {
+      @extend_track(sighting)
+    } else {
+      @begin_track(sighting, was_start_seen)
+    }
+  }
+
+  @sample_count += 1
+}
+
+spec fn is_sighted(worker: Worker, sightings: [Sighting]) -> Bool {
+  any sighting in sightings { sighting.worker == worker }
+}
+
+spec fn begins(track: Track, at: Duration, was_start_seen: Bool) -> Bool {
+  track.was_start_seen == was_start_seen
+    and track.ending is :still_watched
+    and track.until == at
+    and every step in track.steps { step.since == at }
+}
+
+// The past stays as it was, and any new step begins at this sample.
+spec fn continues(before: Track, after: Track, at: Duration) -> Bool {
+  after == Track { ..before, until: at, steps: after.steps }
+    and after.steps.size >= before.steps.size
+    and every position, step in after.steps {
+      if position < before.steps.size {
+        step.shape == before.steps[position].shape and step.since == before.steps[position].since
+      } else {
+        step.since == at
+      }
+    }
+}
+
+fn History.cut_tracks(edit self) {
+  claim @tracks.size == (old @tracks).size and every position, before in old @tracks {
+    @tracks[position]
+      == if before.ending is :still_watched {
+        Track { ..before, ending: :lost_in_gap }
+      } else {
+        before
+      }
+  }
+
+  for _, watched in @watched { @tracks[watched.track].ending = :lost_in_gap }
+  @watched.clear()
+  @gap_count += 1
+}
+
+// Brings the open tracks up to this time, and ends those of the workers that aren't present.
+fn History.advance(edit self, at: Duration, present: Set<Worker>) {
+  proved require at >= @latest
+  claim @latest == at
+  claim @tracks.size == (old @tracks).size
+    and every position, before in old @tracks { @tracks[position] == before.advanced(at, present) }
+
   for worker, watched in @watched {
+    invariant @tracks.size == (old @tracks).size and every position, before in old @tracks {
+      @tracks[position]
+        == if _rest.has(before.worker) { before } else { before.advanced(at, present) }
+    }
+
     edit track = @tracks[watched.track]
     track.until = at
     if not present.has(worker) { track.ending = :exited }
   }
 
   @watched.retain((worker, _) => present.has(worker))
-  was_start_seen = @sample_count > 0 and not follows_gap
-  for sighting in sightings {
-    if @is_watching(sighting.worker) {
-      @extend_track(at, sighting)
+  @latest = at
+}
+
+spec fn Track.advanced(self, at: Duration, present: Set<Worker>) -> Track {
+  if @ending is not :still_watched { return self }
+  Track { ..self, until: at, ending: if present.has(@worker) { :still_watched } else { :exited } }
+}
+
+fn History.begin_track(edit self, sighting: Sighting, was_start_seen: Bool) {
+  proved require not @is_watching(sighting.worker)
+  claim @tracks.size == (old @tracks).size + 1 and @tracks[..@tracks.size - 1] == old @tracks
+  claim begins(@tracks[@tracks.size - 1], @latest, was_start_seen)
+    and @tracks[@tracks.size - 1].worker == sighting.worker
+
+  first = Step { shape: @add_shape(sighting.title), since: @latest }
+  @watched[sighting.worker] = Watched { track: @tracks.size, title: sighting.title }
+  @tracks.push(Track { worker: sighting.worker, was_start_seen, steps: [first], until: @latest })
+}
+
+fn History.extend_track(edit self, sighting: Sighting) {
+  claim @tracks.size == (old @tracks).size and every position, before in old @tracks {
+    if before.ending is :still_watched and before.worker == sighting.worker {
+      continues(before, @tracks[position], @latest)
     } else {
-      @begin_track(at, sighting, was_start_seen)
+      @tracks[position] == before
     }
   }
 
-  @latest = at
-  @sample_count += 1
-}
-
-fn History.begin_track(edit self, at: Duration, sighting: Sighting, was_start_seen: Bool) {
-  first = Step { shape: @add_shape(sighting.title), since: at }
-  @watched[sighting.worker] = Watched { track: @tracks.size, title: sighting.title }
-  @tracks.push(Track { worker: sighting.worker, was_start_seen, steps: [first], until: at })
-}
-
-fn History.extend_track(edit self, at: Duration, sighting: Sighting) {
   if @watched[sighting.worker].title == sighting.title { return }
 
   shape = @add_shape(sighting.title)
@@ -106,7 +248,7 @@ fn History.extend_track(edit self, at: Duration, sighting: Sighting) {
   if steps[steps.size - 1].shape == shape {
     steps[steps.size - 1].rewrites += 1
   } else {
-    steps.push(Step { shape, since: at })
+    steps.push(Step { shape, since: @latest })
   }
 }
 
