@@ -65,6 +65,39 @@ pub type History {
     }
   }
 
+  // Every step has a shape, and no data is ever kept in one.
+  claim every track in @tracks {
+    every step in track.steps { step.shape < @shapes.size }
+  }
+  claim every shape in @shapes { readings.has_no_data(shape.template) }
+
+  // A title isn't read again until it changes, so it has to be on record already.
+  claim every _, watched in @watched {
+    watched.track < @tracks.size
+      and @is_on_record(Reading.of(watched.title, @pins), @tracks[watched.track])
+  }
+
+  // A pin, a shape or a private word is never changed or forgotten.
+  claim every method {
+    @pins == old @pins
+      and @shapes.size >= (old @shapes).size
+      and (every at in 0..(old @shapes).size { @shapes.key_at(at) == (old @shapes).key_at(at) })
+      and (every name in old @names { @names.has(name) })
+      and every word in old @behind_stars { @behind_stars.has(word) }
+  }
+
+// Whether the track is now at this title's shape, and the title's private words are known.
+spec fn History.is_on_record(self, reading: Reading, track: Track) -> Bool {
+  track.steps.last() is some(step) and @has_noted(reading, step.shape)
+}
+
+spec fn History.has_noted(self, reading: Reading, shape: Int) -> Bool {
+  0 <= shape < @shapes.size
+    and @shapes.key_at(shape) == reading.shape
+    and (every name in reading.names { @names.has(name) })
+    and every word in reading.behind_stars { @behind_stars.has(word) }
+}
+
 pub spec fn Track.is_in_order(self) -> Bool {
   @steps.size > 0
     and (every step in @steps { 0s <= step.since <= @until })
@@ -91,6 +124,7 @@ pub fn is_gap(pause: Duration, interval: Duration) -> Bool {
 // Adds a sample of all the workers. One that isn't in it has exited.
 pub fn History.add_sample(edit self, at: Duration, sightings: [Sighting]) {
   require at >= @latest
+  proved require sightings.all_distinct(sighting => sighting.worker)
 
   spec is_first = old @sample_count == 0
   spec is_after_gap = not is_first and is_gap(at - old @latest, old @interval)
@@ -113,43 +147,16 @@ pub fn History.add_sample(edit self, at: Duration, sightings: [Sighting]) {
   }
 
   // A new track begins at this sample. Its start was seen unless watching began or resumed here.
-  claim every position in (old @tracks).size..@tracks.size {
-    begins(@tracks[position], at, not is_first and not is_after_gap)
-      and is_sighted(@tracks[position].worker, sightings)
-  }
+  claim are_begun(@tracks, (old @tracks).size, sightings, at, not is_first and not is_after_gap)
 
-  claim every sighting in sightings { @is_watching(sighting.worker) }
+  // Each title is its worker's latest, so by the claims on History it's on record.
+  claim every sighting in sightings { @watched.get(sighting.worker)?.title == sighting.title }
 
   follows_gap = @sample_count > 0 and is_gap(at - @latest, @interval)
   if follows_gap { @cut_tracks() }
   @advance(at, Set.of(sightings.map(sighting => sighting.worker)))
 
-  was_start_seen = @sample_count > 0 and not follows_gap
-  spec advanced = @tracks
-  for done, sighting in sightings {
-    invariant @latest == at and @tracks.size >= advanced.size
-    invariant every position, before in advanced {
-      if before.ending is :still_watched {
-        continues(before, @tracks[position], at)
-      } else {
-        @tracks[position] == before
-      }
-    }
-
-    invariant every position in advanced.size..@tracks.size {
-      begins(@tracks[position], at, was_start_seen)
-        and is_sighted(@tracks[position].worker, sightings)
-    }
-
-    invariant every earlier in sightings[..done] { @is_watching(earlier.worker) }
-
-    if @is_watching(sighting.worker) {
-      @extend_track(sighting)
-    } else {
-      @begin_track(sighting, was_start_seen)
-    }
-  }
-
+  @add_sightings(sightings, was_start_seen: @sample_count > 0 and not follows_gap)
   @sample_count += 1
 }
 
@@ -161,13 +168,14 @@ spec fn begins(track: Track, at: Duration, was_start_seen: Bool) -> Bool {
   track.was_start_seen == was_start_seen
     and track.ending is :still_watched
     and track.until == at
-    and every step in track.steps { step.since == at }
+    and track.steps.size == 1
+    and track.steps[0].since == at
 }
 
-// The past stays as it was, and any new step begins at this sample.
+// The past stays as it was, and there's at most one new step, which begins at this sample.
 spec fn continues(before: Track, after: Track, at: Duration) -> Bool {
   after == Track { ..before, until: at, steps: after.steps }
-    and after.steps.size >= before.steps.size
+    and before.steps.size <= after.steps.size <= before.steps.size + 1
     and every position, step in after.steps {
       if position < before.steps.size {
         step.shape == before.steps[position].shape and step.since == before.steps[position].since
@@ -219,11 +227,70 @@ spec fn Track.advanced(self, at: Duration, present: Set<Worker>) -> Track {
   Track { ..self, until: at, ending: if present.has(@worker) { :still_watched } else { :exited } }
 }
 
+fn History.add_sightings(edit self, sightings: [Sighting], was_start_seen: Bool) {
+  proved require sightings.all_distinct(sighting => sighting.worker)
+  claim are_continued(old @tracks, @tracks, sightings, @latest)
+  claim are_begun(@tracks, (old @tracks).size, sightings, @latest, was_start_seen)
+  claim every sighting in sightings { @watched.get(sighting.worker)?.title == sighting.title }
+
+  for done, sighting in sightings {
+    invariant are_continued(old @tracks, @tracks, sightings[..done], @latest)
+    invariant are_begun(@tracks, (old @tracks).size, sightings[..done], @latest, was_start_seen)
+    invariant every earlier in sightings[..done] {
+      @watched.get(earlier.worker)?.title == earlier.title
+    }
+
+    prove not is_sighted(sighting.worker, sightings[..done])
+    prove every worker: Worker {
+      is_sighted(worker, sightings[..done + 1])
+        == (worker == sighting.worker or is_sighted(worker, sightings[..done]))
+    }
+
+    if @is_watching(sighting.worker) {
+      @extend_track(sighting)
+    } else {
+      @begin_track(sighting, was_start_seen)
+    }
+  }
+}
+
+// The open tracks of the sighted workers continue, and the others are left alone.
+spec fn are_continued(
+  earlier: [Track],
+  tracks: [Track],
+  sightings: [Sighting],
+  at: Duration,
+) -> Bool {
+  tracks.size >= earlier.size and every position, before in earlier {
+    if before.ending is :still_watched and is_sighted(before.worker, sightings) {
+      continues(before, tracks[position], at)
+    } else {
+      tracks[position] == before
+    }
+  }
+}
+
+spec fn are_begun(
+  tracks: [Track],
+  first: Int,
+  sightings: [Sighting],
+  at: Duration,
+  was_start_seen: Bool,
+) -> Bool {
+  every position, track in tracks {
+    position < first or (begins(track, at, was_start_seen) and is_sighted(track.worker, sightings))
+  }
+}
+
 fn History.begin_track(edit self, sighting: Sighting, was_start_seen: Bool) {
   proved require not @is_watching(sighting.worker)
   claim @tracks.size == (old @tracks).size + 1 and @tracks[..@tracks.size - 1] == old @tracks
   claim begins(@tracks[@tracks.size - 1], @latest, was_start_seen)
     and @tracks[@tracks.size - 1].worker == sighting.worker
+  claim @watched.get(sighting.worker)?.title == sighting.title
+  claim every other: Worker {
+    other == sighting.worker or @watched.get(other) == (old @watched).get(other)
+  }
 
   first = Step { shape: @add_shape(sighting.title), since: @latest }
   @watched[sighting.worker] = Watched { track: @tracks.size, title: sighting.title }
@@ -239,12 +306,18 @@ fn History.extend_track(edit self, sighting: Sighting) {
     }
   }
 
+  claim @watched.get(sighting.worker)?.title == sighting.title
+  claim every other: Worker {
+    other == sighting.worker or @watched.get(other) == (old @watched).get(other)
+  }
+
   if @watched[sighting.worker].title == sighting.title { return }
 
   shape = @add_shape(sighting.title)
   edit watched = @watched[sighting.worker]
   watched.title = sighting.title
   edit steps = @tracks[watched.track].steps
+  prove every step in steps { step.shape < @shapes.size }
   if steps[steps.size - 1].shape == shape {
     steps[steps.size - 1].rewrites += 1
   } else {
@@ -254,6 +327,8 @@ fn History.extend_track(edit self, sighting: Sighting) {
 
 // Returns the position of the title's shape, which is added if it's new.
 fn History.add_shape(edit self, title: [u8]) -> Size {
+  claim @has_noted(Reading.of(title, @pins), result)
+
   reading = Reading.of(title, @pins)
   @names.add_all(reading.names)
   @behind_stars.extend(reading.behind_stars)

@@ -19,9 +19,16 @@ pub BadStat is Shown {
 // Returns the title of each worker that's running. A process that was once selected stays a worker,
 // even if it takes a title with another prefix, or outlives its parent.
 pub fn sample(selection: Selection, history: History) -> List<Sighting> {
+  // No worker is seen twice, and nothing is done to one but reading its files.
+  claim if succeeds { result.all_distinct(sighting => sighting.worker) }
+  claim never uses files except [files.read]
+
   own_pid = Process.pid()
   var sightings = List<Sighting>()
-  for pid in candidates(selection) {
+  pids = candidates(selection)
+  for at, pid in pids {
+    invariant every sighting in sightings { pids[..at].has(sighting.worker.pid) }
+
     if pid != own_pid and sight(pid, selection, history) is some(sighting) {
       sightings.push(sighting)
     }
@@ -31,11 +38,15 @@ pub fn sample(selection: Selection, history: History) -> List<Sighting> {
 }
 
 fn candidates(selection: Selection) -> List<Int> {
+  claim if succeeds { result.all_distinct(pid => pid) }
+
   if not selection.pids.is_empty() { return Set.of(selection.pids).into_list() }
-  io.list_names("/proc").filter_map(name => name.parse_digits(10)).sorted()
+  Set.of(io.list_names("/proc").filter_map(name => name.parse_digits(10)).sorted()).into_list()
 }
 
 fn sight(pid: Int, selection: Selection, history: History) -> Sighting? {
+  claim if succeeds and result is some(sighting) { sighting.worker.pid == pid }
+
   stat = try read_stat(pid)
   worker = Worker { pid, start_time: stat.start_time }
   is_known = history.is_watching(worker)
