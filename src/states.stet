@@ -39,6 +39,14 @@ pub fn Catalog.of(shapes: [Shape], pins: [Template], fixed: Set<Text>) -> Catalo
   // A state is a pin as it was written, or has only fixed words.
   claim every state in result.states { shows_only(state, pins, fixed) }
 
+  // A title's learned template has no word or mark that its shape doesn't, so none that's quoted.
+  claim every at, shape in shapes {
+    shape.pin is not none
+      or every part in result.states.key_at(result.by_shape[at]).template.parts {
+        part is :variable or shape.template.parts.has(part)
+      }
+  }
+
   var states = Set<State>(), by_shape = List<Size>()
   for pin, template in pins { states.add(State { template, pin }) }
   for shape in shapes {

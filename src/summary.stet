@@ -31,13 +31,13 @@ pub data Row {
 pub data LongStay { visit: Visit, count: Int }
 
 pub fn Summary.of(history: History, min_workers: Int) -> Summary {
-  // A state shows a pin as it was written, or else no word that was ever found to be private.
+  // A state shows a pin as it was written, or else no word that could be a variable part.
   claim every row in result.rows {
     if row.state.pin is some(pin) {
       pin < history.pins.size and row.state.template == history.pins[pin]
     } else {
       every part in row.state.template.parts {
-        if part is :word(word) { not history.is_private(word) }
+        if part is :word(word) { vocabulary.may_be_shown(word, history, min_workers) }
       }
     }
   }

@@ -11,9 +11,16 @@ import ./templates { Part }
 // More words than this at one place are taken for a list of values, and not for a server's states.
 const max_states_at_a_place = 12
 
+// Data is never fixed, and nor is a word that looked like a name, stood behind a pin's star or was
+// shown by too few workers.
+pub spec fn may_be_shown(word: Str, history: History, min_workers: Int) -> Bool {
+  not templates.looks_like_data(word)
+    and not history.is_private(word)
+    and evidence.is_common(word, history, min_workers)
+}
+
 pub fn fixed_words(history: History, min_workers: Int) -> Set<Text> {
-  // A word that looked like a name, or stood behind a pin's star, is never fixed.
-  claim every word in result { not history.is_private(word) }
+  claim every word in result { may_be_shown(word, history, min_workers) }
 
   // The vote comes first, or the names in `ringing amina` and `talking amina` would pass for two
   // endings. It isn't held again, as a hidden word counts in it against the words beside it.
@@ -27,7 +34,11 @@ pub fn fixed_words(history: History, min_workers: Int) -> Set<Text> {
 
 // Returns the common words that don't behave like values.
 fn voted_fixed(history: History, min_workers: Int) -> Set<Text> {
-  claim every word in result { not history.names.has(word) }
+  claim every word in result {
+    not history.names.has(word)
+      and evidence.is_common(word, history, min_workers)
+      and not templates.looks_like_data(word)
+  }
 
   seen = Evidence.of(history)
   var fixed = evidence.common_words(history, min_workers)
