@@ -18,18 +18,56 @@ pub fn Waits.of(visits: [Visit]) -> Waits? {
     }
   }
 
+  // Each stands at its place among the complete visits, counted from the shortest and rounded down.
+  claim if result is some(waits) {
+    has_place(waits.median, (waits.count - 1) / 2, visits)
+      and has_place(waits.p90, (waits.count - 1) * 9 / 10, visits)
+      and has_place(waits.longest, waits.count - 1, visits)
+  }
+
+  // One visit that was stuck for ages can't become the measure of what's usual.
+  claim if result is some(waits) and waits.count >= 2 {
+    visits.count(visit => visit.is_complete() and visit.length() < waits.p90) <= waits.count - 2
+  }
+
   var lengths = visits.filter(visit => visit.is_complete()).map(visit => visit.length())
   if lengths.is_empty() { return none }
 
   // Rounding the positions down keeps a lone long visit from becoming the measure of itself.
   lengths.sort()
   last = lengths.size - 1
+  prove every at in 0..=last { has_place(lengths[at], at, visits) } by {
+    sorted_place(lengths, at)
+    prove lengths.count(length => length < lengths[at])
+      == visits.count(visit => visit.is_complete() and visit.length() < lengths[at])
+    prove lengths.count(length => length <= lengths[at])
+      == visits.count(visit => visit.is_complete() and visit.length() <= lengths[at])
+  }
+
   Waits {
     count: lengths.size,
     median: lengths[last / 2],
     p90: lengths[last * 9 / 10],
     longest: lengths[last],
   }
+}
+
+spec fn has_place(length: Duration, place: Int, visits: [Visit]) -> Bool {
+  visits.count(visit => visit.is_complete() and visit.length() < length) <= place
+    and place < visits.count(visit => visit.is_complete() and visit.length() <= length)
+}
+
+proof fn sorted_place(lengths: [Duration], at: Int) {
+  require 0 <= at < lengths.size
+  require every later in 0..lengths.size {
+    every earlier in 0..later { lengths[earlier] <= lengths[later] }
+  }
+
+  claim lengths.count(length => length < lengths[at]) <= at
+  claim at < lengths.count(length => length <= lengths[at])
+
+  prove lengths[at..].count(length => length < lengths[at]) == 0
+  prove lengths[..at + 1].count(length => length <= lengths[at]) == at + 1
 }
 
 // A visit is unusually long if it lasts more than `length`.
@@ -41,9 +79,35 @@ pub data Limit {
 // Returns each state's limit, or none for them all if no state has had enough complete visits. A
 // state that nobody ever leaves is the likeliest place to be stuck, so it has to have a limit too.
 pub fn limits(waits_by_state: [Waits?], interval: Duration) -> List<Limit?> {
+  claim result.size == waits_by_state.size
+  claim every at, waits in waits_by_state { is_limit(result[at], waits, waits_by_state, interval) }
+
   own = waits_by_state.map(waits => own_limit(try waits, interval))
   slowest = own.filter_map(length => length).max()
   own.map(length => some(Limit { length: try (length else slowest), is_borrowed: length is none }))
+}
+
+// README.md's rule, for the state that has these `waits`.
+pub spec fn is_limit(
+  limit: Limit?,
+  waits: Waits?,
+  all_waits: [Waits?],
+  interval: Duration,
+) -> Bool {
+  if judged(waits, interval) is some(length) {
+    return limit == Limit { length, is_borrowed: false }
+  }
+
+  borrowed = limit else return every other in all_waits { judged(other, interval) is none }
+  borrowed.is_borrowed
+    and (any other in all_waits { judged(other, interval) == borrowed.length })
+    and every other in all_waits {
+      if judged(other, interval) is some(length) { length <= borrowed.length }
+    }
+}
+
+spec fn judged(waits: Waits?, interval: Duration) -> Duration? {
+  if waits is some(known) and known.count >= 5 { (known.p90 + interval) * 3 } else { none }
 }
 
 // Sampling may have shortened the usual visit by up to one interval.
