@@ -1,5 +1,5 @@
 // Cuts a worker's track into visits, each of which is an unbroken time in one state.
-import ./history { Track, Worker }
+import ./history { Step, Track, Worker }
 
 // A visit lasts from the first sample that shows it until the first that doesn't. If its end wasn't
 // seen, it lasts until the last sample that shows it.
@@ -19,6 +19,28 @@ pub fn Visit.length(self) -> Duration { @until - @since }
 
 pub fn Visit.is_complete(self) -> Bool { @was_start_seen and @end is :seen }
 
+spec data Entry { state: Size?, since: Duration }
+
+spec fn Visit.entry(self) -> Entry { Entry { state: @state, since: @since } }
+
+// The steps whose state differs from the one before.
+spec fn entries(steps: [Step], state_by_shape: [Size]) -> [Entry] {
+  step = steps.last() else return []
+  earlier = entries(steps[..steps.size - 1], state_by_shape)
+  entry = Entry { state: state_by_shape.get(step.shape), since: step.since }
+  if earlier.last() is some(last) and last.state == entry.state {
+    earlier
+  } else {
+    earlier + [entry]
+  }
+}
+
+spec fn ends_alike(last: Visit, track: Track) -> Bool {
+  (last.end, track.ending) is (:seen, :exited)
+    | (:still_there, :still_watched)
+    | (:lost_in_gap, :lost_in_gap)
+}
+
 pub fn of_track(track: Track, state_by_shape: [Size]) -> List<Visit> {
   require track.steps.size > 0
 
@@ -37,6 +59,14 @@ pub fn of_track(track: Track, state_by_shape: [Size]) -> List<Visit> {
       == ((at > 0 or track.was_start_seen) and (at < result.size - 1 or track.ending is :exited))
   }
 
+  // A visit begins at each step whose state differs from the one before, and nowhere else.
+  claim result.map(visit => visit.entry()) == entries(track.steps, state_by_shape)
+  claim every at, visit in result {
+    visit.worker == track.worker
+      and visit.was_start_seen == (at > 0 or track.was_start_seen)
+      and if at < result.size - 1 { visit.end is :seen } else { ends_alike(visit, track) }
+  }
+
   first = track.steps[0]
   var visits = List<Visit>()
   var current = Visit {
@@ -53,7 +83,10 @@ pub fn of_track(track: Track, state_by_shape: [Size]) -> List<Visit> {
     rewrites: first.rewrites,
   }
 
-  for step in track.steps[1..] {
+  for done, step in track.steps[1..] {
+    invariant visits.map(visit => visit.entry()) + [current.entry()]
+      == entries(track.steps[..done + 1], state_by_shape)
+    invariant current.worker == track.worker and ends_alike(current, track)
     invariant current.was_start_seen == (visits.size > 0 or track.was_start_seen)
     invariant (current.end is :seen) == (track.ending is :exited)
 
