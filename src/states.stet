@@ -33,6 +33,9 @@ pub fn Catalog.of(shapes: [Shape], pins: [Template], fixed: Set<Text>) -> Catalo
   claim result.by_shape.size == shapes.size
   claim every position in result.by_shape { position < result.states.size }
 
+  // Each pin has a state of its own.
+  claim every at, pin in pins { result.states.has(State { template: pin, pin: at }) }
+
   // A pin's titles are in that pin's state, and no other titles are.
   claim every at, shape in shapes { result.states.key_at(result.by_shape[at]).pin == shape.pin }
 

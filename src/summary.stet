@@ -1,4 +1,6 @@
 // All that a report may say. Reports are made from this alone, and its only text is the templates.
+part summary_rules, summary_proofs
+
 import ./history { History, Track, Worker }
 import ./states { Catalog, State }
 import ./transitions { Transition }
@@ -30,36 +32,10 @@ pub data Row {
 // The longest of a worker's `count` long visits to a state. One that's still going on is apart.
 pub data LongStay { visit: Visit, count: Int }
 
-// Whether the row has these visits' time, and points out just the workers whose visits were long.
-pub spec fn Row.sums_up(self, state_visits: [Visit]) -> Bool {
-  is_total(@total_time, state_visits)
-    and @incomplete_count == state_visits.count(visit => not visit.is_complete())
-    and (every stay in @long_stays { state_visits.has(stay.visit) and @is_long(stay.visit) })
-    and every visit in state_visits {
-      if @is_long(visit) { points_out(@long_stays, visit) }
-    }
-}
-
-pub spec fn Row.is_long(self, visit: Visit) -> Bool {
-  @limit is some(limit) and visit.length() > limit.length
-}
-
-pub spec fn points_out(stays: [LongStay], visit: Visit) -> Bool {
-  any stay in stays {
-    stay.visit.worker == visit.worker
-      and (stay.visit.end is :still_there) == (visit.end is :still_there)
-      and stay.visit.length() >= visit.length()
-  }
-}
-
-// A Duration stops at about 36,000 years.
-spec fn is_total(total: Duration, state_visits: [Visit]) -> Bool {
-  if every visit in state_visits { visit.length() >= 0s } {
-    total.micros() == min(state_visits.sum(visit => visit.length().micros()), 1 << 60)
-  }
-}
-
 pub fn Summary.of(history: History, min_workers: Int) -> Summary {
+  spec known =
+    Catalog.of(history.shapes.keys(), history.pins, vocabulary.fixed_words(history, min_workers))
+
   // A state shows a pin as it was written, or else no word that could be a variable part.
   claim every row in result.rows {
     if row.state.pin is some(pin) {
@@ -71,12 +47,22 @@ pub fn Summary.of(history: History, min_workers: Int) -> Summary {
     }
   }
 
+  claim every at, pin in history.pins { has_row(State { template: pin, pin: at }, result.rows) }
+  claim are_rows_of(result.rows, history, known)
+  claim are_transitions_of(result.transitions, result.rows, history, known)
+  claim every track in history.tracks { is_shown_if_stuck(track, result.rows, known) }
+
   fixed = vocabulary.fixed_words(history, min_workers)
   catalog = Catalog.of(history.shapes.keys(), history.pins, fixed)
   (visits_by_state, moves) = follow_tracks(history, catalog)
-  waits_by_state = visits_by_state.map(visits => Waits.of(visits))
-  limits = waits.limits(waits_by_state, history.interval)
   order = transitions.reading_order(moves, visits_by_state.map(visits => Int(visits.size)))
+  rows = rows_in_order(order, visits_by_state, history, catalog)
+  moves_by_row = renumbered(moves, order)
+  proof renumbering_is_exact(moves, moves_by_row, order, rows, history, catalog)
+  prove every track in history.tracks { is_shown_if_stuck(track, rows, catalog) } by {
+    stuck_is_shown(track, rows, history, catalog)
+  }
+
   Summary {
     length: history.latest,
     interval: history.interval,
@@ -84,52 +70,57 @@ pub fn Summary.of(history: History, min_workers: Int) -> Summary {
     gap_count: history.gap_count,
     worker_count: Set.of(history.tracks.map(track => track.worker)).size,
     min_workers,
-    rows: order.map(
-      at => Row.of(catalog.states.key_at(at), visits_by_state[at], waits_by_state[at], limits[at])
-    ),
-    transitions: renumbered(moves, order),
+    rows,
+    transitions: moves_by_row,
   }
 }
 
-spec fn visits_to(state: Int, tracks: [Track], catalog: Catalog) -> [Visit] {
-  tracks.flat_map(track => visits_in(track, catalog).filter(visit => visit.state == state))
-}
+fn rows_in_order(
+  order: [Size],
+  visits_by_state: [List<Visit>],
+  history: History,
+  catalog: Catalog,
+) -> List<Row> {
+  proved require order.all_distinct(state => state)
+  proved require every state: Size { order.has(state) == (state < catalog.states.size) }
+  proved require are_by_state(visits_by_state, history.tracks, catalog)
+  claim follows_order(result, order, catalog)
+  claim are_rows_of(result, history, catalog)
 
-spec fn times_seen(from: Size?, to: Size?, tracks: [Track], catalog: Catalog) -> Int {
-  tracks.sum(track => transitions.times_seen(visits_in(track, catalog), from, to))
-}
+  waits_by_state = visits_by_state.map(visits => Waits.of(visits))
+  limits = waits.limits(waits_by_state, history.interval)
+  rows = order.map(
+    at => Row.of(catalog.states.key_at(at), visits_by_state[at], waits_by_state[at], limits[at])
+  )
+  spec waits_by_row = rows.map(row => row.waits)
+  prove every each in waits_by_row { waits_by_state.has(each) }
+  prove every state in 0..waits_by_state.size {
+    waits_by_row.has(waits_by_state[state]) and has_row(catalog.states.key_at(state), rows)
+  } by {
+    prove order.has(state)
+    if order.find(state) is some(at) {
+      prove waits_by_row[at] == waits_by_state[state]
+        and rows[at].state == catalog.states.key_at(state)
+    }
+  }
 
-spec fn visits_in(track: Track, catalog: Catalog) -> [Visit] {
-  known_visits(track, catalog) else []
-}
-
-fn known_visits(track: Track, catalog: Catalog) -> List<Visit>? {
-  visits.of_track(track, catalog.by_shape)
+  rows
 }
 
 // Returns each state's visits, and the transitions between them.
 fn follow_tracks(history: History, catalog: Catalog) -> (List<List<Visit>>, List<Transition>) {
-  claim result.0.size == catalog.states.size
-  claim every state, state_visits in result.0 {
-    state_visits == visits_to(state, history.tracks, catalog)
-  }
-
-  claim every move in result.1 {
-    move.count > 0 and move.count == times_seen(move.from, move.to, history.tracks, catalog)
-  }
-
-  claim every from: Size?, to: Size? {
-    times_seen(from, to, history.tracks, catalog) == 0
-      or any move in result.1 { move.from == from and move.to == to }
-  }
-
-  claim result.1.all_distinct(move => (move.from, move.to))
+  claim are_by_state(result.0, history.tracks, catalog)
+  claim are_counted(result.1, history, catalog)
+  claim every track in history.tracks { has_last_visit(track, catalog) }
 
   var by_state = List.filled(catalog.states.size, List<Visit>())
   var counter = transitions.Counter.new()
   for done, track in history.tracks {
-    invariant every state, state_visits in by_state {
-      state_visits == visits_to(state, history.tracks[..done], catalog)
+    invariant every earlier in history.tracks[..done] { has_last_visit(earlier, catalog) }
+    invariant are_by_state(by_state, history.tracks[..done], catalog)
+    invariant every from: Size?, to: Size? {
+      counter.count(from, to) == 0
+        or ((from else -1) < catalog.states.size and (to else -1) < catalog.states.size)
     }
 
     invariant every from: Size?, to: Size? {
@@ -145,6 +136,8 @@ fn follow_tracks(history: History, catalog: Catalog) -> (List<List<Visit>>, List
             + track_visits[..at].filter(each => each.state == state)
       }
 
+      invariant every earlier in track_visits[..at] { earlier.state < catalog.states.size }
+
       by_state[visit.state].push(visit)
     }
   }
@@ -153,8 +146,21 @@ fn follow_tracks(history: History, catalog: Catalog) -> (List<List<Visit>>, List
 }
 
 fn renumbered(moves: [Transition], order: [Size]) -> List<Transition> {
+  proved require every move in moves {
+    (move.from is not some(from) or order.has(from)) and (move.to is not some(to) or order.has(to))
+  }
+
+  claim are_renumbered(result, moves, order)
+
   var row_by_state = List.filled(order.size, Size(0))
-  for row, state in order { row_by_state[state] = row }
+  for row, state in order {
+    invariant every earlier in order[..row] {
+      row_by_state.get(earlier) is some(at) and order.get(at) == earlier
+    }
+
+    row_by_state[state] = row
+  }
+
   moves.map(move => Transition {
     from: move.from.map(state => row_by_state[state]),
     to: move.to.map(state => row_by_state[state]),
@@ -164,7 +170,7 @@ fn renumbered(moves: [Transition], order: [Size]) -> List<Transition> {
 
 fn Row.of(state: State, state_visits: [Visit], state_waits: Waits?, limit: Limit?) -> Row {
   claim result.state == state and result.limit == limit and result.waits == state_waits
-  claim result.sums_up(state_visits)
+  claim if waits.are_waits_of(state_waits, state_visits) { result.sums_up(state_visits) }
 
   var workers = Set<Worker>(), total_time = 0s
   for done, visit in state_visits {

@@ -10,12 +10,12 @@ pub type Counter { counts: Map<(Size?, Size?), Int> }
 pub spec fn Counter.count(self, from: Size?, to: Size?) -> Int { @counts.get((from, to)) else 0 }
 
 // How often one track's visits show this transition. An unseen start or end shows none.
-pub spec fn times_seen(track: [Visit], from: Size?, to: Size?) -> Int {
+pub spec fn times_seen(track: [Visit], from: Int?, to: Int?) -> Int {
   exits = track.last() is some(last) and last.end is :seen and from == last.state and to is none
   arrivals(track, track.size, from, to) + if exits { 1 } else { 0 }
 }
 
-spec fn arrivals(track: [Visit], end: Int, from: Size?, to: Size?) -> Int {
+spec fn arrivals(track: [Visit], end: Int, from: Int?, to: Int?) -> Int {
   range_list(0, end).count(
     at => track.get(at) is some(visit)
       and visit.was_start_seen

@@ -41,6 +41,16 @@ spec fn ends_alike(last: Visit, track: Track) -> Bool {
     | (:lost_in_gap, :lost_in_gap)
 }
 
+// Whether this visit has the track's last step in it, and ends as the track does.
+pub spec fn Visit.is_last_of(self, track: Track, state_by_shape: [Size]) -> Bool {
+  track.steps.last() is some(step)
+    and @worker == track.worker
+    and @state == state_by_shape.get(step.shape)
+    and @since <= step.since
+    and @until == track.until
+    and ends_alike(self, track)
+}
+
 pub fn of_track(track: Track, state_by_shape: [Size]) -> List<Visit> {
   require track.steps.size > 0
 
@@ -67,6 +77,11 @@ pub fn of_track(track: Track, state_by_shape: [Size]) -> List<Visit> {
       and if at < result.size - 1 { visit.end is :seen } else { ends_alike(visit, track) }
   }
 
+  claim if track.is_in_order() {
+    result[result.size - 1].is_last_of(track, state_by_shape)
+      and every visit in result { visit.length() >= 0s }
+  }
+
   first = track.steps[0]
   var visits = List<Visit>()
   var current = Visit {
@@ -86,6 +101,11 @@ pub fn of_track(track: Track, state_by_shape: [Size]) -> List<Visit> {
   for done, step in track.steps[1..] {
     invariant visits.map(visit => visit.entry()) + [current.entry()]
       == entries(track.steps[..done + 1], state_by_shape)
+    invariant current.state == state_by_shape.get(track.steps[done].shape)
+    invariant if track.is_in_order() {
+      current.since <= track.steps[done].since and every visit in visits { visit.length() >= 0s }
+    }
+
     invariant current.worker == track.worker and ends_alike(current, track)
     invariant current.was_start_seen == (visits.size > 0 or track.was_start_seen)
     invariant (current.end is :seen) == (track.ending is :exited)

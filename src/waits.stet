@@ -10,19 +10,13 @@ pub data Waits { count: Size, median: Duration, p90: Duration, longest: Duration
 
 // Returns none if no visit is complete.
 pub fn Waits.of(visits: [Visit]) -> Waits? {
+  claim are_waits_of(result, visits)
+
   // Incomplete visits have no part in it.
-  claim (result?.count else 0) == visits.count(visit => visit.is_complete())
   claim if result is some(waits) {
     every length in [waits.median, waits.p90, waits.longest] {
       visits.any(visit => visit.is_complete() and visit.length() == length)
     }
-  }
-
-  // Each stands at its place among the complete visits, counted from the shortest and rounded down.
-  claim if result is some(waits) {
-    has_place(waits.median, (waits.count - 1) / 2, visits)
-      and has_place(waits.p90, (waits.count - 1) * 9 / 10, visits)
-      and has_place(waits.longest, waits.count - 1, visits)
   }
 
   // One visit that was stuck for ages can't become the measure of what's usual.
@@ -50,6 +44,16 @@ pub fn Waits.of(visits: [Visit]) -> Waits? {
     p90: lengths[last * 9 / 10],
     longest: lengths[last],
   }
+}
+
+// Each stands at its place among the complete visits, counted from the shortest and rounded down.
+pub spec fn are_waits_of(waits: Waits?, visits: [Visit]) -> Bool {
+  count = visits.count(visit => visit.is_complete())
+  known = waits else return count == 0
+  known.count == count
+    and has_place(known.median, (count - 1) / 2, visits)
+    and has_place(known.p90, (count - 1) * 9 / 10, visits)
+    and has_place(known.longest, count - 1, visits)
 }
 
 spec fn has_place(length: Duration, place: Int, visits: [Visit]) -> Bool {

@@ -1,0 +1,108 @@
+// What the claims on Summary.of mean. The program runs none of this.
+part of summary
+
+spec fn has_row(state: State, rows: [Row]) -> Bool {
+  any row in rows { row.state == state }
+}
+
+// Each state has one row, with the time, the waits, the limit and the long stays of its own visits.
+spec fn are_rows_of(rows: [Row], history: History, catalog: Catalog) -> Bool {
+  rows.all_distinct(row => row.state)
+    and (every state in catalog.states { has_row(state, rows) })
+    and every row in rows {
+      catalog.states.position(row.state) is some(state)
+        and row.sums_up(visits_to(state, history.tracks, catalog))
+        and waits.is_limit(row.limit, row.waits, rows.map(each => each.waits), history.interval)
+    }
+}
+
+// Whether the row has these visits' time, and points out just the workers whose visits were long.
+spec fn Row.sums_up(self, state_visits: [Visit]) -> Bool {
+  is_total(@total_time, state_visits)
+    and waits.are_waits_of(@waits, state_visits)
+    and @incomplete_count == state_visits.count(visit => not visit.is_complete())
+    and (every stay in @long_stays { state_visits.has(stay.visit) and @is_long(stay.visit) })
+    and every visit in state_visits {
+      if @is_long(visit) { points_out(@long_stays, visit) }
+    }
+}
+
+spec fn Row.is_long(self, visit: Visit) -> Bool {
+  @limit is some(limit) and visit.length() > limit.length
+}
+
+spec fn points_out(stays: [LongStay], visit: Visit) -> Bool {
+  any stay in stays {
+    stay.visit.worker == visit.worker
+      and (stay.visit.end is :still_there) == (visit.end is :still_there)
+      and stay.visit.length() >= visit.length()
+  }
+}
+
+// A Duration stops at about 36,000 years.
+spec fn is_total(total: Duration, state_visits: [Visit]) -> Bool {
+  if every visit in state_visits { visit.length() >= 0s } {
+    total.micros() == min(state_visits.sum(visit => visit.length().micros()), 1 << 60)
+  }
+}
+
+// No transition is made up, miscounted or left out.
+spec fn are_transitions_of(
+  moves: [Transition],
+  rows: [Row],
+  history: History,
+  catalog: Catalog,
+) -> Bool {
+  moves.all_distinct(move => (move.from, move.to))
+    and (every move in moves {
+      move.count > 0
+        and move.count == times_seen(
+          state_in(move.from, rows, catalog),
+          state_in(move.to, rows, catalog),
+          history.tracks,
+          catalog,
+        )
+    })
+    and every from: Size?, to: Size? {
+      times_seen(from, to, history.tracks, catalog) == 0 or any move in moves {
+        state_in(move.from, rows, catalog) == from and state_in(move.to, rows, catalog) == to
+      }
+    }
+}
+
+// A worker that has kept its title for longer than its state's limit is pointed out as still there,
+// whether or not it was seen to take that title on.
+spec fn is_shown_if_stuck(track: Track, rows: [Row], catalog: Catalog) -> Bool {
+  step = track.steps.last() else return true
+  track.ending is not :still_watched or every row in rows {
+    if catalog.states.position(row.state) == catalog.by_shape.get(step.shape)
+        and row.limit is some(limit)
+        and track.until - step.since > limit.length {
+      any stay in row.long_stays {
+        stay.visit.worker == track.worker and stay.visit.end is :still_there
+      }
+    }
+  }
+}
+
+spec fn state_in(row: Size?, rows: [Row], catalog: Catalog) -> Int? {
+  at = row else return none
+  if rows.get(at) is some(found) { catalog.states.position(found.state) else -1 } else { -1 }
+}
+
+spec fn visits_to(state: Int, tracks: [Track], catalog: Catalog) -> [Visit] {
+  tracks.flat_map(track => visits_in(track, catalog).filter(visit => visit.state == state))
+}
+
+spec fn times_seen(from: Int?, to: Int?, tracks: [Track], catalog: Catalog) -> Int {
+  tracks.sum(track => transitions.times_seen(visits_in(track, catalog), from, to))
+}
+
+spec fn visits_in(track: Track, catalog: Catalog) -> [Visit] {
+  known_visits(track, catalog) else []
+}
+
+// To a proof this is none if the call doesn't return, which lets a sum or a list use it.
+fn known_visits(track: Track, catalog: Catalog) -> List<Visit>? {
+  visits.of_track(track, catalog.by_shape)
+}
