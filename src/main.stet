@@ -14,6 +14,20 @@ import ./summary { Summary }
 import ./templates { Template }
 import ./text_report
 
+// Nothing is saved or printed but the reports, and each is made from a summary of the history.
+claim before io.save(_, contents, _) {
+  last html_report.of returned page and contents == page.text()
+}
+
+claim before io.write_stdout(contents) { last text_report.of returned text and contents == text }
+claim before html_report.of(shown, _) { last Summary.of returned found and identical(shown, found) }
+claim before text_report.of(shown, _) { last Summary.of returned found and identical(shown, found) }
+claim never uses files except [processes.sample, check_can_save, io.save]
+claim never uses Stdout except [io.write_stdout, cli.read, cli.report]
+
+// No word is learned from just one worker.
+claim before Summary.of(_, min_workers) { min_workers >= 2 }
+
 // Watches workers' process titles, and reports their states, transitions and waiting times.
 // Ctrl-C ends the watch with a report, and SIGUSR1 asks for one meanwhile.
 data Options {
@@ -128,6 +142,7 @@ fn check_can_save(path: Path) {
 fn main() -> u8 {
   // Workers are only read, and never signaled.
   claim never uses ProcessControl
+  claim never uses programs
 
   options = cli.read<Options>("titles") catch e { return cli.report(e) }
   var pinned = List<Template>()

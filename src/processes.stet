@@ -19,9 +19,13 @@ pub BadStat is Shown {
 // Returns the title of each worker that's running. A process that was once selected stays a worker,
 // even if it takes a title with another prefix, or outlives its parent.
 pub fn sample(selection: Selection, history: History) -> List<Sighting> {
-  // No worker is seen twice, and nothing is done to one but reading its files.
+  // No worker is seen twice.
   claim if succeeds { result.all_distinct(sighting => sighting.worker) }
+
+  // Only these two files are read. Others, such as a worker's open pipes, could disturb it.
   claim never uses files except [files.read]
+  claim never uses files except [read_file, io.list_names]
+  claim before read_file(_, name) { name == "stat" or name == "cmdline" }
 
   own_pid = Process.pid()
   var sightings = List<Sighting>()
