@@ -36,6 +36,18 @@ pub fn watched(scripts: [Str], pin_texts: [Str] = []) -> History {
   history
 }
 
+pub type Pinned = idle | busy | locked
+pub type Seconds = Int where 1 <= it <= 12
+pub type Stays = List<(Pinned, Seconds)> where it.size <= 8
+
+// One worker keeps to a beat, which sets the limits. Another makes these stays, and a third is
+// stuck.
+pub fn with_stays(stays: Stays) -> History {
+  script = stays.map(((state, seconds)) => "{state.name}/".repeat(seconds)).join("") + "-"
+  scripts: List<Str> = ["idle/busy/".repeat(10) + "idle", script, "locked/".repeat(99) + "locked"]
+  watched(scripts, Pinned.all.map(state => state.name))
+}
+
 pub const regulars: List<Text> = ["Amina", "Joseph", "Grace", "Baraka", "Wanjiku", "Otieno"]
 
 // Eight workers make 15 rounds each, out of step, and every title begins with `advice: `. In each

@@ -1,4 +1,4 @@
-import ./helpers { watched }
+import ./helpers { Stays, watched, with_stays }
 
 fn page(scripts: [Str], pins: [Str] = []) -> Text {
   of(Summary.of(watched(scripts, pins), 3), Moment.epoch()).into_text()
@@ -28,4 +28,15 @@ test "a long template is cut in its box, and whole in the table" {
   pin = "é".repeat(200)
   html = page([pin], [pin])
   expect html.contains("S1 {"é".repeat(69)}…<") and html.contains(pin)
+}
+
+test "every line of both tables is saved, with its cells in order" (stays: Stays) {
+  summary = Summary.of(with_stays(stays), 3)
+  saved = of(summary, Moment.epoch()).text().lines().map(line => {
+    line.split_text("</td>").map(cell => copy cell.cut_last('>').1 else "")
+  })
+
+  for cells in wording.states(summary).rows + wording.long_stays(summary).rows {
+    expect saved.has(cells + [""])
+  }
 }

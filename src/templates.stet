@@ -122,10 +122,15 @@ pub fn words_in(parts: [Part]) -> List<Text> {
 
 // Writes each variable as `*`. The spacing is the same for every title, so it reveals nothing.
 pub fn Template.text(self) -> Text {
+  // Apart from spaces, it has the template's parts and nothing else.
+  claim @parts.is_empty() or unspaced(result) == @parts.flat_map(part => unspaced(spelling(part)))
+
   if @parts.is_empty() { return "(empty title)" }
 
   var text = "", wants_space = false
-  for part in @parts {
+  for done, part in @parts {
+    invariant unspaced(text) == @parts[..done].flat_map(each => unspaced(spelling(each)))
+
     is_attached = part is :mark(mark) and marks_with_no_space_before.has(mark)
     if wants_space and not is_attached { text.add(" ") }
     match part {
@@ -138,4 +143,14 @@ pub fn Template.text(self) -> Text {
   }
 
   text
+}
+
+spec fn unspaced(text: [u8]) -> [u8] { text.filter(byte => byte != ' ') }
+
+spec fn spelling(part: Part) -> [u8] {
+  match part {
+    :word(word) => word.bytes
+    :mark(mark) => "{Char(mark)}".bytes
+    :variable => ['*']
+  }
 }

@@ -1,4 +1,4 @@
-import ./helpers { new_history, sighting, watched }
+import ./helpers { Stays, new_history, sighting, watched, with_stays }
 
 test "a report has the states, the transitions and the long stays" {
   usual = "w: idle/w: call 7 Amina/w: call 7 Amina/".repeat(8) + "w: idle"
@@ -43,4 +43,24 @@ test "a report says what it couldn't find out" {
   expect report.contains("It takes 3 workers to learn a word")
   expect report.contains("TRANSITIONS\nNone were seen.")
   expect report.ends_with("Too early to say: no state has had 5 complete visits.\n")
+}
+
+test "a long stay that a gap cut is still pointed out, and not as whole" {
+  var history = new_history(["idle", "busy", "locked"])
+  for second in 0..=20 {
+    title = if second % 2 == 0 { "idle" } else { "busy" }
+    history.add_sample(second * 1s, [sighting(1, title), sighting(2, "locked")])
+  }
+
+  history.add_sample(1m, [sighting(1, "idle"), sighting(2, "idle")])
+  expect of(Summary.of(history, 3), Moment.epoch())
+    .contains("\n  2  S3     at least 20.0s  ~6.0s      1  unseen  unseen              0\n")
+}
+
+test "every line of both tables is printed, with its cells in order" (stays: Stays) {
+  summary = Summary.of(with_stays(stays), 3)
+  printed = of(summary, Moment.epoch()).lines().map(line => line.words().list().join(" "))
+  for cells in wording.states(summary).rows + wording.long_stays(summary).rows {
+    expect printed.has(cells.join(" ").words().list().join(" "))
+  }
 }

@@ -7,6 +7,12 @@ import ./waits
 // A table with no rows isn't shown, but its notes are.
 pub data Table { columns: List<(Text, Align)>, rows: List<List<Text>>, notes: List<Text> }
 
+// Whether a line of the table has this text under this heading.
+spec fn Table.shows(self, line: [Text], heading: Str, text: Str) -> Bool {
+  line.size == @columns.size
+    and any at, column in @columns { column.0 == heading and line[at] == text }
+}
+
 pub fn state_name(row: Int) -> Text { "S{row + 1}" }
 
 // This rounds down, so that "at least" stays true.
@@ -41,6 +47,22 @@ pub fn overview(summary: Summary, started: Moment) -> List<Text> {
 }
 
 pub fn states(summary: Summary) -> Table {
+  // Each state has a line, with its own template, time and waits.
+  claim result.rows.size == summary.rows.size
+  claim every at, row in summary.rows {
+    line = result.rows[at]
+    result.shows(line, "", state_name(at))
+      and result.shows(line, "template", label(row))
+      and result.shows(line, "time", duration(row.total_time))
+      and result.shows(line, "incomplete", "{row.incomplete_count}")
+      and if row.waits is some(known) {
+        result.shows(line, "complete", "{known.count}")
+          and result.shows(line, "median", duration(known.median))
+          and result.shows(line, "p90", duration(known.p90))
+          and result.shows(line, "longest", duration(known.longest))
+      }
+  }
+
   var all_time = 0s
   for row in summary.rows { all_time += row.total_time }
 
@@ -88,9 +110,26 @@ pub fn label(row: Row) -> Text {
 
 // Those that are still going on come first, and then the longest.
 pub fn long_stays(summary: Summary) -> Table {
+  // Each long stay has a line, and there are no others.
+  claim result.rows.size == summary.rows.sum(row => row.long_stays.size)
+  claim every at, row in summary.rows {
+    every stay in row.long_stays {
+      any line in result.rows {
+        line.size == result.columns.size and tells_of(line, at, stay.visit)
+      }
+    }
+  }
+
   var stays = List<(Int, LongStay)>()
   for at, row in summary.rows {
-    for stay in row.long_stays { stays.push((at, stay)) }
+    invariant has_stays_of(stays, summary.rows[..at])
+
+    for done, stay in row.long_stays {
+      invariant has_stays_of(stays, summary.rows[..at])
+      invariant every earlier in row.long_stays[..done] { stays.has((at, earlier)) }
+
+      stays.push((at, stay))
+    }
   }
 
   stays.sort_by(((_, stay)) => (stay.visit.end is not :still_there, -stay.visit.length()))
@@ -110,7 +149,24 @@ pub fn long_stays(summary: Summary) -> Table {
   }
 }
 
+spec fn has_stays_of(stays: [(Int, LongStay)], rows: [Row]) -> Bool {
+  every at, row in rows {
+    every stay in row.long_stays { stays.has((at, stay)) }
+  }
+}
+
+// The line names the worker and its state, and doesn't pass an incomplete visit off as whole.
+spec fn tells_of(line: [Text], row: Int, visit: Visit) -> Bool {
+  line.size == 8
+    and line[0] == "{visit.worker.pid}"
+    and line[1] == state_name(row)
+    and line[2] == "{if visit.is_complete() { "" } else { "at least " }}{duration(visit.length())}"
+    and (line[6] == "STILL THERE") == (visit.end is :still_there)
+}
+
 fn long_stay_cells(at: Int, row: Row, stay: LongStay) -> List<Text> {
+  claim tells_of(result, at, stay.visit)
+
   limit = row.limit else panic("a stay is only long by a limit")
   visit = stay.visit
   [
