@@ -9,10 +9,14 @@ import ./templates
 import ./text_report
 import ./visits { Visit }
 
+fn reports_of(found: Summary) -> Text {
+  text_report.of(found, Moment.epoch()) + html_report.of(found, Moment.epoch()).text()
+}
+
 // Returns the templates, sorted and without their `advice: `. No regular may be in either report.
 fn templates_in(history: History) -> List<Text> {
   found = Summary.of(history, 3)
-  reports = text_report.of(found, Moment.epoch()) + html_report.of(found, Moment.epoch()).text()
+  reports = reports_of(found)
   for caller in regulars {
     expect not reports.lower_ascii().contains(caller.lower_ascii())
   }
@@ -34,6 +38,30 @@ test "a quoted name is one variable, even if every call is from that caller" {
 test "a quote that's never closed runs to the end of the title" {
   expect templates_in(advice_line(call_with(`talking to "mary wanjiku oti`)))
     == ["idle", "ringing call=*", "saving call=*", "talking to *"]
+}
+
+// The same step of a call on two days, which differ in nothing but the variable parts.
+table Twin | monday: Str                         | friday: Str {
+  idle     | "idle"                              | "idle"
+  counting | "resting (N served)"                | "resting (1,N served)"
+  dialing  | "from +254N"                        | "from fN@farm.example"
+  talking  | "talking to NAME call=N"            | "talking to NAME call=7N"
+  quoting  | `asked "when, N" twice`             | `asked "is N too (late) to sow" twice`
+  noting   | "note for name"                     | "note for name"
+  greeting | "idle/name greeting/name listening" | "idle/name greeting/name listening"
+}
+
+type Twins = List<Twin> where 1 <= it.size <= 6
+
+test "both reports are the same to the byte, whoever called and whatever was said" (
+  round: Twins,
+  seed: u64,
+) {
+  strangers: List<Text> = ["Zawadi", "Li", "Odhiambo", "Emile", "Faith", "Abdi"]
+  pin_texts: List<Text> = ["advice: note for *"]
+  monday = advice_line(round.map(twin => twin.monday).join("/"), regulars, pin_texts, seed)
+  friday = advice_line(round.map(twin => twin.friday).join("/"), strangers, pin_texts, seed)
+  expect reports_of(Summary.of(monday, 3)) == reports_of(Summary.of(friday, 3))
 }
 
 // Returns each state's times, and the count of each transition, by their templates.

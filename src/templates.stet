@@ -84,8 +84,22 @@ pub fn Template.of(parts: [Part], is_fixed: fn(Str) -> Bool) -> Template {
 
   claim every part in result.parts { part is :variable or parts.has(part) }
 
+  // It depends on where the other words stood, and not on what they were.
+  claim result.parts == joined(parts.map(part => if part is :word(word) and not is_fixed(word) {
+    Part.variable
+  } else {
+    part
+  }))
+
   var kept = List<Part>()
-  for part in parts {
+  for done, part in parts {
+    invariant kept
+      == joined(parts[..done].map(each => if each is :word(word) and not is_fixed(word) {
+        Part.variable
+      } else {
+        each
+      }))
+
     if part is :mark(_) or (part is :word(word) and is_fixed(word)) {
       kept.push(part)
     } else if variable_to_join(kept) is some(at) {
@@ -96,6 +110,20 @@ pub fn Template.of(parts: [Part], is_fixed: fn(Str) -> Bool) -> Template {
   }
 
   Template { parts: kept }
+}
+
+// Leaves out each variable that has only colons and commas between it and an earlier one, with
+// those.
+pub spec fn joined(parts: [Part]) -> [Part] {
+  last = parts.last() else return []
+  earlier = joined(parts[..parts.size - 1])
+  if last is :variable
+      and earlier.find_last_where(part => part is not :mark(':' | ',')) is some(at)
+      and earlier[at] is :variable {
+    earlier[..at + 1]
+  } else {
+    earlier + [last]
+  }
 }
 
 fn variable_to_join(parts: [Part]) -> Int? {
