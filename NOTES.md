@@ -41,8 +41,9 @@
 - In the rule for phrases, a phrase may have any marks inside it, but only brackets at its ends. Its
   marks stay in the template. A `*` counts as a phrase, and as two if it stood for two different ones,
   or for a number or a capitalized name.
-- A word that always follows one hidden word is taken for a surname. So `farmdb` is hidden if just one
-  of the callers before it was shown by too few workers.
+- A word that always follows one hidden word is taken for a surname, even past a comma or an opening
+  bracket, as in `grace (kisumu)`. So `farmdb` is hidden if just one of the callers before it was
+  shown by too few workers.
 - A word that touches a `"` is hidden with the quote, and a backslash doesn't escape one. Pins are
   fitted to the title as it is, quoted words and all.
 - A pin's own words are always shown, even if they're numbers or names, since the operator wrote them.

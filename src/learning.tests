@@ -183,7 +183,7 @@ table Wording | round: Str {
   elsewhere   | "idle/NAME ringing/NAME talking/note left by NAME"
 }
 
-test "callers who go through the same two states are in no template, whatever is pinned" (
+test "callers who go through the same two states are in no report, whatever is pinned" (
   wording: Wording,
   first: Caller,
   second: Caller,
@@ -194,21 +194,28 @@ test "callers who go through the same two states are in no template, whatever is
   drawn = Set.of([first, second] + others)
   if drawn.size < 2 { return }
 
-  // The vote hides `yusuf` and `state` here, and the shortest phrases are then within that `*`.
-  if wording is :fields and drawn == Set.of([Caller.plain, :longer]) { return }
-
   callers = drawn.map(caller => copy caller.text)
   pin_texts: List<Text> = if has_pin { ["advice: idle", "advice: * ringing"] } else { [] }
-  shown = templates_in(advice_line(wording.round, callers, pin_texts, seed)).join(" ")
+  found = Summary.of(advice_line(wording.round, callers, pin_texts, seed), 3)
+  shown = found.rows.map(row => row.state.template.text()).join(" ")
   if not (shown.contains("ringing") and shown.contains("talking")) {
     // With these two callers, the vote may leave the rule no endings that have fixed words.
     expect wording is :numbered and drawn.has(:plain) and drawn.has(:longer)
-    return
   }
 
-  for part in templates.split(callers.join(" ")) {
-    if part is :word(name) { expect not shown.contains(name) }
+  // This is the open question in NOTES.md. The vote hides `yusuf` and `state`, and the shortest
+  // phrases are then within that `*`.
+  may_show_amina = wording is :fields and drawn == Set.of([Caller.plain, :longer]) and not has_pin
+  reports = reports_of(found).lower_ascii()
+  for name in templates.words_in(templates.split(callers.join(" ").lower_ascii())) {
+    expect not reports.contains(name) or (name == "amina" and may_show_amina)
   }
+}
+
+test "a caller's town stays hidden where the vote has hidden the state words too" {
+  callers: List<Caller> = [:number, :surnamed, :long, :with_town, :plain, :longer, :capital]
+  history = advice_line(Wording.numbered.round, callers.map(caller => copy caller.text), seed: 2)
+  expect templates_in(history) == ["*", "* (*) *=*", "*=*"]
 }
 
 test "states that look like callers are merged until they're pinned" {

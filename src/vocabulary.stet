@@ -68,6 +68,7 @@ data Place {
   shapes: List<Size>,
   moves: List<Move>,            // those from one of these shapes to another
   follows_variable_word: Bool,  // whether the variables just before it stand for any words
+  variable_before: Size?,       // the depth of the one that it follows, past a comma or a bracket
 }
 
 // What a word is at one place. With no other word to compare it with, a lone word gets no votes.
@@ -81,6 +82,7 @@ fn count_votes(seen: Evidence, fixed: Set<Text>, min_workers: Int) -> Map<Text, 
       shapes: List.filled_by(seen.parts.size, at => Size(at)),
       moves: seen.moves,
       follows_variable_word: false,
+      variable_before: none,
     },
   ]
   while waiting.pop() is some(place) {
@@ -110,7 +112,20 @@ fn Place.next_places(self, seen: Evidence, is_fixed: fn(Str) -> Bool) -> List<Pl
   for shape in @shapes {
     part = seen.parts[shape].get(@depth) else continue
     key = masked(part, is_fixed)
-    empty = Place { depth: @depth + 1, shapes: [], moves: [], follows_variable_word: false }
+    variable_before: Size? = match key {
+      :variable => @depth
+      :mark(',' | '(' | '[' | '{' | '<') => @variable_before
+      else => none
+    }
+
+    empty = Place {
+      depth: @depth + 1,
+      shapes: [],
+      moves: [],
+      follows_variable_word: false,
+      variable_before,
+    }
+
     edit next = places.get_or_insert(key, empty)
     next.shapes.push(shape)
     if key is :variable and (part is :word(_) or @follows_variable_word) {
@@ -215,13 +230,13 @@ fn Traffic.joins_in_switching(self) -> Bool {
   switches > 0 and switches * 4 >= @entries
 }
 
-// Whether the only word here always follows the same variable word, as a surname does.
+// Whether the only word here always follows the same variable word, as a surname does, or the
+// town in `grace (kisumu)`.
 fn Place.continues_a_value(self, seen: Evidence) -> Bool {
-  if not @follows_variable_word { return false }
-
+  depth = @variable_before else return false
   var before = Set<Part>()
   for shape in @shapes {
-    if @choice(seen, shape) is not none { before.add(seen.parts[shape][@depth - 1]) }
+    if @choice(seen, shape) is not none { before.add(seen.parts[shape][depth]) }
   }
 
   before.size == 1 and not before.has(:variable)

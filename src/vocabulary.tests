@@ -55,6 +55,12 @@ test "the only surname goes with its first name" {
   expect learned("w: idle/w: to NAME today", ["amina", "joseph"]) == "idle to today w"
 }
 
+test "so does a word after a comma or in brackets" {
+  caller = each("kamau, peter", "grace (kisumu east)", "grace [kisumu]")
+  expect learned("w: idle/w: to NAME", [caller, "joseph", "amina"]) == "idle to w"
+  expect learned("w: idle/w: to NAME (held)", ["joseph", "amina"]) == "held idle to w"
+}
+
 test "a surname isn't taken for one of the state words that share its place" {
   expect learned("idle/call N NAME ringing/call N NAME talking", ["amina yusuf", "joseph"])
     == "call idle ringing talking"
