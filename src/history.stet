@@ -110,6 +110,9 @@ pub fn History.new(take pins: List<Template>, interval: Duration) -> History {
 
 pub fn History.is_watching(self, worker: Worker) -> Bool { @watched.has(worker) }
 
+// Returns each shape's template, pinned or not.
+pub fn History.templates(self) -> List<Template> { @shapes.map(shape => shape.template) }
+
 pub spec fn History.is_private(self, word: Str) -> Bool {
   @names.has(word) or @behind_stars.has(word)
 }

@@ -123,6 +123,15 @@ test "pinning states as they were learned changes no state, time or transition" 
   expect measures(advice_line(script, regulars, pin_texts, seed)) == measures(unpinned)
 }
 
+// This is an open question in NOTES.md.
+test "a pin takes every title that it fits, even those of another learned state" {
+  round = "idle/call N/call N (N)"
+  expect templates_in(advice_line(round)) == ["call *", "call * (*)", "idle"]
+  expect templates_in(advice_line(round, pin_texts: ["advice: call *"])) == ["call *", "idle"]
+  expect measures(advice_line(round, pin_texts: ["advice: call *", "advice: call * (*)"]))
+    == measures(advice_line(round))
+}
+
 test "a word behind a pin's star is hidden in the other states, and no other word is" {
   round = call_with(`talking to "mary saving otieno" call=N`)
   expect templates_in(advice_line(round)) == call_states

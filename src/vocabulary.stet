@@ -4,9 +4,9 @@
 // too, so it then looks at each place in the titles, and drops the words that behave like values.
 // Last, it drops the phrases that stand in for each other.
 import ./evidence { Evidence, Move }
-import ./history { History }
+import ./history { History, Track }
 import ./phrases
-import ./templates { Part }
+import ./templates { Part, Template }
 
 // More words than this at one place are taken for a list of values, and not for a server's states.
 const max_states_at_a_place = 12
@@ -16,32 +16,49 @@ const max_states_at_a_place = 12
 pub spec fn may_be_shown(word: Str, history: History, min_workers: Int) -> Bool {
   not templates.looks_like_data(word)
     and not history.is_private(word)
-    and evidence.is_common(word, history, min_workers)
+    and evidence.is_common(word, history.templates(), history.tracks, min_workers)
 }
 
 pub fn fixed_words(history: History, min_workers: Int) -> Set<Text> {
   claim every word in result { may_be_shown(word, history, min_workers) }
 
-  // The vote comes first, or the names in `ringing amina` and `talking amina` would pass for two
-  // endings. It isn't held again, as a hidden word counts in it against the words beside it.
-  shapes = history.shapes.map(shape => shape.template)
-  learned = phrases.still_fixed(shapes, voted_fixed(history, min_workers))
+  // Pins change nothing unless a learned word stood behind a star, and even then they only hide.
+  spec unpinned = learned_words(history.templates(), history.tracks, history.names, min_workers)
+  claim every word in result { unpinned.has(word) }
+  claim if not unpinned.has_any(history.behind_stars) { result == unpinned }
 
-  // Pins have no say until here, so one that hides no learned word changes nothing.
-  shown = learned.difference(history.behind_stars)
-  if shown.size == learned.size { shown } else { phrases.still_fixed(shapes, shown) }
+  shapes = history.templates()
+  learned = learned_words(shapes, history.tracks, history.names, min_workers)
+  if not learned.has_any(history.behind_stars) { return learned }
+  phrases.still_fixed(shapes, learned.difference(history.behind_stars))
+}
+
+// The vote comes first, or the names in `ringing amina` and `talking amina` would pass for two
+// endings. It isn't held again, as a hidden word counts in it against the words beside it.
+fn learned_words(
+  shapes: [Template],
+  tracks: [Track],
+  names: Set<Text>,
+  min_workers: Int,
+) -> Set<Text> {
+  phrases.still_fixed(shapes, voted_fixed(shapes, tracks, names, min_workers))
 }
 
 // Returns the common words that don't behave like values.
-fn voted_fixed(history: History, min_workers: Int) -> Set<Text> {
+fn voted_fixed(
+  shapes: [Template],
+  tracks: [Track],
+  names: Set<Text>,
+  min_workers: Int,
+) -> Set<Text> {
   claim every word in result {
-    not history.names.has(word)
-      and evidence.is_common(word, history, min_workers)
-      and not templates.looks_like_data(word)
+    not names.has(word)
+      and evidence.is_common(word, shapes, tracks, min_workers)
+      and any shape in shapes { shape.parts.has(:word(word)) }
   }
 
-  seen = Evidence.of(history)
-  var fixed = evidence.common_words(history, min_workers)
+  seen = Evidence.of(shapes, tracks)
+  var fixed = evidence.common_words(shapes, tracks, names, min_workers)
 
   // Dropping a word brings together titles that it kept apart, which may expose another.
   loop {
