@@ -126,6 +126,15 @@ pub spec fn joined(parts: [Part]) -> [Part] {
   }
 }
 
+// The parts of the template that a shape has when just these words are fixed.
+pub spec fn learned(shape: Template, fixed: Set<Text>) -> [Part] {
+  joined(shape.parts.map(part => if part is :word(word) and not fixed.has(word) {
+    Part.variable
+  } else {
+    part
+  }))
+}
+
 fn variable_to_join(parts: [Part]) -> Int? {
   at = try parts.find_last_where(part => not joins_variables(part))
   if parts[at] is :variable { at } else { none }
