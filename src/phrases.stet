@@ -4,12 +4,63 @@
 // Where two different phrases follow the same beginning, and each is seen before the same two
 // endings, both are variable. So is any other phrase between that beginning and one of those
 // endings. Beginnings and endings are compared as templates, and phrases are as short as can be.
+part phrases_proofs
+
 import ./cuts { CutTemplate, Ending, Number }
 import ./templates { Part, Template }
+
+// Whether no two phrases that differ at both ends still show a word, if they follow one beginning
+// and are each seen before the same two endings.
+pub spec fn hides_stand_ins(shapes: [Template], fixed: Set<Text>) -> Bool {
+  every found: StandIns {
+    not (found.are_variable()
+      and found.titles()
+        .all(title => shapes.any(shape => templates.learned(shape, fixed) == title)))
+  }
+}
+
+spec data StandIns {
+  beginning: List<Part>,
+  one: List<Part>,
+  other: List<Part>,
+  first_ending: List<Part>,
+  second_ending: List<Part>,
+}
+
+spec fn StandIns.titles(self) -> [[Part]] {
+  [
+    @beginning + @one + @first_ending,
+    @beginning + @one + @second_ending,
+    @beginning + @other + @first_ending,
+    @beginning + @other + @second_ending,
+  ]
+}
+
+spec fn StandIns.are_variable(self) -> Bool {
+  (first, second) = (cuts.wording(@first_ending), cuts.wording(@second_ending))
+  are_apart(@one, @other) and not first.is_empty() and not second.is_empty() and first != second
+}
+
+// Whether these are two phrases that differ at both ends, and have a fixed word between them.
+spec fn are_apart(one: [Part], other: [Part]) -> Bool {
+  reads_as_phrase(one)
+    and reads_as_phrase(other)
+    and one[0] != other[0]
+    and one[one.size - 1] != other[other.size - 1]
+    and (one.any(part => part is :word(_)) or other.any(part => part is :word(_)))
+}
+
+spec fn reads_as_phrase(parts: [Part]) -> Bool {
+  parts.any(part => part is not :mark(_))
+    and (parts[0] is not :mark(_) or parts[0] is :mark('(' | '[' | '{' | '<'))
+    and (parts[parts.size - 1] is not :mark(_)
+      or parts[parts.size - 1] is :mark(')' | ']' | '}' | '>'))
+}
 
 // Returns the words that are still fixed when the rule finds no more.
 pub fn still_fixed(shapes: [Template], take fixed: Set<Text>) -> Set<Text> {
   claim every word in result { (old fixed).has(word) }
+  claim hides_stand_ins(shapes, result)
 
   // Hiding a word makes more beginnings and endings the same, which may expose another.
   loop {
@@ -18,7 +69,11 @@ pub fn still_fixed(shapes: [Template], take fixed: Set<Text>) -> Set<Text> {
     // Phrases that overlap come last, as hiding the others may leave no difference between them.
     var hidden = variable_words(learned, may_overlap: false)
     if hidden.is_empty() { hidden = variable_words(learned, may_overlap: true) }
-    if hidden.is_empty() { return fixed }
+    if hidden.is_empty() {
+      proof none_are_left(shapes, fixed, learned)
+      return fixed
+    }
+
     fixed.remove_all(hidden)
   }
 }
@@ -44,21 +99,32 @@ fn Slot.phrase_in(self, template: CutTemplate, start: Size) -> [Part]? {
 
 // Returns the fixed words in the phrases that the rule makes variable.
 fn variable_words(learned: [CutTemplate], may_overlap: Bool) -> Set<Text> {
+  proved require are_all_comparable(learned)
+  claim if result.is_empty() { has_no_stand_ins(learned) }
+
   var words = Set<Text>(), slots = slots_of_variables(learned)
-  for_each_pair(heads_of(learned), (one, other) => {
-    start = phrase_start(one, other) else return
-    (first, second) = (one.parts[start..], other.parts[start..])
-    if can_end_sooner(first, second) or (overlap(first, second) and not may_overlap) { return }
+  heads = heads_of(learned)
+  var earlier_by_ending = Map<Number, List<Size>>()
+  for at, other in heads {
+    invariant are_listed(earlier_by_ending, heads[..at])
+    invariant not words.is_empty() or have_no_clash(heads[..at])
 
-    // Of `* farmdb` and `* (*) farmdb`, the phrases that differ are `*` and `* (*)`.
-    if one.parts.get(start - 1) is some(:variable) and end_in_same_words(first, second) { return }
+    partners = partners_of(edit earlier_by_ending, heads, at)
+    for partner in partners {
+      invariant not words.is_empty() or have_no_clash(heads[..at])
+      invariant not words.is_empty()
+        or every each in partners { _rest.has(each) or not clash(heads[each], other) }
 
-    shared = one.endings_shared_with(other) + other.endings_shared_with(one)
-    if not has_two_wordings(shared) { return }
-    words.extend(templates.words_in(first) + templates.words_in(second))
-    slots.get_or_insert(one.beginnings[start], Slot {}).add(shared)
-  })
+      one = heads[partner]
+      (start, shared) = stand_in(one, other, may_overlap) else continue
+      words.extend(
+        templates.words_in(one.parts[start..]) + templates.words_in(other.parts[start..])
+      )
+      slots.get_or_insert(one.beginnings[start], Slot {}).add(shared)
+    }
+  }
 
+  proof if words.is_empty() { stand_ins_clash(learned, heads) }
   for template in learned {
     for start, beginning in template.beginnings {
       slot = slots.get(beginning) else continue
@@ -69,6 +135,25 @@ fn variable_words(learned: [CutTemplate], may_overlap: Bool) -> Set<Text> {
   }
 
   words
+}
+
+// If the rule applies to these heads, returns where their phrases start, and their shared endings.
+fn stand_in(one: Head, other: Head, may_overlap: Bool) -> (Int, List<Ending>)? {
+  claim every start: Size {
+    if clash_at(one, other, start) { result is some(found) and found.0 == start }
+  }
+
+  start = try phrase_start(one, other)
+  (first, second) = (one.parts[start..], other.parts[start..])
+  if can_end_sooner(first, second) or (overlap(first, second) and not may_overlap) { return none }
+
+  // Of `* farmdb` and `* (*) farmdb`, the phrases that differ are `*` and `* (*)`.
+  if one.parts.get(start - 1) is some(:variable) and end_in_same_words(first, second) {
+    return none
+  }
+
+  shared = one.endings_shared_with(other) + other.endings_shared_with(one)
+  if has_two_wordings(shared) { (start, shared) } else { none }
 }
 
 // Returns the slots of phrases that are hidden already, by their beginnings. Two of those are one
@@ -108,6 +193,10 @@ fn slots_of_variables(learned: [CutTemplate]) -> Map<Number, Slot> {
 }
 
 fn has_two_wordings(endings: [Ending]) -> Bool {
+  claim result == any one in endings {
+    any other in endings { one.wording != other.wording }
+  }
+
   endings.any(ending => ending.wording != endings[0].wording)
 }
 
@@ -121,9 +210,24 @@ data Head {
 
 // Returns those that have endings with different fixed words.
 fn heads_of(learned: [CutTemplate]) -> List<Head> {
+  proved require are_all_comparable(learned)
+  claim are_heads_of(result, learned)
+
   var heads = Map<Number, Head>()
-  for template in learned {
+  for done, template in learned {
+    invariant every number, each in heads { is_head(number, each, learned) }
+    invariant every earlier in learned[..done] {
+      every cut in 0..=earlier.parts.size { is_filed(earlier, cut, heads) }
+    }
+
     for at, ending in template.endings {
+      invariant every number, each in heads { is_head(number, each, learned) }
+      invariant every earlier in learned[..done] {
+        every cut in 0..=earlier.parts.size { is_filed(earlier, cut, heads) }
+      }
+
+      invariant every cut in 0..at { is_filed(template, cut, heads) }
+
       if not (ending.has_fixed_word() and ends_like_a_phrase(template.parts[..at])) { continue }
       empty = Head { parts: template.parts[..at], beginnings: template.beginnings[..at + 1] }
       edit head = heads.get_or_insert(template.beginnings[at], empty)
@@ -132,28 +236,62 @@ fn heads_of(learned: [CutTemplate]) -> List<Head> {
     }
   }
 
-  heads.values().filter(head => has_two_wordings(head.endings.values()))
+  forking = heads.values().filter(head => has_two_wordings(head.endings.values()))
+  proof forks_are_kept(forking, heads, learned)
+  forking
 }
 
-// Visits each two heads that have an ending in common.
-fn for_each_pair(heads: [Head], visit: fn(Head, Head)) {
-  var earlier_by_ending = Map<Number, List<Size>>()
-  for at, head in heads {
-    var partners = Set<Size>()
-    for ending, _ in head.endings {
-      edit earlier = earlier_by_ending.get_or_insert(ending, [])
-      partners.extend(earlier)
-      earlier.push(at)
+// Returns the earlier heads that have an ending in common with the one `at`, which it then lists.
+fn partners_of(
+  edit earlier_by_ending: Map<Number, List<Size>>,
+  heads: [Head],
+  at: Size,
+) -> Set<Size> {
+  proved require at < heads.size and are_listed(earlier_by_ending, heads[..at])
+  claim are_listed(earlier_by_ending, heads[..at + 1])
+  claim every partner in result { partner <= at }
+  claim every partner in 0..at {
+    every ending, _ in heads[at].endings {
+      if heads[partner].endings.has(ending) { result.has(partner) }
+    }
+  }
+
+  var partners = Set<Size>()
+  endings = heads[at].endings
+  for ending, _ in endings {
+    invariant every _, listed in earlier_by_ending {
+      every each in listed { each <= at }
     }
 
-    for partner in partners { visit(heads[partner], head) }
+    invariant every number: Number, each: Size {
+      if is_listed(each, number, old earlier_by_ending) {
+        is_listed(each, number, earlier_by_ending)
+      }
+    }
+
+    invariant every number, _ in endings {
+      _rest.has(number)
+        or (is_listed(at, number, earlier_by_ending) and every each: Size {
+          if is_listed(each, number, old earlier_by_ending) { partners.has(each) }
+        })
+    }
+
+    edit earlier = earlier_by_ending.get_or_insert(ending, [])
+    partners.extend(earlier)
+    earlier.push(at)
   }
+
+  partners
 }
 
 // Where two variables meet they become one, so the `*` in `* talking` may be a caller and then the
 // timer of `amina * talking`. Between `call *` and `call` itself, that has to have been seen, or a
 // single variable would count both as the end of one phrase and as the ending of the other.
 fn Head.endings_shared_with(self, other: Head) -> List<Ending> {
+  claim every _, ending in @endings {
+    if other.endings.has(ending.number) { result.has(ending) }
+  }
+
   is_within_other = other.beginnings.get(@parts.size) == @beginnings[@parts.size]
   @endings.values().filter(ending => {
     if other.endings.has(ending.number) { return true }
@@ -165,6 +303,10 @@ fn Head.endings_shared_with(self, other: Head) -> List<Ending> {
 
 // Returns the size of the longest beginning that leaves a phrase of each head.
 fn phrase_start(one: Head, other: Head) -> Int? {
+  claim every start: Size {
+    if part_at(one, other, start) { result == start }
+  }
+
   cuts_in_both = min(one.parts.size, other.parts.size)
   same = cuts_in_both.partition_point(at => one.beginnings[at] == other.beginnings[at])
   for start in reverse 0..same {
@@ -199,6 +341,8 @@ fn overlap(first: [Part], second: [Part]) -> Bool {
 // A phrase may have any marks inside it, as in `otieno, mary`, but only brackets at its ends.
 // Otherwise `advice:` and `advice: amina` would be two phrases.
 fn is_phrase(parts: [Part]) -> Bool {
+  claim result == reads_as_phrase(parts)
+
   parts.first() is some(:word(_) | :variable | :mark('(' | '[' | '{' | '<'))
     and ends_like_a_phrase(parts)
     and parts.any(part => part is not :mark(_))

@@ -1,6 +1,6 @@
 // Gives each shape its state.
 import ./readings { Shape }
-import ./templates { Part, Template }
+import ./templates { Template }
 
 pub data State {
   template: Template,
@@ -18,26 +18,6 @@ fn state_of(shape: Shape, pins: [Template], fixed: Set<Text>) -> State {
   State { template: Template.of(shape.template.parts, word => fixed.has(word)), pin: none }
 }
 
-// Titles that differ only in hidden words have the same state, so it can't tell one from another.
-pub proof fn hidden_words_leave_no_trace(
-  one: Shape,
-  other: Shape,
-  pins: [Template],
-  fixed: Set<Text>,
-) {
-  require one.pin == other.pin, one.template.parts.size == other.template.parts.size
-  require every at, part in one.template.parts {
-    part == other.template.parts[at]
-      or (is_hidden(part, fixed) and is_hidden(other.template.parts[at], fixed))
-  }
-
-  claim if state_of(one, pins, fixed) returns state { state_of(other, pins, fixed) == state }
-}
-
-spec fn is_hidden(part: Part, fixed: Set<Text>) -> Bool {
-  part is :variable or (part is :word(word) and not fixed.has(word))
-}
-
 pub spec fn shows_only(state: State, pins: [Template], fixed: Set<Text>) -> Bool {
   if state.pin is some(pin) {
     pin < pins.size and state.template == pins[pin]
@@ -53,8 +33,11 @@ pub fn Catalog.of(shapes: [Shape], pins: [Template], fixed: Set<Text>) -> Catalo
   claim result.by_shape.size == shapes.size
   claim every position in result.by_shape { position < result.states.size }
 
+  // A title that no pin takes has the template that the fixed words give it.
   claim every at, shape in shapes {
-    result.states.key_at(result.by_shape[at]) == state_of(shape, pins, fixed)
+    shape.pin is not none
+      or result.states.key_at(result.by_shape[at]).template.parts
+        == templates.learned(shape.template, fixed)
   }
 
   // Each pin has a state of its own.

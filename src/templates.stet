@@ -135,6 +135,20 @@ pub spec fn learned(shape: Template, fixed: Set<Text>) -> [Part] {
   }))
 }
 
+// Shapes that differ only in hidden words have the same template, so it can't tell them apart.
+pub proof fn hidden_words_leave_no_trace(one: Template, other: Template, fixed: Set<Text>) {
+  require one.parts.size == other.parts.size
+  require every at, part in one.parts {
+    part == other.parts[at] or (is_hidden(part, fixed) and is_hidden(other.parts[at], fixed))
+  }
+
+  claim learned(one, fixed) == learned(other, fixed)
+}
+
+spec fn is_hidden(part: Part, fixed: Set<Text>) -> Bool {
+  part is :variable or (part is :word(word) and not fixed.has(word))
+}
+
 fn variable_to_join(parts: [Part]) -> Int? {
   at = try parts.find_last_where(part => not joins_variables(part))
   if parts[at] is :variable { at } else { none }

@@ -21,6 +21,7 @@ pub spec fn may_be_shown(word: Str, history: History, min_workers: Int) -> Bool 
 
 pub fn fixed_words(history: History, min_workers: Int) -> Set<Text> {
   claim every word in result { may_be_shown(word, history, min_workers) }
+  claim phrases.hides_stand_ins(history.templates(), result)
 
   // Pins change nothing unless a learned word stood behind a star, and even then they only hide.
   spec unpinned = learned_words(history.templates(), history.tracks, history.names, min_workers)
