@@ -19,6 +19,12 @@ test "padding and the NULs between arguments are only spacing" {
   expect masked("\0\0") == "(empty title)"
 }
 
+test "each mark separates words, and so does any space" {
+  mark = each(":;,=|#()[]\{}<>".bytes)
+  expect split(['a', mark, 'b']) == [:word("a"), :mark(mark), :word("b")]
+  expect split(['a', each(' ', '\t', '\n', '\r', 0), 'b']) == [:word("a"), :word("b")]
+}
+
 test "a terminal's escapes and broken text are never fixed" {
   expect masked("a \u{1b}c b \u{202e}x") == "a * b *"
   expect masked(['a', ' ', 0xff, 'x']) == "a *"
