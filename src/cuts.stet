@@ -146,7 +146,6 @@ fn Numbering.cut(edit self, parts: [Part]) -> CutTemplate {
 
   var beginnings: List<Number> = [no_parts]
   for at, part in parts {
-    invariant (old @spellings).is_prefix_of(@spellings)
     invariant beginnings.size == at + 1 and every size, number in beginnings {
       number < @spellings.size and @spellings[number].beginning == parts[..size]
     }
@@ -154,13 +153,10 @@ fn Numbering.cut(edit self, parts: [Part]) -> CutTemplate {
     beginnings.push(@extended(beginnings[at], part))
   }
 
-  spec with_beginnings = @spellings
-
   var endings: List<Ending> = [
     Ending { number: no_parts, size: 0, wording: no_parts, past_variable: none },
   ]
   for at, part in reverse parts {
-    invariant with_beginnings.is_prefix_of(@spellings)
     invariant endings.size == parts.size - at + 1 and every size, ending in endings {
       spells_ending(@spellings, ending, parts[parts.size - size..])
     }

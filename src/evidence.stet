@@ -51,11 +51,6 @@ pub fn common_words(
     }
 
     for step in track.steps {
-      invariant every shape, workers in workers_by_shape {
-        workers.all_distinct(worker => worker)
-          and every worker in workers { has_had(worker, shape, tracks) }
-      }
-
       add_worker(edit workers_by_shape[step.shape], track.worker, min_workers)
     }
   }

@@ -320,7 +320,6 @@ fn History.extend_track(edit self, sighting: Sighting) {
   edit watched = @watched[sighting.worker]
   watched.title = sighting.title
   edit steps = @tracks[watched.track].steps
-  prove every step in steps { step.shape < @shapes.size }
   if steps[steps.size - 1].shape == shape {
     steps[steps.size - 1].rewrites += 1
   } else {

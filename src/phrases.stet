@@ -69,11 +69,7 @@ pub fn still_fixed(shapes: [Template], take fixed: Set<Text>) -> Set<Text> {
     // Phrases that overlap come last, as hiding the others may leave no difference between them.
     var hidden = variable_words(learned, may_overlap: false)
     if hidden.is_empty() { hidden = variable_words(learned, may_overlap: true) }
-    if hidden.is_empty() {
-      proof none_are_left(shapes, fixed, learned)
-      return fixed
-    }
-
+    if hidden.is_empty() { return fixed }
     fixed.remove_all(hidden)
   }
 }

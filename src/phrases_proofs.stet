@@ -116,15 +116,6 @@ spec fn are_heads_of(heads: [Head], learned: [CutTemplate]) -> Bool {
   }
 }
 
-proof fn none_are_left(shapes: [Template], fixed: Set<Text>, learned: [CutTemplate]) {
-  require every shape in shapes {
-    any cut in learned { cut.parts == templates.learned(shape, fixed) }
-  }
-
-  require has_no_stand_ins(learned)
-  claim hides_stand_ins(shapes, fixed)
-}
-
 proof fn stand_ins_clash(learned: [CutTemplate], heads: [Head]) {
   require are_all_comparable(learned), are_heads_of(heads, learned), have_no_clash(heads)
   claim has_no_stand_ins(learned)
@@ -196,16 +187,8 @@ proof fn heads_part(
   require one.parts == beginning + first, other.parts == beginning + second
   claim part_at(one, other, beginning.size)
 
-  prove one.parts[beginning.size..] == first and other.parts[beginning.size..] == second
-  prove a.parts[beginning.size] != b.parts[beginning.size]
   prove every at in 0..min(one.parts.size, other.parts.size) {
     (a.parts[..at] == b.parts[..at]) == (at <= beginning.size)
-  } by {
-    if at > beginning.size {
-      prove a.parts[..at][beginning.size] != b.parts[..at][beginning.size]
-    } else {
-      prove a.parts[..at] == beginning[..at] and b.parts[..at] == beginning[..at]
-    }
   }
 }
 
@@ -252,7 +235,6 @@ proof fn forks_are_kept(forking: [Head], heads: Map<Number, Head>, learned: [Cut
     if heads.get(first.beginnings[at]) is some(head) {
       filed_head_leads(head, first, at, heads, learned)
       filed_head_leads(head, second, at, heads, learned)
-      prove has_fork(head)
     }
   }
 }

@@ -60,7 +60,8 @@ pub fn fits(pin: Template, title: [Part]) -> Bool {
   // Where to go on from if the latest variable has to take one more part.
   var retry: (Int, Int)? = none
   while in_title < title.size {
-    invariant 0 <= in_pin <= pin.parts.size and 0 <= in_title <= title.size
+    // Once a variable has been reached, the earlier ones need never take more: all depends on where
+    // the latest ends. The parts since then fit one to one, so a later end only shifts them along.
     invariant if retry is some((back_in_pin, back_in_title)) {
       0 <= back_in_pin <= in_pin
         and 0 <= back_in_title

@@ -82,9 +82,6 @@ proof fn data_is_masked_alike(one: [Part], other: [Part]) {
     one[..at].sum(part => templates.quotes_in(part))
       == other[..at].sum(part => templates.quotes_in(part))
   }
-
-  prove every word: Text { is_name_in(word, one) == is_name_in(word, other) }
-  prove every at in 0..one.size { masked_part(one, at) == masked_part(other, at) }
 }
 
 spec fn differ_only_in_data(one: [Part], other: [Part]) -> Bool {

@@ -53,11 +53,6 @@ proof fn renumbering_is_exact(
     are_renumbered(by_row, moves, order),
     follows_order(rows, order, catalog)
   claim are_transitions_of(by_row, rows, history, catalog)
-
-  prove every at, move in moves {
-    state_in(by_row[at].from, rows, catalog) == move.from
-      and state_in(by_row[at].to, rows, catalog) == move.to
-  }
 }
 
 proof fn stuck_is_shown(track: Track, rows: [Row], history: History, catalog: Catalog) {

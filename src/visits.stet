@@ -99,16 +99,12 @@ pub fn of_track(track: Track, state_by_shape: [Size]) -> List<Visit> {
   }
 
   for done, step in track.steps[1..] {
+    // The visits so far, with the one that's under way, are those of the steps so far.
     invariant visits.map(visit => visit.entry()) + [current.entry()]
       == entries(track.steps[..done + 1], state_by_shape)
-    invariant current.state == state_by_shape.get(track.steps[done].shape)
     invariant if track.is_in_order() {
       current.since <= track.steps[done].since and every visit in visits { visit.length() >= 0s }
     }
-
-    invariant current.worker == track.worker and ends_alike(current, track)
-    invariant current.was_start_seen == (visits.size > 0 or track.was_start_seen)
-    invariant (current.end is :seen) == (track.ending is :exited)
 
     state = state_by_shape[step.shape]
     if state == current.state {

@@ -69,9 +69,6 @@ proof fn sorted_place(lengths: [Duration], at: Int) {
 
   claim lengths.count(length => length < lengths[at]) <= at
   claim at < lengths.count(length => length <= lengths[at])
-
-  prove lengths[at..].count(length => length < lengths[at]) == 0
-  prove lengths[..at + 1].count(length => length <= lengths[at]) == at + 1
 }
 
 // A visit is unusually long if it lasts more than `length`.

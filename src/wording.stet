@@ -124,12 +124,7 @@ pub fn long_stays(summary: Summary) -> Table {
   for at, row in summary.rows {
     invariant has_stays_of(stays, summary.rows[..at])
 
-    for done, stay in row.long_stays {
-      invariant has_stays_of(stays, summary.rows[..at])
-      invariant every earlier in row.long_stays[..done] { stays.has((at, earlier)) }
-
-      stays.push((at, stay))
-    }
+    for stay in row.long_stays { stays.push((at, stay)) }
   }
 
   stays.sort_by(((_, stay)) => (stay.visit.end is not :still_there, -stay.visit.length()))
