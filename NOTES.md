@@ -6,6 +6,9 @@
   template, such as `amina * ringing`. That can't be told from `call * ringing`, so `amina` stays.
 - **Which wins if rules 9 and 10 clash?** Hiding a word that stood behind a pin's `*` can make two
   callers' endings the same. Rule 10 wins, so the callers are then hidden too.
+- **Should a pin leave alone the titles of another learned state that it fits?** If `call *` and
+  `call * (*)` were both learned, pinning the first takes the second's titles too, against rule 9. It
+  does so today because `--pin '*'` has to take every title, and a pin's `*` may be hiding a name.
 
 ## Rules that must always hold
 1. Every sampled title belongs to exactly one template.
@@ -47,6 +50,7 @@
 - A word that touches a `"` is hidden with the quote, and a backslash doesn't escape one. Pins are
   fitted to the title as it is, quoted words and all.
 - A pin's own words are always shown, even if they're numbers or names, since the operator wrote them.
+  Standing behind that same pin's `*` doesn't hide such a word in other states.
 - A worker's long stays in one state are one line, with the longest and their number. One that's still
   going on has a line of its own, at the top.
 - `--out` is checked before watching, and an old report there stays until the new one is whole.

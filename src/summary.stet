@@ -47,6 +47,7 @@ pub fn Summary.of(history: History, min_workers: Int) -> Summary {
     }
   }
 
+  // Every pin has a row, each row and transition is exact, and no stuck worker is missed.
   claim every at, pin in history.pins { has_row(State { template: pin, pin: at }, result.rows) }
   claim are_rows_of(result.rows, history, known)
   claim are_transitions_of(result.transitions, result.rows, history, known)
