@@ -111,7 +111,12 @@ pub fn History.new(take pins: List<Template>, interval: Duration) -> History {
 pub fn History.is_watching(self, worker: Worker) -> Bool { @watched.has(worker) }
 
 // Returns each shape's template, pinned or not.
-pub fn History.templates(self) -> List<Template> { @shapes.map(shape => shape.template) }
+pub fn History.templates(self) -> List<Template> {
+  claim result.size == @shapes.size
+    and every at, template in result { template == @shapes.key_at(at).template }
+
+  @shapes.map(shape => shape.template)
+}
 
 pub spec fn History.is_private(self, word: Str) -> Bool {
   @names.has(word) or @behind_stars.has(word)

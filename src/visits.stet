@@ -15,7 +15,11 @@ pub data Visit {
 
 pub type End = seen | still_there | lost_in_gap
 
-pub fn Visit.length(self) -> Duration { @until - @since }
+pub fn Visit.length(self) -> Duration {
+  claim if 0s <= @since <= @until { result.micros() == @until.micros() - @since.micros() }
+
+  @until - @since
+}
 
 pub fn Visit.is_complete(self) -> Bool { @was_start_seen and @end is :seen }
 

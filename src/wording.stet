@@ -101,6 +101,8 @@ pub fn states(summary: Summary) -> Table {
 }
 
 pub fn label(row: Row) -> Text {
+  claim result == row.state.template.text() + if row.state.pin is none { "" } else { "  (pinned)" }
+
   if row.state.pin is none {
     row.state.template.text()
   } else {
