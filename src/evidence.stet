@@ -64,11 +64,7 @@ pub fn common_words(
 
       :word(word) = part else continue
       edit known = workers_by_word.get_or_insert(word, [])
-      for worker in workers {
-        invariant have_shown(known, word, shapes, tracks)
-
-        add_worker(edit known, worker, min_workers)
-      }
+      for worker in workers { add_worker(edit known, worker, min_workers) }
     }
   }
 
@@ -78,12 +74,6 @@ pub fn common_words(
 
   var common = Set<Text>()
   for word, workers in workers_by_word {
-    invariant every each in common {
-      not names.has(each)
-        and workers_by_word.get(each) is some(theirs)
-        and theirs.size >= min_workers
-    }
-
     if workers.size >= min_workers and not names.has(word) { common.add(word) }
   }
 

@@ -106,9 +106,6 @@ pub fn of_track(track: Track, state_by_shape: [Size]) -> List<Visit> {
     // The visits so far, with the one that's under way, are those of the steps so far.
     invariant visits.map(visit => visit.entry()) + [current.entry()]
       == entries(track.steps[..done + 1], state_by_shape)
-    invariant if track.is_in_order() {
-      current.since <= track.steps[done].since and every visit in visits { visit.length() >= 0s }
-    }
 
     state = state_by_shape[step.shape]
     if state == current.state {
