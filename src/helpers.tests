@@ -51,12 +51,14 @@ pub fn with_stays(stays: Stays) -> History {
 pub const regulars: List<Text> = ["Amina", "Joseph", "Grace", "Baraka", "Wanjiku", "Otieno"]
 
 // Eight workers make 15 rounds each, out of step, and every title begins with `advice: `. In each
-// round NAME is one of the callers, `name` is the same in lower case, and N is a new number.
+// round NAME is one of the callers, `name` is the same in lower case, and N is a new number. A
+// title that begins with `?` is shown in only one round of every `rarity`.
 pub fn advice_line(
   round: Str,
   callers: [Text] = regulars,
   pin_texts: [Text] = [],
   seed: u64 = 1,
+  rarity: Int = 2,
 ) -> History {
   var rng = random.new(seed), scripts = List<Text>()
   for worker in 0..8 {
@@ -65,7 +67,8 @@ pub fn advice_line(
       caller = callers[rng.below(callers.size)]
       call = round.replace("NAME", caller).replace("name", caller.lower_ascii())
       for title in call.replace("N", "{48000 + worker * 100 + at}").split('/') {
-        titles.grow_by(1 + rng.below(2), "advice: {title}")
+        if title.starts_with("?") and at % rarity != 0 { continue }
+        titles.grow_by(1 + rng.below(2), "advice: {title.trim_prefix("?")}")
       }
     }
 

@@ -170,6 +170,21 @@ test "two states aren't taken for callers when the same names follow both" {
     == ["idle", "ringing *", "talking *"]
 }
 
+test "callers stay hidden when some calls aren't answered" {
+  expect templates_in(advice_line("idle/name ringing/?talking to name"))
+    == ["*", "* ringing", "* to *"]
+}
+
+test "so do callers who come straight after another variable" {
+  round = "idle/name ringing/?talking luo name/idle/name ringing/?talking swahili name"
+  expect templates_in(advice_line(round)) == ["*", "* ringing"]
+}
+
+test "a caller is hidden even if a state has the same word" {
+  expect templates_in(advice_line("idle/ringing/talking to name/grace period"))
+    == ["* period", "idle", "ringing", "talking to *"]
+}
+
 table Caller | text: Str {
   plain      | "amina"
   longer     | "amina yusuf"
