@@ -3,6 +3,7 @@ import ./helpers { advice_line, regulars }
 import ./history { History }
 import ./html_report
 import ./pins
+import ./readings { Reading }
 import ./states { State }
 import ./summary { LongStay, Row, Summary }
 import ./templates
@@ -234,6 +235,48 @@ test "callers who go through the same two states are in no report, whatever is p
   for name in templates.words_in(templates.split(callers.join(" ").lower_ascii())) {
     expect not reports.contains(name) or (name == "amina" and may_show_amina)
   }
+}
+
+// Titles from which a caller can't be told from a state.
+table Disguise | round: Str {
+  first        | "idle/NAME ringing"
+  twice        | "idle/NAME ringing/idle/NAME ringing"
+  in_a_field   | "caller=none/caller=NAME"
+  no_pause     | "serving NAME"
+  bracketed    | "[idle]/[NAME] ringing"
+}
+
+// Titles in which a caller is plainly a value, since no worker goes from one of them to another.
+table Giveaway | title: Str {
+  sentence     | "talking to NAME"
+  numbered     | "call N is from NAME (N waiting)"
+  field        | "saving from=NAME call=N"
+  after_colon  | "voicemail: NAME"
+  surnamed     | "note for NAME NAMEson"
+}
+
+type Rarity = Int where 1 <= it <= 15
+type CallerCount = Int where 2 <= it <= 6
+
+test "a caller who's plainly a value in one title is in no report, however seldom it's shown" (
+  disguise: Disguise,
+  giveaway: Giveaway,
+  rarity: Rarity,
+  count: CallerCount,
+  seed: u64,
+) {
+  callers = regulars[..count].map(name => name.lower_ascii())
+  history = advice_line("{disguise.round}/?{giveaway.title}", callers, seed: seed, rarity: rarity)
+  given_away = callers.filter(name => {
+    title = "advice: {giveaway.title.replace("NAME", name).replace("N", "1")}"
+    history.shapes.has(Reading.of(title, []).shape)
+  })
+
+  // With one caller there, the name never varied.
+  if given_away.size < 2 { return }
+
+  reports = reports_of(Summary.of(history, 3))
+  for name in given_away { expect not reports.contains(name) }
 }
 
 test "a caller's town stays hidden where the vote has hidden the state words too" {
