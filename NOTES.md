@@ -9,6 +9,9 @@
 - **Should a pin leave alone the titles of another learned state that it fits?** If `call *` and
   `call * (*)` were both learned, pinning the first takes the second's titles too, against rule 9. It
   does so today because `--pin '*'` has to take every title, and a pin's `*` may be hiding a name.
+- **Should a stray use hide a state's word?** If a caller's unquoted question has `saving` in it, the
+  report shows `asked * saving *`. Hiding the word would be safer, but over a long watch questions
+  would then hide every state's word, and the states would become one.
 
 ## Rules that must always hold
 1. Every sampled title belongs to exactly one template.

@@ -178,12 +178,12 @@ test "callers stay hidden when some calls aren't answered" {
 
 test "so do callers who come straight after another variable" {
   round = "idle/name ringing/?talking luo name/idle/name ringing/?talking swahili name"
-  expect templates_in(advice_line(round)) == ["*", "* ringing"]
+  expect templates_in(advice_line(round)) == ["*"]
 }
 
 test "a caller is hidden even if a state has the same word" {
   expect templates_in(advice_line("idle/ringing/talking to name/grace period"))
-    == ["* period", "idle", "ringing", "talking to *"]
+    == ["*", "idle", "ringing", "talking to *"]
 }
 
 table Caller | text: Str {

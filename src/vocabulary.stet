@@ -35,18 +35,9 @@ pub fn fixed_words(history: History, min_workers: Int) -> Set<Text> {
 }
 
 // The vote comes first, or the names in `ringing amina` and `talking amina` would pass for two
-// endings. It isn't held again, as a hidden word counts in it against the words beside it.
+// endings. It never starts from what the rule for phrases leaves, as a hidden word counts in it
+// against the words beside it.
 fn learned_words(
-  shapes: [Template],
-  tracks: [Track],
-  names: Set<Text>,
-  min_workers: Int,
-) -> Set<Text> {
-  phrases.still_fixed(shapes, voted_fixed(shapes, tracks, names, min_workers))
-}
-
-// Returns the common words that don't behave like values.
-fn voted_fixed(
   shapes: [Template],
   tracks: [Track],
   names: Set<Text>,
@@ -58,21 +49,44 @@ fn voted_fixed(
       and any shape in shapes { shape.parts.has(:word(word)) }
   }
 
+  claim phrases.hides_stand_ins(shapes, result)
+
   seen = Evidence.of(shapes, tracks)
-  var fixed = evidence.common_words(shapes, tracks, names, min_workers)
+  common = evidence.common_words(shapes, tracks, names, min_workers)
+  by_majority = voted_fixed(seen, common, common, min_workers, vote => vote.is_lost())
+  fixed = phrases.still_fixed(shapes, by_majority)
+
+  // Vetoes come after that rule, since they may hide the endings by which it finds callers.
+  unvetoed =
+    voted_fixed(seen, common, by_majority, min_workers, vote => vote.is_vetoed or vote.is_lost())
+  if unvetoed.has_all(fixed) { return fixed }
+  phrases.still_fixed(shapes, fixed.intersection(unvetoed))
+}
+
+// Returns the words that are still fixed when the vote drops no more.
+fn voted_fixed(
+  seen: Evidence,
+  common: Set<Text>,
+  take fixed: Set<Text>,
+  min_workers: Int,
+  is_dropped: fn(Vote) -> Bool,
+) -> Set<Text> {
+  claim every word in result { (old fixed).has(word) }
 
   // Dropping a word brings together titles that it kept apart, which may expose another.
   loop {
-    votes = count_votes(seen, fixed, min_workers)
+    votes = count_votes(seen, common, fixed, min_workers)
     size_before = fixed.size
-    fixed.retain(word => not (votes.get(word) is some(vote) and vote.as_value >= vote.as_state))
+    fixed.retain(word => not (votes.get(word) is some(vote) and is_dropped(vote)))
     if fixed.size == size_before { return fixed }
   }
 }
 
-// A word is fixed or variable everywhere. The votes keep one stray use, as in a caller's question,
-// from hiding a word that names a busy state.
-data Vote { as_state: Int = 0, as_value: Int = 0 }
+// A word is fixed or variable everywhere. One title in which it's plainly a value is a veto.
+// Otherwise the votes keep a stray use, as in a caller's question, from hiding a busy state's word.
+data Vote { as_state: Int = 0, as_value: Int = 0, is_vetoed: Bool = false }
+
+fn Vote.is_lost(self) -> Bool { @as_value >= @as_state }
 
 // Names differ in length, so a state word after a short name shares its place with the surnames of
 // longer ones. Such a place mustn't outvote the one after the longest names, where it's plainly a
@@ -92,7 +106,17 @@ data Place {
 // What a word is at one place. With no other word to compare it with, a lone word gets no votes.
 type Role = state | value | lone_word
 
-fn count_votes(seen: Evidence, fixed: Set<Text>, min_workers: Int) -> Map<Text, Vote> {
+fn count_votes(
+  seen: Evidence,
+  common: Set<Text>,
+  fixed: Set<Text>,
+  min_workers: Int,
+) -> Map<Text, Vote> {
+  // By shape. What follows an uncommon word, as in a helper's `logger: idle`, has no veto.
+  first_uncommon = seen.parts.map(parts => {
+    parts.find_where(part => part is :word(word) and not common.has(word)) else parts.size
+  })
+
   var votes = Map<Text, Vote>()
   var waiting: List<Place> = [
     Place {
@@ -104,7 +128,8 @@ fn count_votes(seen: Evidence, fixed: Set<Text>, min_workers: Int) -> Map<Text, 
     },
   ]
   while waiting.pop() is some(place) {
-    roles = place.roles(seen, fixed, min_workers)
+    choices = place.traffic(seen)
+    roles = place.roles(choices, seen, fixed, min_workers)
     value_vote = if place.follows_variable_word { weak_vote } else { full_vote }
     for shape in place.shapes {
       part = seen.parts[shape].get(place.depth) else continue
@@ -112,7 +137,14 @@ fn count_votes(seen: Evidence, fixed: Set<Text>, min_workers: Int) -> Map<Text, 
       weight = seen.arrivals[shape] + 1  // A title that was there from the start counts too.
       match roles[part] {
         :state => votes.get_or_insert(word, Vote {}).as_state += weight * full_vote
-        :value => votes.get_or_insert(word, Vote {}).as_value += weight * value_vote
+        :value => {
+          edit vote = votes.get_or_insert(word, Vote {})
+          vote.as_value += weight * value_vote
+          if place.depth < first_uncommon[shape]
+              and place.is_plain(seen, shape, choices, min_workers) {
+            vote.is_vetoed = true
+          }
+        }
         :lone_word => {}
       }
     }
@@ -165,8 +197,13 @@ fn masked(part: Part, is_fixed: fn(Str) -> Bool) -> Part {
 }
 
 // Returns the role of each choice at this place.
-fn Place.roles(self, seen: Evidence, fixed: Set<Text>, min_workers: Int) -> Map<Part, Role> {
-  choices = @traffic(seen)
+fn Place.roles(
+  self,
+  choices: Map<Part, Traffic>,
+  seen: Evidence,
+  fixed: Set<Text>,
+  min_workers: Int,
+) -> Map<Part, Role> {
   role: Role = if choices.size <= 1 {
     if @continues_a_value(seen) { :value } else { :lone_word }
   } else if is_open_ended(choices, fixed) or not has_switching(choices.values(), min_workers) {
@@ -182,6 +219,23 @@ fn Place.roles(self, seen: Evidence, fixed: Set<Text>, min_workers: Int) -> Map<
       if role is :state and not traffic.joins_in_switching() { Role.value } else { role },
     )
   }))
+}
+
+// Whether there's no doubt about the value that a shape has here. One that workers switch to or
+// from may be a state among names.
+fn Place.is_plain(
+  self,
+  seen: Evidence,
+  shape: Size,
+  choices: Map<Part, Traffic>,
+  min_arrivals: Int,
+) -> Bool {
+  parts = seen.parts[shape]
+  is_apart = not choices[parts[@depth]].joins_in_switching()
+  if not @follows_variable_word { return is_apart or choices.size > max_states_at_a_place }
+
+  // A question is seldom repeated, and a state after a name and a number lines up with surnames.
+  is_apart and seen.arrivals[shape] >= min_arrivals and parts[@depth - 1] is :word(_)
 }
 
 // How workers came to one choice at a place, and left it.

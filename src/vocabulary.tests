@@ -110,6 +110,28 @@ test "a few odd titles don't hide the states" {
   expect learned("w: idle/w: busy", extra: extra) == "busy idle w"
 }
 
+test "nor does a helper that has a state's word in its own titles" {
+  expect learned("w: idle/w: busy", extra: "w: logger: idle/-/w: cron: asleep") == "busy idle w"
+}
+
+test "nor does one caller's question" {
+  script = "w: idle/w: busy/w: asked NAME/w: idle/w: busy"
+  questions: List<Str> = ["is it late", "is it dry", "when to sow", "why"]
+  expect learned(script, questions, extra: "w: asked is it busy") == "asked busy idle w"
+}
+
+test "a name among many that follow each other is hidden, even if a state has the same word" {
+  callers = strangers(13) + [copy "busy"]
+  script = "w: idle/w: busy/w: to NAME/w: to xaa"
+  expect learned(script, callers.map(name => name[..])) == "idle to w"
+}
+
+test "callers are still found by the rule for phrases where a veto hides their states" {
+  script = "w: idle/w: NAME ringing/w: NAME talking/"
+  outcomes = "{script.repeat(3)}w: was ringing/{script.repeat(3)}w: was talking"
+  expect not learned(outcomes, ["amina", "joseph"]).contains(each("amina", "joseph", "ringing"))
+}
+
 test "nothing is fixed without evidence" {
   expect fixed_words(watched([]), 3).is_empty()
   expect fixed_words(watched(["a/b/a/b", "a/b/a/b"]), 3).is_empty()
