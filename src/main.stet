@@ -93,7 +93,9 @@ fn Watch.take_samples(edit self, signals: sockets.SignalQueue) {
     // Samples keep to the beat, and a beat that was missed isn't made up.
     due = start
       + min((Clock.monotonic() - start).round_down(@options.interval) + @options.interval, length)
-    while signals.next(wait: max(due - Clock.monotonic(), 0s)) is some(signal) {
+
+    // The wait drops any part of a millisecond, and would then end before the beat.
+    while signals.next(wait: max(due - Clock.monotonic(), 0s).round_up(1ms)) is some(signal) {
       if signal is not :usr1 { return }
       _ = @report()
     }
