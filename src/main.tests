@@ -104,6 +104,13 @@ test "SIGUSR1 asks for a report, and the other signals end the watch with one" w
   })
 }
 
+test "a report says so if the samples couldn't keep to the beat" with scenarios {
+  with_workers(() => {
+    expect run_command("--parent 10 --every 1ms --for 1s").stdout.contains("couldn't keep up")
+    expect not run_command("--parent 10 --for 1s").stdout.contains("couldn't keep up")
+  })
+}
+
 // Worker 11 is read before the stall, and 13 after it. Neither skips `talking`.
 test "a stall in the middle of a sample has no transition across it" with scenarios {
   with_workers(() => {
