@@ -45,6 +45,23 @@ test "a report says what it couldn't find out" {
   expect report.ends_with("Too early to say: no state has had 5 complete visits.\n")
 }
 
+type Beats = Int where 1 <= it <= 20
+type Pauses = List<Beats> where it.size <= 50
+
+test "a report warns if half of the beats were missed, and never if none was" (pauses: Pauses) {
+  var history = new_history(interval: 10ms), now = 0s
+  history.add_sample(now, [sighting(1, "idle")])
+  for beats in pauses {
+    now += beats * 10ms
+    history.add_sample(now, [sighting(1, "idle")])
+  }
+
+  warns = of(Summary.of(history, 3), Moment.epoch()).contains("couldn't keep up")
+  missed = pauses.sum(beats => beats - 1)
+  if missed == 0 { expect not warns }
+  if missed >= history.sample_count { expect warns }
+}
+
 test "a long stay that a gap cut is still pointed out, and not as whole" {
   var history = new_history(["idle", "busy", "locked"])
   for second in 0..=20 {
