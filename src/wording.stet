@@ -39,6 +39,14 @@ pub fn overview(summary: Summary, started: Moment) -> List<Text> {
     lines.push("Sampling stalled {times}. The visits that this cut count as incomplete.")
   }
 
+  // A busy machine misses a beat now and then, which isn't worth a warning.
+  due = summary.length / summary.interval + 1
+  if summary.sample_count * 4 < due * 3 {
+    lines.push(
+      "Sampling couldn't keep up: {due.with_commas()} samples were due, so times are less exact."
+    )
+  }
+
   if 0 < summary.worker_count < summary.min_workers {
     lines.push("It takes {summary.min_workers} workers to learn a word, so only pins have any.")
   }
