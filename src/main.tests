@@ -129,6 +129,32 @@ test "a stall in the middle of a sample has no transition across it" with scenar
   })
 }
 
+// Returns how many visits to a pinned state were complete, and how many workers started in it.
+fn complete_and_started(report: Str, state: Str) -> (Int, Int) {
+  lines = report.lines()
+  row = lines.first_where(line => line.ends_with("{state}  (pinned)")) else panic("no {state}")
+  complete = row.words().get(4)?.to_int() else panic("no count in {row}")
+  starts = lines.find("(worker starts)") else return (complete, 0)
+  expect lines[starts + 1].ends_with(state) and lines[starts + 1].contains("100.0%")
+  (complete, lines[starts + 1].words().get(1)?.to_int() else panic("no count of starts"))
+}
+
+test "a process that was running all along doesn't start when it becomes a worker" with scenarios {
+  with_workers(() => {
+    (parent, title) = each((9, "advice: talking"), (10, "waiting"))
+    write_file("/proc/14/stat", stat_line(14, parent))
+    retitle(14, title)
+    process = start_command("--parent 10 --prefix advice: --every 1s --for 6s --pin '* talking'")
+    wait(2500ms)
+    write_file("/proc/14/stat", stat_line(14, parent: 10))
+    retitle(14, "advice: talking")
+    wait(2s)
+    retitle(14, "advice: idle")
+    expect process.wait_for_exit(1m) == 0
+    expect complete_and_started(process.stdout(), "* talking") == (0, 0)
+  })
+}
+
 test "what was seen before sampling failed is still reported" with scenarios {
   with_workers(() => {
     process = start_command("--pid 11 --pin 'advice: idle' --every 1s")
