@@ -155,6 +155,47 @@ test "a process that was running all along doesn't start when it becomes a worke
   })
 }
 
+// A process is born half a second before the sample `born`, and may wait for some more samples to
+// get the right parent and the right prefix. Once it has both, it talks for one sample.
+data Life { born: Samples, adopted_after: Samples, titled_after: Samples }
+type Samples = Int where 0 <= it <= 2
+type Lives = List<Life> where it.size <= 4
+
+fn Life.show(self, pid: Int, sample: Int) {
+  age = sample - @born
+  if age < 0 { return }
+
+  is_done = age > max(@adopted_after, @titled_after)
+  retitle(
+    pid,
+    if age < @titled_after {
+      "forked"
+    } else if is_done {
+      "advice: idle"
+    } else {
+      "advice: talking"
+    },
+  )
+  write_file("/proc/{pid}/stat", stat_line(pid, parent: if age < @adopted_after { 9 } else { 10 }))
+}
+
+test "a start is seen just if the process was born to the parent during the watch" (lives: Lives)
+    with scenarios {
+  with_workers(() => {
+    for at, life in lives { life.show(20 + at, sample: 0) }
+    process = start_command("--parent 10 --prefix advice: --every 1s --for 5s --pin '* talking'")
+    wait(500ms)
+    for sample in 1..=5 {
+      for at, life in lives { life.show(20 + at, sample) }
+      wait(1s)
+    }
+
+    expect process.wait_for_exit(1m) == 0
+    seen = lives.count(life => life.born > 0 and life.adopted_after == 0)
+    expect complete_and_started(process.stdout(), "* talking") == (seen, seen)
+  })
+}
+
 test "what was seen before sampling failed is still reported" with scenarios {
   with_workers(() => {
     process = start_command("--pid 11 --pin 'advice: idle' --every 1s")
