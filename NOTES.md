@@ -35,7 +35,8 @@
 - A worker is a process ID with its start time. Once selected, it's watched until it exits, whatever
   its title or parent becomes. The watcher itself, zombies and processes that /proc hides aren't workers.
 - A worker's first visit is complete if the worker appeared between two samples and the visit's end
-  was seen. A visit that's still going on at the report is incomplete.
+  was seen. A process that was running before the watch, or was seen with another parent, has no seen
+  start when it becomes a worker later. A visit that's still going on at the report is incomplete.
 - A pause between samples of more than three intervals, and more than a second, is a gap. It cuts
   every visit, isn't counted as time in any state, and has no transition across it. A sample that
   itself takes that long is thrown away, and taken once more.

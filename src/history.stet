@@ -6,7 +6,12 @@ import ./templates { Template }
 
 // The kernel reuses process IDs, so it takes the start time too to tell workers apart.
 pub data Worker { pid: Int, start_time: Int }
-pub data Sighting { worker: Worker, title: List<u8> }
+
+pub data Sighting {
+  worker: Worker,
+  title: List<u8>,
+  is_latecomer: Bool = false,  // whether it was running before it could be selected
+}
 
 // A run of samples with one shape. Times count from the start of the watch.
 pub data Step {
@@ -20,7 +25,7 @@ pub type Ending = still_watched | exited | lost_in_gap
 // One worker, for as long as it was watched without a gap.
 pub data Track {
   worker: Worker,
-  was_start_seen: Bool,  // whether a sample without this worker came just before
+  was_start_seen: Bool,  // whether it's no latecomer, and a sample without it came just before
   steps: List<Step>,
   until: Duration,
   ending: Ending = :still_watched,
@@ -154,7 +159,8 @@ pub fn History.add_sample(edit self, at: Duration, sightings: [Sighting]) {
     }
   }
 
-  // A new track begins at this sample. Its start was seen unless watching began or resumed here.
+  // A new track begins at this sample. Its start was seen unless watching began or resumed here,
+  // or its worker is a latecomer.
   claim are_begun(@tracks, (old @tracks).size, sightings, at, not is_first and not is_after_gap)
 
   // Each title is its worker's latest, so by the claims on History it's on record.
@@ -164,7 +170,7 @@ pub fn History.add_sample(edit self, at: Duration, sightings: [Sighting]) {
   if follows_gap { @cut_tracks() }
   @advance(at, Set.of(sightings.map(sighting => sighting.worker)))
 
-  @add_sightings(sightings, was_start_seen: @sample_count > 0 and not follows_gap)
+  @add_sightings(sightings, sees_starts: @sample_count > 0 and not follows_gap)
   @sample_count += 1
 }
 
@@ -235,15 +241,15 @@ spec fn Track.advanced(self, at: Duration, present: Set<Worker>) -> Track {
   Track { ..self, until: at, ending: if present.has(@worker) { :still_watched } else { :exited } }
 }
 
-fn History.add_sightings(edit self, sightings: [Sighting], was_start_seen: Bool) {
+fn History.add_sightings(edit self, sightings: [Sighting], sees_starts: Bool) {
   proved require sightings.all_distinct(sighting => sighting.worker)
   claim are_continued(old @tracks, @tracks, sightings, @latest)
-  claim are_begun(@tracks, (old @tracks).size, sightings, @latest, was_start_seen)
+  claim are_begun(@tracks, (old @tracks).size, sightings, @latest, sees_starts)
   claim every sighting in sightings { @watched.get(sighting.worker)?.title == sighting.title }
 
   for done, sighting in sightings {
     invariant are_continued(old @tracks, @tracks, sightings[..done], @latest)
-    invariant are_begun(@tracks, (old @tracks).size, sightings[..done], @latest, was_start_seen)
+    invariant are_begun(@tracks, (old @tracks).size, sightings[..done], @latest, sees_starts)
     invariant every earlier in sightings[..done] {
       @watched.get(earlier.worker)?.title == earlier.title
     }
@@ -257,7 +263,7 @@ fn History.add_sightings(edit self, sightings: [Sighting], was_start_seen: Bool)
     if @is_watching(sighting.worker) {
       @extend_track(sighting)
     } else {
-      @begin_track(sighting, was_start_seen)
+      @begin_track(sighting, was_start_seen: sees_starts and not sighting.is_latecomer)
     }
   }
 }
@@ -283,10 +289,13 @@ spec fn are_begun(
   first: Int,
   sightings: [Sighting],
   at: Duration,
-  was_start_seen: Bool,
+  sees_starts: Bool,
 ) -> Bool {
   every position, track in tracks {
-    position < first or (begins(track, at, was_start_seen) and is_sighted(track.worker, sightings))
+    position < first or any sighting in sightings {
+      sighting.worker == track.worker
+        and begins(track, at, sees_starts and not sighting.is_latecomer)
+    }
   }
 }
 

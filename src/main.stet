@@ -9,7 +9,7 @@ import unix
 import ./history { History }
 import ./html_report
 import ./pins
-import ./processes { Selection }
+import ./processes { Sampler, Selection }
 import ./summary { Summary }
 import ./templates { Template }
 import ./text_report
@@ -22,7 +22,7 @@ claim before io.save(_, contents, _) {
 claim before io.write_stdout(contents) { last text_report.of returned text and contents == text }
 claim before html_report.of(shown, _) { last Summary.of returned found and identical(shown, found) }
 claim before text_report.of(shown, _) { last Summary.of returned found and identical(shown, found) }
-claim never uses files except [processes.sample, check_can_save, io.save]
+claim never uses files except [Sampler.sample, check_can_save, io.save]
 claim never uses Stdout except [io.write_stdout, cli.read, cli.report]
 
 // No word is learned from just one worker.
@@ -78,16 +78,16 @@ fn Watch.run(edit self, signals: sockets.SignalQueue) -> u8 {
 
 // Returns when the watch is over. A report that's asked for meanwhile doesn't end it.
 fn Watch.take_samples(edit self, signals: sockets.SignalQueue) {
-  selection = Selection {
+  var sampler = Sampler(Selection {
     parents: @options.parents.map(pid => Int(pid)),
     pids: @options.pids.map(pid => Int(pid)),
     prefix: system.raw_name_bytes(@options.prefix else ""),
-  }
+  })
 
   start = Clock.monotonic()
   length = @options.length else forever
   loop {
-    @take_sample(selection, start)
+    @take_sample(edit sampler, start)
     if @history.latest >= length { return }
 
     // Samples keep to the beat, and a beat that was missed isn't made up.
@@ -104,11 +104,11 @@ fn Watch.take_samples(edit self, signals: sockets.SignalQueue) {
 
 // A sample that stalled midway has titles from both sides of a gap, so it's taken again. If that
 // one stalls too it can do no harm, since it then has a gap on each side.
-fn Watch.take_sample(edit self, selection: Selection, start: MonotonicTime) {
-  var began = Clock.monotonic(), sightings = processes.sample(selection, @history)
+fn Watch.take_sample(edit self, edit sampler: Sampler, start: MonotonicTime) {
+  var began = Clock.monotonic(), sightings = sampler.sample(@history)
   if history.is_gap(Clock.monotonic() - began, @options.interval) {
     began = Clock.monotonic()
-    sightings = processes.sample(selection, @history)
+    sightings = sampler.sample(@history)
   }
 
   @history.add_sample(began - start, sightings)

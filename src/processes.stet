@@ -16,9 +16,19 @@ pub BadStat is Shown {
   fn text(self) -> LogLine { "/proc/{@pid}/stat isn't in Linux's format" }
 }
 
+pub type Sampler {
+  selection: Selection,
+
+  // The processes that aren't workers, and whose start won't count as seen if they become workers.
+  // They were running before the watch, or were another parent's.
+  latecomers: Set<Worker> = Set(),
+}
+
+pub fn Sampler.new(take selection: Selection) -> Sampler { Sampler { selection } }
+
 // Returns the title of each worker that's running. A process that was once selected stays a worker,
 // even if it takes a title with another prefix, or outlives its parent.
-pub fn sample(selection: Selection, history: History) -> List<Sighting> {
+pub fn Sampler.sample(edit self, history: History) -> List<Sighting> {
   // No worker is seen twice.
   claim if succeeds { result.all_distinct(sighting => sighting.worker) }
 
@@ -28,16 +38,26 @@ pub fn sample(selection: Selection, history: History) -> List<Sighting> {
   claim before read_file(_, name) { name == "stat" or name == "cmdline" }
 
   own_pid = Process.pid()
-  var sightings = List<Sighting>()
-  pids = candidates(selection)
+  var sightings = List<Sighting>(), latecomers = Set<Worker>()
+  pids = candidates(@selection)
   for at, pid in pids {
     invariant every sighting in sightings { pids[..at].has(sighting.worker.pid) }
 
-    if pid != own_pid and sight(pid, selection, history) is some(sighting) {
-      sightings.push(sighting)
+    if pid == own_pid { continue }
+    stat = read_stat(pid) else continue
+    worker = Worker { pid, start_time: stat.start_time }
+    is_latecomer = @latecomers.has(worker)
+    is_known = history.is_watching(worker)
+    if not (is_known or @selection.parents.is_empty() or @selection.parents.has(stat.parent)) {
+      latecomers.add(worker)
+    } else if title_of(worker, if is_known { [] } else { @selection.prefix }) is some(title) {
+      sightings.push(Sighting { worker, title, is_latecomer })
+    } else if is_latecomer or history.sample_count == 0 {
+      latecomers.add(worker)
     }
   }
 
+  @latecomers = latecomers
   sightings
 }
 
@@ -48,22 +68,15 @@ fn candidates(selection: Selection) -> List<Int> {
   Set.of(io.list_names("/proc").filter_map(name => name.parse_digits(10)).sorted()).into_list()
 }
 
-fn sight(pid: Int, selection: Selection, history: History) -> Sighting? {
-  claim if succeeds and result is some(sighting) { sighting.worker.pid == pid }
-
-  stat = try read_stat(pid)
-  worker = Worker { pid, start_time: stat.start_time }
-  is_known = history.is_watching(worker)
-  has_right_parent = selection.parents.is_empty() or selection.parents.has(stat.parent)
-  if not (is_known or has_right_parent) { return none }
-
-  first_reading = try read_title(pid)
-  if not (is_known or first_reading.starts_with(selection.prefix)) { return none }
-  title = try settled_title(pid, first_reading)
+// Returns none if the title doesn't have this prefix, or the process has ended.
+fn title_of(worker: Worker, prefix: [u8]) -> List<u8>? {
+  first_reading = try read_title(worker.pid)
+  if not first_reading.starts_with(prefix) { return none }
+  title = try settled_title(worker.pid, first_reading)
 
   // If the process ended meanwhile, that title may be blank, or belong to the next with this ID.
-  if (try read_stat(pid)).start_time != stat.start_time { return none }
-  Sighting { worker, title }
+  if (try read_stat(worker.pid)).start_time != worker.start_time { return none }
+  title
 }
 
 // A worker rewrites its title in place, so one reading can catch half of each. Two that agree are

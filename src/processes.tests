@@ -22,8 +22,13 @@ fn machine() -> FakeDisk {
 
 with Fs, Disk, FileInfo, FileControl = machine(), Process = FakeProcess.new()
 
+fn first_sample(selection: Selection) -> List<Sighting> {
+  var sampler = Sampler(selection)
+  sampler.sample(new_history())
+}
+
 fn pids(selection: Selection) -> List<Int> {
-  sample(selection, new_history()).map(found => found.worker.pid)
+  first_sample(selection).map(found => found.worker.pid)
 }
 
 test "workers are selected by all the tests that are given, and never include the watcher" {
@@ -34,20 +39,20 @@ test "workers are selected by all the tests that are given, and never include th
 }
 
 test "a title is read as ps shows it" {
-  expect sample(Selection { parents: [10] }, new_history())
+  expect first_sample(Selection { parents: [10] })
     == [sighting(11, "advice: idle"), sighting(12, "logger --tag advice")]
 }
 
 test "a worker stays selected, but the next process with its ID doesn't" {
-  selection = Selection { parents: [10], prefix: "advice:".bytes }
+  var sampler = Sampler(Selection { parents: [10], prefix: "advice:".bytes })
   var history = new_history()
-  history.add_sample(0s, sample(selection, history))
+  history.add_sample(0s, sampler.sample(history))
   Fs.files["/proc/11/stat"] = stat_line(11, parent: 1).bytes
   Fs.files["/proc/11/cmdline"] = "draining".bytes
-  expect sample(selection, history) == [sighting(11, "draining")]
+  expect sampler.sample(history) == [sighting(11, "draining")]
 
   Fs.files["/proc/11/stat"] = stat_line(11, parent: 1, start_time: 500).bytes
-  expect sample(selection, history).is_empty()
+  expect sampler.sample(history).is_empty()
 }
 
 test "a zombie, or a process that's exiting, isn't a worker" {
@@ -63,7 +68,7 @@ fn answer_reads(contents: [Str]) {
 
 test "a title that was caught half written is read again" {
   answer_reads([stat_line(11, 10), "advice: idlking"])
-  expect sample(Selection { pids: [11] }, new_history()) == [sighting(11, "advice: idle")]
+  expect first_sample(Selection { pids: [11] }) == [sighting(11, "advice: idle")]
 }
 
 test "a title is dropped if the ID was reused while it was read" {
