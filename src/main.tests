@@ -196,6 +196,17 @@ test "a start is seen just if the process was born to the parent during the watc
   })
 }
 
+test "a stranger that gets the ID of a process on the command line isn't watched" with scenarios {
+  with_workers(() => {
+    process = start_command("--pid 11 --every 1s --for 5s")
+    wait(1500ms)
+    write_file("/proc/11/stat", stat_line(11, parent: 1, start_time: 500))
+    retitle(11, "backup running")
+    expect process.wait_for_exit(1m) == 0
+    expect process.stdout().starts_with("Watched 1 worker ")
+  })
+}
+
 test "what was seen before sampling failed is still reported" with scenarios {
   with_workers(() => {
     process = start_command("--pid 11 --pin 'advice: idle' --every 1s")
