@@ -207,6 +207,48 @@ test "a stranger that gets the ID of a process on the command line isn't watched
   })
 }
 
+// What has an ID at one sample. Each process that has it comes with a child.
+type Holder = nobody | original | stranger
+type Holders = List<Holder> where 1 <= it.size <= 4
+
+fn Holder.show(self) {
+  start_time = if self is :stranger { 500 } else { 0 }
+  for (pid, parent) in [(20, 1), (21, 20)] {
+    retitle(pid, @name)
+    write_file(
+      "/proc/{pid}/stat",
+      stat_line(pid, parent, start_time, state: if self is :nobody { "X" } else { "S" }),
+    )
+  }
+}
+
+test "an ID on the command line means the process that had it when the watch began" (
+  by_parent: Bool,
+  is_running: Bool,
+  later: Holders,
+) with scenarios {
+  with_workers(() => {
+    if is_running { Holder.original.show() }
+    option = if by_parent {
+      "--parent 10 --parent 20"
+    } else {
+      "--pid 11 --pid 12 --pid 13 --pid 20"
+    }
+
+    process = start_command("{option} --every 1s --for 5s")
+    wait(500ms)
+    var is_gone = not is_running
+    for holder in later {
+      if holder is not :original { is_gone = true }
+      if holder is not :original or not is_gone { holder.show() }
+      wait(1s)
+    }
+
+    expect process.wait_for_exit(1m) == 0
+    expect process.stdout().starts_with("Watched {if is_running { 4 } else { 3 }} workers ")
+  })
+}
+
 test "what was seen before sampling failed is still reported" with scenarios {
   with_workers(() => {
     process = start_command("--pid 11 --pin 'advice: idle' --every 1s")
