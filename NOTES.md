@@ -34,6 +34,7 @@
 - A title is the process's command line. The 15-byte name that `prctl` sets isn't read.
 - A worker is a process ID with its start time. Once selected, it's watched until it exits, whatever
   its title or parent becomes. The watcher itself, zombies and processes that /proc hides aren't workers.
+- An ID that's given to `--pid` or `--parent` means the process that had it when the watch began.
 - A worker's first visit is complete if the worker appeared between two samples and the visit's end
   was seen. A process that was running before the watch, or was seen with another parent, has no seen
   start when it becomes a worker later. A visit that's still going on at the report is incomplete.

@@ -22,7 +22,7 @@ claim before io.save(_, contents, _) {
 claim before io.write_stdout(contents) { last text_report.of returned text and contents == text }
 claim before html_report.of(shown, _) { last Summary.of returned found and identical(shown, found) }
 claim before text_report.of(shown, _) { last Summary.of returned found and identical(shown, found) }
-claim never uses files except [Sampler.sample, check_can_save, io.save]
+claim never uses files except [Sampler.new, Sampler.sample, check_can_save, io.save]
 claim never uses Stdout except [io.write_stdout, cli.read, cli.report]
 
 // No word is learned from just one worker.

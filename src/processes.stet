@@ -18,13 +18,25 @@ pub BadStat is Shown {
 
 pub type Sampler {
   selection: Selection,
+  named: Set<Worker>,  // the processes that had the selection's IDs when the watch began
 
   // The processes that aren't workers, and whose start won't count as seen if they become workers.
   // They were running before the watch, or were another parent's.
   latecomers: Set<Worker> = Set(),
 }
 
-pub fn Sampler.new(take selection: Selection) -> Sampler { Sampler { selection } }
+pub fn Sampler.new(take selection: Selection) -> Sampler {
+  claim never uses files except [files.read]
+  claim never uses files except [read_file]
+  claim before read_file(_, name) { name == "stat" }
+
+  var named = Set<Worker>()
+  for pid in selection.pids + selection.parents {
+    if read_stat(pid) is some(stat) { named.add(Worker { pid, start_time: stat.start_time }) }
+  }
+
+  Sampler { selection, named }
+}
 
 // Returns the title of each worker that's running. A process that was once selected stays a worker,
 // even if it takes a title with another prefix, or outlives its parent.
@@ -48,7 +60,7 @@ pub fn Sampler.sample(edit self, history: History) -> List<Sighting> {
     worker = Worker { pid, start_time: stat.start_time }
     is_latecomer = @latecomers.has(worker)
     is_known = history.is_watching(worker)
-    if not (is_known or @selection.parents.is_empty() or @selection.parents.has(stat.parent)) {
+    if not (is_known or (@has_right_pid(worker) and @is_right_parent(stat.parent))) {
       latecomers.add(worker)
     } else if title_of(worker, if is_known { [] } else { @selection.prefix }) is some(title) {
       sightings.push(Sighting { worker, title, is_latecomer })
@@ -59,6 +71,19 @@ pub fn Sampler.sample(edit self, history: History) -> List<Sighting> {
 
   @latecomers = latecomers
   sightings
+}
+
+fn Sampler.has_right_pid(self, worker: Worker) -> Bool {
+  @selection.pids.is_empty() or @named.has(worker)
+}
+
+fn Sampler.is_right_parent(self, pid: Int) -> Bool {
+  if @selection.parents.is_empty() { return true }
+  if not @selection.parents.has(pid) { return false }
+
+  // /proc may hide a parent that's another user's, and then its ID is all that there is to go by.
+  stat = read_stat(pid) else return true
+  @named.has(Worker { pid, start_time: stat.start_time })
 }
 
 fn candidates(selection: Selection) -> List<Int> {

@@ -61,28 +61,34 @@ test "a zombie, or a process that's exiting, isn't a worker" {
   expect pids(Selection { parents: [10] }) == [12]
 }
 
-// Scripts the reads of process 11's files.
-fn answer_reads(contents: [Str]) {
+// Samples process 11, with a script for the reads of its files.
+fn sample_with_reads(contents: [Str]) -> List<Sighting> {
+  var sampler = Sampler(Selection { pids: [11] })
   for text in contents { Fs.read.answer_next(:ok(text.bytes)) }
+  sampler.sample(new_history())
 }
 
 test "a title that was caught half written is read again" {
-  answer_reads([stat_line(11, 10), "advice: idlking"])
-  expect first_sample(Selection { pids: [11] }) == [sighting(11, "advice: idle")]
+  expect sample_with_reads([stat_line(11, 10), "advice: idlking"]) == [sighting(11, "advice: idle")]
 }
 
 test "a title is dropped if the ID was reused while it was read" {
-  answer_reads([stat_line(11, 10), "other", "other", stat_line(11, 10, start_time: 500)])
-  expect pids(Selection { pids: [11] }).is_empty()
+  reused = stat_line(11, 10, start_time: 500)
+  expect sample_with_reads([stat_line(11, 10), "other", "other", reused]).is_empty()
 }
 
 test "a process that ends during a read is gone, but other failures aren't taken for that" {
+  var ended = Sampler(Selection { pids: [7] }), running = Sampler(Selection { pids: [11] })
   Fs.read.answer_next(:failed(:other))
-  expect pids(Selection { pids: [7] }).is_empty()
+  expect ended.sample(new_history()).is_empty()
 
   for _ in 0..2 { Fs.read.answer_next(:failed(:too_many)) }
-  expect pids(Selection { pids: [11] }) fails io.Error { reason: :too_many, .. }
+  expect running.sample(new_history()) fails io.Error { reason: :too_many, .. }
 
   Fs.files["/proc/11/stat"] = "11 (cut short) S 10".bytes
-  expect pids(Selection { pids: [11] }) fails BadStat { pid: 11 }
+  expect running.sample(new_history()) fails BadStat { pid: 11 }
+}
+
+test "the children of a parent that /proc hides are still workers" {
+  expect pids(Selection { parents: [1] }) == [10, 101]
 }
