@@ -186,6 +186,11 @@ test "a caller is hidden even if a state has the same word" {
     == ["*", "idle", "ringing", "talking to *"]
 }
 
+test "a veto costs no state its words if the rule for phrases hid those callers anyway" {
+  expect templates_in(advice_line("idle/name ringing/name talking/?voicemail name"))
+    == ["* ringing", "* talking", "idle", "voicemail *"]
+}
+
 table Caller | text: Str {
   plain      | "amina"
   longer     | "amina yusuf"

@@ -53,12 +53,15 @@ fn learned_words(
 
   seen = Evidence.of(shapes, tracks)
   common = evidence.common_words(shapes, tracks, names, min_workers)
-  by_majority = voted_fixed(seen, common, common, min_workers, vote => vote.is_lost())
+  by_majority = voted_fixed(seen, common, common, min_workers, (_, vote) => vote.is_lost())
   fixed = phrases.still_fixed(shapes, by_majority)
 
-  // Vetoes come after that rule, since they may hide the endings by which it finds callers.
-  unvetoed =
-    voted_fixed(seen, common, by_majority, min_workers, vote => vote.is_vetoed or vote.is_lost())
+  // Vetoes come after that rule, since they may hide the endings by which it finds callers. One on
+  // a word that it hid would only cost the states beside that word.
+  unvetoed = voted_fixed(seen, common, by_majority, min_workers, (word, vote) => {
+    vote.is_lost() or (vote.is_vetoed and fixed.has(word))
+  })
+
   if unvetoed.has_all(fixed) { return fixed }
   phrases.still_fixed(shapes, fixed.intersection(unvetoed))
 }
@@ -69,7 +72,7 @@ fn voted_fixed(
   common: Set<Text>,
   take fixed: Set<Text>,
   min_workers: Int,
-  is_dropped: fn(Vote) -> Bool,
+  is_dropped: fn(Str, Vote) -> Bool,
 ) -> Set<Text> {
   claim every word in result { (old fixed).has(word) }
 
@@ -77,7 +80,7 @@ fn voted_fixed(
   loop {
     votes = count_votes(seen, common, fixed, min_workers)
     size_before = fixed.size
-    fixed.retain(word => not (votes.get(word) is some(vote) and is_dropped(vote)))
+    fixed.retain(word => not (votes.get(word) is some(vote) and is_dropped(word, vote)))
     if fixed.size == size_before { return fixed }
   }
 }
