@@ -45,3 +45,15 @@ test "arrows join their boxes, and neither cross a box nor run along each other"
     }
   }
 }
+
+// No diagram of this many boxes has more arrows, so this test's time limit covers them all.
+test "an arrow between every two of 500 boxes takes seconds, not minutes" {
+  var links = List<Link>()
+  for from in 0..500 {
+    for to in 0..500 {
+      if from != to { links.push(Link { from, to }) }
+    }
+  }
+
+  expect Layout.of(500, 100, links).routes.size == links.size
+}
