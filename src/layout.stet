@@ -27,7 +27,7 @@ type Side = left | right
 data Detour { link: Size, side: Side, upper: Size, lower: Size, lane: Int = 0 }
 
 pub fn Layout.of(box_count: Size, box_width: Int, links: [Link]) -> Layout {
-  detours = plan_detours(links)
+  detours = plan_detours(box_count, links)
   var boxes = List<Box>(), port_heights = Map<(Int, Int), Int>(), top = 0
   for box in 0..box_count {
     sides = Side.all.map(side => ports(detours, box, side))
@@ -67,7 +67,7 @@ fn straight_route(from: Box, box_width: Int) -> List<Point> {
 }
 
 // The shorter detours get the inner lanes.
-fn plan_detours(links: [Link]) -> List<Detour> {
+fn plan_detours(box_count: Size, links: [Link]) -> List<Detour> {
   var detours = List<Detour>()
   for at, link in links {
     if link.to == link.from + 1 { continue }
@@ -81,17 +81,18 @@ fn plan_detours(links: [Link]) -> List<Detour> {
   }
 
   detours.sort_by(detour => detour.lower - detour.upper)
-  for at in 0..detours.size {
-    taken =
-      Set.of(detours[..at].filter(other => other.overlaps(detours[at])).map(other => other.lane))
-    while taken.has(detours[at].lane) { detours[at].lane += 1 }
+  for side in Side.all {
+    // By box: the first lane outside all of those that pass the gap below it.
+    var free_lanes = List.filled(box_count, 0)
+    for edit detour in detours {
+      if detour.side != side { continue }
+      detour.lane =
+        free_lanes[detour.upper..detour.lower].max() else panic("a link joins two boxes")
+      for edit lane in free_lanes[detour.upper..detour.lower] { lane = detour.lane + 1 }
+    }
   }
 
   detours
-}
-
-fn Detour.overlaps(self, other: Detour) -> Bool {
-  @side == other.side and @upper < other.lower and other.upper < @lower
 }
 
 // Returns the detours that touch one side of a box, from top to bottom, so that they nest.
