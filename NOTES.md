@@ -1,6 +1,14 @@
 # Notes
 
 ## Open questions
+- **Should a saved report have learned words at all?** SPEC.md says that variable parts never appear
+  in one, but README.md lists names that learning can't tell from states. Only pins are safe, so the
+  alternative is to make `--pin '*'` the default with `--out`.
+- **Who is stuck if all the workers are?** With no complete visits there's no limit, so nobody is
+  pointed out, against rule 6. The alternative is a limit that the operator gives.
+- **What else is a quote?** Only `"` makes one, and a backslash doesn't escape it. So a regular's name
+  can show in `'mary otieno'`, in `“mary otieno”` or within `"is \"mary wanjiku otieno\" in"`, against
+  rule 8. A `'` may be an apostrophe, and a `\` may end a quoted path.
 - **Should a word that begins every caller's name be hidden?** If the only callers are `amina` and
   `amina yusuf`, and `yusuf` runs together with a number or another hidden word, their titles have one
   template, such as `amina * ringing`. That can't be told from `call * ringing`, so `amina` stays.
@@ -51,7 +59,7 @@
   or for a number or a capitalized name.
 - A word that always follows one hidden word is taken for a surname, even past a comma or an opening
   bracket, as in `grace (kisumu)`. So `farmdb` is hidden if just one of the callers before it was
-  shown by too few workers.
+  shown by too few workers. That doesn't apply after a number or a name that's hidden for its capital.
 - A word that touches a `"` is hidden with the quote, and a backslash doesn't escape one. Pins are
   fitted to the title as it is, quoted words and all.
 - A pin's own words are always shown, even if they're numbers or names, since the operator wrote them.

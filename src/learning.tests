@@ -314,4 +314,15 @@ test "some names still get through" {
     == ["ann ringing", "bo ringing", "idle"]
   expect templates_in(advice_line("idle/NAME ringing/NAME talking", ["ann kamau", "bo kamau"]))
     == ["* kamau ringing", "* kamau talking", "idle"]
+  expect templates_in(advice_line("talking to NAME", ["ann", "bo"]))
+    == ["talking to ann", "talking to bo"]
+  for callers in [["ann kamau", "bo kamau", "cy"], ["Ann kamau", "Bo", "Cy"]] {
+    expect templates_in(advice_line("idle/talking to NAME", callers.map(name => copy name)))
+      == ["idle", "talking to *", "talking to * kamau"]
+  }
+
+  round = "idle/saving/ringing/asked NAME"
+  questions = List.filled_by(120, at => "why{Char(u8(97 + at % 20))} sow{at}")
+  expect templates_in(advice_line(round, questions + [copy "whya saving 7"]))
+    .has("asked * saving *")
 }
