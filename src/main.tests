@@ -1,8 +1,10 @@
 // These tests run the real main on a simulated machine. test/run.sh uses real workers.
+import random
 import server/scenarios {
   CommandResult, read_file, remove_file, run_command, start_command, wait, write_file,
 }
-import ./helpers { stat_line }
+import sim
+import ./helpers { regulars, stat_line }
 
 const workers = [11, 12, 13]
 
@@ -60,6 +62,126 @@ test "the saved report has the templates, and none of their variable parts" with
     page = read_file("report.html") else panic("nothing was saved")
     expect page.contains("advice: talking to * [call *]")
     expect not page.contains(each("amina", "joseph", "Grace", "Otieno", "700123", "call 77"))
+  })
+}
+
+const eight_workers = [11, 12, 13, 14, 15, 16, 17, 18]
+
+// Process 10 has eight workers, which have all had this title since before the scene.
+fn with_eight_workers(title: Str, scene: fn()) {
+  with_workers(() => {
+    sim.set_max_delay(0s)  // Otherwise a sample of eight takes far longer than 10 ms.
+    for pid in eight_workers {
+      write_file("/proc/{pid}/stat", stat_line(pid, parent: 10))
+      retitle(pid, "advice: {title}")
+    }
+
+    scene()
+  })
+}
+
+// The eight workers make 15 rounds of these calls, whose titles have a slash between them. In each
+// call `name` is one of the callers in lower case, and N is a new number.
+fn make_rounds(calls: [Str], callers: [Text] = regulars) {
+  var rng = random.new(1), number = 48000
+  for _ in 0..15 {
+    for call in calls {
+      names = eight_workers.map(_ => callers[rng.below(callers.size)].lower_ascii())
+      for title in call.split('/') {
+        for at, pid in eight_workers {
+          retitle(pid, "advice: {title.replace("name", names[at]).replace("N", "{number + at}")}")
+        }
+
+        wait(30ms)
+      }
+
+      number += eight_workers.size
+    }
+  }
+}
+
+fn saved_page() -> Text { read_file("report.html") else panic("nothing was saved") }
+
+data Reports { printed: Text, saved: Text }
+
+// Watches a line so busy that its workers go straight from one caller to the next.
+fn busy_line(pins: Str = "", callers: [Text] = regulars) -> Reports {
+  var reports = Reports { printed: "", saved: "" }
+  with_eight_workers("idle", () => {
+    process = start_command("--parent 10 --every 10ms --for 2s --out report.html {pins}")
+    make_rounds(["talking to name", "talking to name", "talking to name/idle"], callers)
+    expect process.wait_for_exit(1m) == 0
+    reports = Reports { printed: process.stdout(), saved: saved_page() }
+  })
+
+  reports
+}
+
+// Returns the lines of a page's tables, with a space between their cells.
+fn saved_lines(page: Str) -> List<Text> {
+  page.lines().filter(line => line.starts_with("<tr><td")).map(line => {
+    line.split_text("</td>").map(cell => copy cell.cut_last('>').1 else "").join(" ").trim()
+  })
+}
+
+test "learned states are saved with their numbers and figures, and without their words"
+    with scenarios {
+  Reports { printed, saved } = busy_line()
+  for name in regulars {
+    expect printed.contains("  advice: talking to {name.lower_ascii()}\n")
+    expect not saved.contains(name.lower_ascii())
+  }
+
+  for word in ["advice", "talking", "idle"] { expect not saved.contains(word) }
+  expect saved.count("Pinning a state") == 1
+
+  states = printed.lines().filter(line => line.starts_with("S") and line.contains("%"))
+  expect states.size == 7
+  for at, line in states {
+    expect saved_lines(saved).has("{line.words().list()[..9].join(" ")} (not pinned)")
+    expect saved.contains(">S{at + 1} (not pinned)</text>")
+  }
+
+  // Each arrow is followed by its count.
+  arrows = saved.split_text("<polyline").list()[1..].map(rest => rest.cut_text("</text>").0)
+  branches = printed.lines().filter(line => line.contains("─▶"))
+  expect arrows.map(arrow => arrow.cut_last('>').1).sorted_by(count => count else "")
+    == branches.map(line => line.words().get(1)).sorted_by(count => count else "")
+}
+
+test "longer names save the same page to the byte" with scenarios {
+  longer = regulars.map(name => "{name}abcdefghij")
+  expect busy_line(callers: longer).saved == busy_line().saved
+}
+
+test "pinning a state names it in the saved report" with scenarios {
+  one = busy_line("--pin 'advice: idle'").saved
+  expect saved_lines(one).count(line => line.ends_with(" advice: idle  (pinned)")) == 1
+  expect saved_lines(one).count(line => line.ends_with(" (not pinned)")) == 6
+  expect one.contains("Pinning a state") and not one.contains("talking")
+
+  both = busy_line("--pin 'advice: idle' --pin 'advice: talking to *'").saved
+  expect both.count("<rect") == 2 and both.count("  (pinned)</td>") == 2
+  expect both.contains("advice: idle") and both.contains("advice: talking to *")
+  expect not both.contains("(not pinned)") and not both.contains("Pinning a state")
+}
+
+test "a name that learning misses isn't saved, after SIGUSR1 or at the end" with scenarios {
+  (call, missed) = each(
+    (`idle/name ringing/talking to "mrs name x"`, "amina"),
+    ("idle/talking to 'mary wanjiku otieno' call=N/saving call=N", "wanjiku"),
+  )
+  with_eight_workers("idle", () => {
+    process = start_command("--parent 10 --every 10ms --for 2s --out report.html")
+    make_rounds([call])
+    process.signal(:usr1)
+    wait(200ms)
+    early = saved_page()
+    expect process.wait_for_exit(1m) == 0
+    expect process.stdout().contains(missed) and saved_page() != early
+    for name in regulars + ["mary"] {
+      expect not (early + saved_page()).contains(name.lower_ascii())
+    }
   })
 }
 
