@@ -1,7 +1,8 @@
 // The report as one HTML file, which has no scripts and loads nothing.
 import markup
 import ./diagram
-import ./summary { Summary }
+import ./states { State }
+import ./summary { Row, Summary }
 import ./wording { Table }
 
 const style: Html = embed "report.html"
@@ -24,6 +25,18 @@ pub fn of(summary: Summary, started: Moment) -> Html {
     </html>
 
     """
+}
+
+// Nothing on the page comes from a learned template, not even the width of a box.
+pub proof fn learned_templates_leave_no_trace(one: Summary, other: Summary, started: Moment) {
+  require other == Summary { ..one, rows: other.rows } and other.rows.size == one.rows.size
+  require every at, row in one.rows { differ_only_if_learned(row, other.rows[at]) }
+  claim of(one, started).text() == of(other, started).text()
+}
+
+spec fn differ_only_if_learned(one: Row, other: Row) -> Bool {
+  if one.state.pin is not none { return other == one }
+  other == Row { ..one, state: State { template: other.state.template, pin: none } }
 }
 
 fn table_html(table: Table) -> Html {

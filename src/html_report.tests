@@ -40,3 +40,17 @@ test "every line of both tables is saved, with its cells in order" (stays: Stays
     expect saved.has(cells + [""])
   }
 }
+
+// Every worker goes straight from one word to the next, so any of them may be learned.
+type Word = amina | joseph | idle | talking
+type Title = List<Word> where 1 <= it.size <= 3
+type Round = List<Title> where 1 <= it.size <= 6
+
+test "a word from a title is on the page just if it's in a pin" (round: Round, pinned: Set<Title>) {
+  script = round.map(title => "{title.map(word => word.name).join(" ")}/").join("").repeat(5) + "-"
+  pins = pinned.map(title => "{title.map(word => word.name).join(" ")} *")
+  html = page([script, script, script], pins.map(pin => pin[..]))
+  for word in Word.all {
+    expect html.contains(word.name) == pinned.any(title => title.has(word))
+  }
+}
