@@ -1,9 +1,6 @@
 # Notes
 
 ## Open questions
-- **Should a saved report have learned words at all?** SPEC.md says that variable parts never appear
-  in one, but README.md lists names that learning can't tell from states. Only pins are safe, so the
-  alternative is to make `--pin '*'` the default with `--out`.
 - **Who is stuck if all the workers are?** With no complete visits there's no limit, so nobody is
   pointed out, against rule 6. The alternative is a limit that the operator gives.
 - **What else is a quote?** Only `"` makes one, and a backslash doesn't escape it. So a regular's name
@@ -26,7 +23,8 @@
 2. A template that I pinned is never merged with another, pinned or learned.
 3. A visit that was already under way when watching began counts as incomplete, and never goes into
    a state's usual waiting time.
-4. The variable parts of a title never appear in a report.
+4. The only words from a title in a saved report are those that I wrote in a pin, whatever was
+   learned. The printed report also has the words that learning took to be fixed, which may be names.
 5. Each moment that a worker was watched is counted once, in one state, and no transition is made up.
 6. A worker that's stuck is pointed out, even if it got stuck before watching began.
 7. Watching doesn't disturb the workers: they're only read, and never signaled or traced.

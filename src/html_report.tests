@@ -6,9 +6,10 @@ fn page(scripts: [Str], pins: [Str] = []) -> Text {
 
 test "the diagram has a box for each state, and an arrow for each transition" {
   usual = "idle/busy/".repeat(8) + "idle"
-  html = page([usual, usual, "idle/" + "busy/".repeat(15) + "busy"])
+  html = page([usual, usual, "idle/" + "busy/".repeat(15) + "busy"], ["idle"])
   expect html.count("<rect") == 2 and html.count("<polyline") == 2
-  expect html.contains(">S2 busy</text>") and html.contains("1 long stay<")
+  expect html.contains(">S1 idle  (pinned)</text>") and html.contains(">S2 (not pinned)</text>")
+  expect html.contains("1 long stay<")
   expect html.count(`class="alarm"`) == 1
 }
 
@@ -18,9 +19,9 @@ test "starts and exits have boxes of their own" {
   expect html.contains("worker starts") and html.contains("worker exits")
 }
 
-test "a title can't put markup in the report" {
+test "a title or a pin can't put markup in the report" {
   title = "<script>alert(x)</script>"
-  html = page([title, title, title])
+  html = page([title, title, title], [title])
   expect html.contains("&lt;script&gt;") and not html.contains("<script")
 }
 

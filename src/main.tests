@@ -52,15 +52,16 @@ test "a watch learns the states, times them and finds the stuck worker" with sce
   })
 }
 
-test "the saved report has the templates, and none of their variable parts" with scenarios {
+test "the saved report has the pinned templates, and none of their variable parts" with scenarios {
   with_workers(() => {
-    process = start_command("--parent 10 --every 500ms --for 25s --out report.html")
+    pin = "advice: talking to * [call *]"
+    process = start_command("--parent 10 --every 500ms --for 25s --out report.html --pin '{pin}'")
     wait(250ms)
     take_calls(8)
     expect process.wait_for_exit(1m) == 0
 
-    page = read_file("report.html") else panic("nothing was saved")
-    expect page.contains("advice: talking to * [call *]")
+    page = saved_page()
+    expect page.contains(pin)
     expect not page.contains(each("amina", "joseph", "Grace", "Otieno", "700123", "call 77"))
   })
 }

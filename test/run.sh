@@ -28,7 +28,10 @@ expect_line report '▶ S[0-9] advice: looking up \* call=\*$'
 expect_line report 'at least .* STILL THERE'
 expect_no_variable_parts report
 expect_line report.html 'class="alarm"'
+expect_line report.html '>S[0-9] advice: saving \* call=\*  \(pinned\)<'
+expect_line report.html '>S[0-9] \(not pinned\)<'
 expect_no_variable_parts report.html
+if grep -wE 'idle|ringing|talking|looking' report.html; then echo "a learned word was saved"; exit 1; fi
 
 # The stuck worker is found by a watch that begins late, too.
 stuck=$(awk '/STILL THERE/ { print $1; exit }' report)
