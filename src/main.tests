@@ -227,6 +227,29 @@ test "SIGUSR1 asks for a report, and the other signals end the watch with one" w
   })
 }
 
+test "SIGUSR1 saves and prints nothing until a worker is found, and the watch goes on"
+    with scenarios {
+  with_eight_workers("idle", () => {
+    write_file("report.html", "old")
+    process = start_command("--prefix advise: --every 10ms --for 2s --out report.html")
+    wait(500ms)
+    process.signal(:usr1)
+    wait(1400ms)
+    expect saved_page() == "old" and process.stdout() == "" and process.exit_code() is none
+    expect process.stderr() == "titles: no workers have been found yet\n"
+
+    if each(false, true) {
+      retitle(11, "advise: idle")
+      expect process.wait_for_exit(1s) == 0
+      expect process.stdout().starts_with("Watched 1 worker for 2.0s")
+      expect saved_page().contains("Watched 1 worker for 2.0s")
+    } else {
+      expect process.wait_for_exit(1s) == 1
+      expect saved_page() == "old" and process.stdout() == ""
+    }
+  })
+}
+
 test "a report says so if the samples couldn't keep to the beat" with scenarios {
   with_workers(() => {
     expect run_command("--parent 10 --every 1ms --for 1s").stdout.contains("couldn't keep up")
