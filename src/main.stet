@@ -25,6 +25,9 @@ claim before text_report.of(shown, _) { last Summary.of returned found and ident
 claim never uses files except [Sampler.new, Sampler.sample, check_can_save, io.save]
 claim never uses Stdout except [io.write_stdout, cli.read, cli.report]
 
+// So a watch that has found no worker prints no report, and never changes the file at --out.
+claim before Summary.of(seen, _) { not seen.tracks.is_empty() }
+
 // No word is learned from just one worker.
 claim before Summary.of(_, min_workers) { min_workers >= 2 }
 
@@ -138,6 +141,9 @@ type Abandoned {}
 
 // Begins a save and abandons it, so that a wrong path shows before a long watch and not after it.
 fn check_can_save(path: Path) {
+  claim io.save_with never returned _
+  claim never uses files except [io.save_with]
+
   io.save_with(path, _ => fail Abandoned {}) catch Abandoned(_) {}
 }
 
