@@ -33,6 +33,7 @@
    the pin's `*`.
 10. A caller who goes through the same two states as another caller, by README.md's rule for phrases,
     is in no report, printed or saved, unless I wrote that name in a pin.
+11. A watch that has found no worker never changes the file at `--out`.
 
 ## Other rules
 - Doubt hides a word, even if two states then become one.

@@ -100,7 +100,11 @@ fn Watch.take_samples(edit self, signals: sockets.SignalQueue) {
     // The wait drops any part of a millisecond, and would then end before the beat.
     while signals.next(wait: max(due - Clock.monotonic(), 0s).round_up(1ms)) is some(signal) {
       if signal is not :usr1 { return }
-      _ = @report()
+      if @history.tracks.is_empty() {
+        Log.line("titles: no workers have been found yet")
+      } else {
+        _ = @report()
+      }
     }
   }
 }
