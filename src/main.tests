@@ -105,17 +105,24 @@ fn saved_page() -> Text { read_file("report.html") else panic("nothing was saved
 
 data Reports { printed: Text, saved: Text }
 
-// Watches a line so busy that its workers go straight from one caller to the next.
-fn busy_line(pins: Str = "", callers: [Text] = regulars) -> Reports {
+// Watches eight workers, which begin with this title, while the scene plays.
+fn watch_eight(title: Str, options: Str, scene: fn()) -> Reports {
   var reports = Reports { printed: "", saved: "" }
-  with_eight_workers("idle", () => {
-    process = start_command("--parent 10 --every 10ms --for 2s --out report.html {pins}")
-    make_rounds(["talking to name", "talking to name", "talking to name/idle"], callers)
+  with_eight_workers(title, () => {
+    process = start_command("--parent 10 --every 10ms --out report.html {options}")
+    scene()
     expect process.wait_for_exit(1m) == 0
     reports = Reports { printed: process.stdout(), saved: saved_page() }
   })
 
   reports
+}
+
+// Watches a line so busy that its workers go straight from one caller to the next.
+fn busy_line(pins: Str = "", callers: [Text] = regulars) -> Reports {
+  watch_eight("idle", "--for 2s {pins}", () => {
+    make_rounds(["talking to name", "talking to name", "talking to name/idle"], callers)
+  })
 }
 
 // Returns the lines of a page's tables, with a space between their cells.
@@ -183,6 +190,86 @@ test "a name that learning misses isn't saved, after SIGUSR1 or at the end" with
     for name in regulars + ["mary"] {
       expect not (early + saved_page()).contains(name.lower_ascii())
     }
+  })
+}
+
+// Returns the words of each long stay's line. The saved report has to list the same.
+fn Reports.long_stays(self) -> List<List<Text>> {
+  listed = @printed.cut_text("UNUSUALLY LONG STAYS\n").1 else panic("there's no such heading")
+  stays = listed.lines()
+    .map(line => line.words().map(word => copy word))
+    .filter(words => { words[0].to_int() is not none })
+
+  expect saved_lines(@saved).filter(line => not line.starts_with("S"))
+    == stays.map(words => words.join(" "))
+  stays
+}
+
+// Returns whether the reports have this text. They have to agree.
+fn Reports.say(self, text: Str) -> Bool {
+  expect @printed.contains(text) == @saved.contains(text)
+  @printed.contains(text)
+}
+
+// Watches workers that are all stuck from before the watch.
+fn stuck_line(options: Str) -> Reports {
+  watch_eight("saving call=5", "--for 3s {options}", () => {})
+}
+
+test "workers that were all stuck before the watch are pointed out by --limit" with scenarios {
+  low = stuck_line("--limit 1s")
+  expect low.long_stays().map(words => words.join(" "))
+    == eight_workers.map(pid => "{pid} S1 at least 3.0s =1.0s 1 unseen STILL THERE 0")
+  expect low.say("An = marks the limit that was given with --limit.") and not low.say("p90 and the")
+
+  high = stuck_line("--limit 60s")
+  expect high.long_stays().is_empty() and high.say("None.") and not high.say("Too early")
+
+  without = stuck_line("")
+  expect without.long_stays().is_empty() and without.say("Too early") and without.say("--limit")
+}
+
+// Watches five rounds of titles that take 100 ms each, after which the workers exit. The third
+// `saving` of the first `stalling` workers takes 2 s.
+fn stalling_line(stalling: Int, options: Str) -> Reports {
+  titles: List<Str> = ["idle", "ringing call=N", "talking call=N", "saving call=N"]
+  watch_eight("idle", "--for 4s {options}", () => {
+    wait(5ms)
+    for tick in 0..40 {
+      for at, pid in eight_workers {
+        step = if at < stalling and tick > 11 { max(tick - 19, 11) } else { tick }
+        retitle(pid, "advice: {titles[step % 4].replace("N", "{pid}{step / 4}")}")
+        if step == 20 { remove_file("/proc/{pid}/stat") }
+      }
+
+      wait(100ms)
+    }
+  })
+}
+
+test "workers that all stall at once are pointed out by --limit" with scenarios {
+  (limited, without) = (stalling_line(8, "--limit 1s"), stalling_line(8, ""))
+  expect limited.printed.contains("S4 advice: saving call=*\n")
+  expect limited.long_stays().map(words => words[..5].join(" ")).sorted()
+    == eight_workers.map(pid => "{pid} S4 2.0s =1.0s 1")
+  expect not limited.say("STILL THERE")
+  expect without.long_stays().is_empty() and without.say("None.")
+  expect limited.printed.cut_text("UNUSUALLY").0 == without.printed.cut_text("UNUSUALLY").0
+}
+
+test "a state keeps its own limit if that's below --limit" with scenarios {
+  reports = stalling_line(1, "--limit 60s")
+  expect reports.printed.contains("S4 advice: saving call=*\n")
+  expect reports.long_stays().map(words => words[..5].join(" ")) == ["11 S4 2.0s 330ms 1"]
+  expect not reports.say("--limit") and reports.say("p90 and the")
+}
+
+test "a --limit that isn't a positive duration is refused before watching" with scenarios {
+  with_workers(() => {
+    write_file("report.html", "old")
+    refusal = run_command("--parent 10 --out report.html --limit {each("0s", "-1s", "soon")}")
+    expect refusal.exit_code == 2 and refusal.stderr.contains("--limit") and refusal.stdout == ""
+    expect saved_page() == "old"
   })
 }
 
