@@ -26,10 +26,10 @@ claim never uses files except [Sampler.new, Sampler.sample, check_can_save, io.s
 claim never uses Stdout except [io.write_stdout, cli.read, cli.report]
 
 // So a watch that has found no worker prints no report, and never changes the file at --out.
-claim before Summary.of(seen, _) { not seen.tracks.is_empty() }
+claim before Summary.of(seen, _, _) { not seen.tracks.is_empty() }
 
 // No word is learned from just one worker.
-claim before Summary.of(_, min_workers) { min_workers >= 2 }
+claim before Summary.of(_, min_workers, _) { min_workers >= 2 }
 
 // Watches workers' process titles, and reports their states, transitions and waiting times.
 // Ctrl-C ends the watch with a report, and SIGUSR1 asks for one meanwhile.
@@ -40,6 +40,7 @@ data Options {
   pins: List<Text>,             // a template that's never merged, such as 'talking to *'
   interval: Interval = 100ms,   // the time between samples
   length: Length?,              // stop after this long
+  limit: Length?,               // point out every stay that's longer, whatever is usual
   out: cli.File?,               // also save the report as HTML, with a diagram
   min_workers: MinWorkers = 3,  // how many workers have to show a word before it can be fixed
 }
@@ -53,6 +54,7 @@ Options is cli.Cli {
   pins as "--pin TEMPLATE"
   interval as "--every DURATION"
   length as "--for DURATION"
+  limit as "--limit DURATION"
   out as "--out FILE"
   min_workers as "--min-workers N"
 }
@@ -124,7 +126,7 @@ fn Watch.take_sample(edit self, edit sampler: Sampler, start: MonotonicTime) {
 // Returns false if the report couldn't be saved or printed. It tries the one even if the other
 // fails.
 fn Watch.report(self) -> Bool {
-  found = Summary.of(@history, @options.min_workers)
+  found = Summary.of(@history, @options.min_workers, @options.limit)
   var is_delivered = true
   if @out is some(path) {
     io.save(path, html_report.of(found, @started).text()) catch e {

@@ -32,7 +32,7 @@ pub data Row {
 // The longest of a worker's `count` long visits to a state. One that's still going on is apart.
 pub data LongStay { visit: Visit, count: Int }
 
-pub fn Summary.of(history: History, min_workers: Int) -> Summary {
+pub fn Summary.of(history: History, min_workers: Int, given_limit: Duration? = none) -> Summary {
   spec known =
     Catalog.of(history.shapes.keys(), history.pins, vocabulary.fixed_words(history, min_workers))
 
@@ -52,6 +52,11 @@ pub fn Summary.of(history: History, min_workers: Int) -> Summary {
   claim are_rows_of(result.rows, history, known)
   claim are_transitions_of(result.transitions, result.rows, history, known)
   claim every track in history.tracks { is_shown_if_stuck(track, result.rows, known) }
+
+  // Whatever the others did, a worker that stayed for longer than the given limit is pointed out.
+  claim if given_limit is some(limit) {
+    every track in history.tracks { shows_visits_over(limit, track, result.rows, known) }
+  }
 
   fixed = vocabulary.fixed_words(history, min_workers)
   catalog = Catalog.of(history.shapes.keys(), history.pins, fixed)

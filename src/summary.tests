@@ -1,4 +1,4 @@
-import ./helpers { new_history, sighting, watched }
+import ./helpers { Seconds, Stays, new_history, sighting, watched }
 import ./history { Sighting }
 
 fn Summary.row(self, template: Str) -> read Row {
@@ -23,6 +23,26 @@ test "a worker's past long stays are one entry, and its present one is another" 
   slow = [8, 12, 7, 9].map(seconds => "w: idle/" + "w: busy/".repeat(seconds)).join("") + "w: busy"
   expect Summary.of(watched([usual, usual, rounds(10) + slow]), 3).row("w: busy").stays()
     == [(3, 12s, 3), (3, 9s, 1)]
+}
+
+test "a worker that stayed for longer than the given limit is listed, whatever the others did" (
+  workers: [Stays; 3],
+  limit: Seconds,
+) {
+  scripts = workers.map(stays => {
+    stays.map(((state, seconds)) => "{state.name}/".repeat(seconds)).join("") + "-"
+  })
+
+  history = watched(scripts.map(script => script[..]), ["idle", "busy", "locked"])
+  summary = Summary.of(history, 3, limit * 1s)
+  for at, stays in workers {
+    for (state, seconds) in stays {
+      if seconds <= limit { continue }
+      expect summary.row(state.name)
+        .stays()
+        .any(((pid, length, _)) => { pid == at + 1 and length >= seconds * 1s })
+    }
+  }
 }
 
 test "a stall in the watcher doesn't look like a long stay" {

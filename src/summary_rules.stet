@@ -85,6 +85,14 @@ spec fn is_shown_if_stuck(track: Track, rows: [Row], catalog: Catalog) -> Bool {
   }
 }
 
+spec fn shows_visits_over(limit: Duration, track: Track, rows: [Row], catalog: Catalog) -> Bool {
+  every visit in visits_in(track, catalog) {
+    visit.length() <= limit or any row in rows {
+      catalog.states.position(row.state) == visit.state and points_out(row.long_stays, visit)
+    }
+  }
+}
+
 spec fn state_in(row: Size?, rows: [Row], catalog: Catalog) -> Int? {
   at = row else return none
   if rows.get(at) is some(found) { catalog.states.position(found.state) else -1 } else { -1 }
