@@ -1,8 +1,6 @@
 # Notes
 
 ## Open questions
-- **Who is stuck if all the workers are?** With no complete visits there's no limit, so nobody is
-  pointed out, against rule 6. The alternative is a limit that the operator gives.
 - **What else is a quote?** Only `"` makes one, and a backslash doesn't escape it. So a regular's name
   can show in `'mary otieno'`, in `“mary otieno”` or within `"is \"mary wanjiku otieno\" in"`, against
   rule 8. A `'` may be an apostrophe, and a `\` may end a quoted path.
@@ -26,7 +24,9 @@
 4. The only words from a title in a saved report are those that I wrote in a pin, whatever was
    learned. The printed report also has the words that learning took to be fixed, which may be names.
 5. Each moment that a worker was watched is counted once, in one state, and no transition is made up.
-6. A worker that's stuck is pointed out, even if it got stuck before watching began.
+6. A worker that was seen to stay in one state, with no gap, for longer than that state's limit is
+   pointed out, even if it got stuck before watching began. So is one that stayed for longer than my
+   `--limit`, whatever the others did.
 7. Watching doesn't disturb the workers: they're only read, and never signaled or traced.
 8. Quoted text never shows in its title's learned template.
 9. Pinning a state as it was learned changes no other state, except to hide a word that stood behind
@@ -65,5 +65,6 @@
   Standing behind that same pin's `*` doesn't hide such a word in other states.
 - A worker's long stays in one state are one line, with the longest and their number. One that's still
   going on has a line of its own, at the top.
+- If `--limit` equals the limit that a state would have had, it's shown as mine.
 - `--out` is checked before watching, and an old report there stays until the new one is whole.
 - If sampling fails, the watch ends, and what was seen until then is reported.

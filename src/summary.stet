@@ -49,7 +49,7 @@ pub fn Summary.of(history: History, min_workers: Int, given_limit: Duration? = n
 
   // Every pin has a row, each row and transition is exact, and no stuck worker is missed.
   claim every at, pin in history.pins { has_row(State { template: pin, pin: at }, result.rows) }
-  claim are_rows_of(result.rows, history, known)
+  claim are_rows_of(result.rows, history, known, given_limit)
   claim are_transitions_of(result.transitions, result.rows, history, known)
   claim every track in history.tracks { is_shown_if_stuck(track, result.rows, known) }
 
@@ -62,11 +62,17 @@ pub fn Summary.of(history: History, min_workers: Int, given_limit: Duration? = n
   catalog = Catalog.of(history.shapes.keys(), history.pins, fixed)
   (visits_by_state, moves) = follow_tracks(history, catalog)
   order = transitions.reading_order(moves, visits_by_state.map(visits => Int(visits.size)))
-  rows = rows_in_order(order, visits_by_state, history, catalog)
+  rows = rows_in_order(order, visits_by_state, history, catalog, given_limit)
   moves_by_row = renumbered(moves, order)
   proof renumbering_is_exact(moves, moves_by_row, order, rows, history, catalog)
   prove every track in history.tracks { is_shown_if_stuck(track, rows, catalog) } by {
-    stuck_is_shown(track, rows, history, catalog)
+    stuck_is_shown(track, rows, history, catalog, given_limit)
+  }
+
+  prove if given_limit is some(limit) {
+    every track in history.tracks { shows_visits_over(limit, track, rows, catalog) }
+  } by {
+    if given_limit is some(limit) { visits_over_limit_are_shown(limit, rows, history, catalog) }
   }
 
   Summary {
@@ -86,15 +92,16 @@ fn rows_in_order(
   visits_by_state: [List<Visit>],
   history: History,
   catalog: Catalog,
+  given_limit: Duration?,
 ) -> List<Row> {
   proved require order.all_distinct(state => state)
   proved require every state: Size { order.has(state) == (state < catalog.states.size) }
   proved require are_by_state(visits_by_state, history.tracks, catalog)
   claim follows_order(result, order, catalog)
-  claim are_rows_of(result, history, catalog)
+  claim are_rows_of(result, history, catalog, given_limit)
 
   waits_by_state = visits_by_state.map(visits => Waits.of(visits))
-  limits = waits.limits(waits_by_state, history.interval)
+  limits = waits.limits(waits_by_state, history.interval, given_limit)
   rows = order.map(
     at => Row.of(catalog.states.key_at(at), visits_by_state[at], waits_by_state[at], limits[at])
   )
@@ -118,11 +125,13 @@ fn follow_tracks(history: History, catalog: Catalog) -> (List<List<Visit>>, List
   claim are_by_state(result.0, history.tracks, catalog)
   claim are_counted(result.1, history, catalog)
   claim every track in history.tracks { has_last_visit(track, catalog) }
+  claim every track in history.tracks { has_known_states(track, catalog) }
 
   var by_state = List.filled(catalog.states.size, List<Visit>())
   var counter = transitions.Counter.new()
   for done, track in history.tracks {
     invariant every earlier in history.tracks[..done] { has_last_visit(earlier, catalog) }
+    invariant every earlier in history.tracks[..done] { has_known_states(earlier, catalog) }
     invariant are_by_state(by_state, history.tracks[..done], catalog)
     invariant every from: Size?, to: Size? {
       counter.count(from, to) == 0

@@ -24,6 +24,10 @@ spec fn has_last_visit(track: Track, catalog: Catalog) -> Bool {
   visits_in(track, catalog).last() is some(last) and last.is_last_of(track, catalog.by_shape)
 }
 
+spec fn has_known_states(track: Track, catalog: Catalog) -> Bool {
+  every visit in visits_in(track, catalog) { visit.state < catalog.states.size }
+}
+
 spec fn follows_order(rows: [Row], order: [Size], catalog: Catalog) -> Bool {
   rows.size == order.size
     and every at, row in rows { catalog.states.position(row.state) == order[at] }
@@ -55,12 +59,37 @@ proof fn renumbering_is_exact(
   claim are_transitions_of(by_row, rows, history, catalog)
 }
 
-proof fn stuck_is_shown(track: Track, rows: [Row], history: History, catalog: Catalog) {
-  require history.tracks.has(track), are_rows_of(rows, history, catalog)
+proof fn stuck_is_shown(
+  track: Track,
+  rows: [Row],
+  history: History,
+  catalog: Catalog,
+  given_limit: Duration?,
+) {
+  require history.tracks.has(track), are_rows_of(rows, history, catalog, given_limit)
   require has_last_visit(track, catalog)
   claim is_shown_if_stuck(track, rows, catalog)
 
   if visits_in(track, catalog).last() is some(last) {
     prove visits_to(last.state, history.tracks, catalog).has(last)
+  }
+}
+
+proof fn visits_over_limit_are_shown(
+  limit: Duration,
+  rows: [Row],
+  history: History,
+  catalog: Catalog,
+) {
+  require are_rows_of(rows, history, catalog, limit)
+  require every track in history.tracks { has_known_states(track, catalog) }
+  claim every track in history.tracks { shows_visits_over(limit, track, rows, catalog) }
+
+  prove every row in rows { row.limit is some(own) and own.length <= limit }
+  prove every track in history.tracks {
+    every visit in visits_in(track, catalog) {
+      visits_to(visit.state, history.tracks, catalog).has(visit)
+        and has_row(catalog.states.key_at(visit.state), rows)
+    }
   }
 }

@@ -6,13 +6,24 @@ spec fn has_row(state: State, rows: [Row]) -> Bool {
 }
 
 // Each state has one row, with the time, the waits, the limit and the long stays of its own visits.
-spec fn are_rows_of(rows: [Row], history: History, catalog: Catalog) -> Bool {
+spec fn are_rows_of(
+  rows: [Row],
+  history: History,
+  catalog: Catalog,
+  given_limit: Duration?,
+) -> Bool {
   rows.all_distinct(row => row.state)
     and (every state in catalog.states { has_row(state, rows) })
     and every row in rows {
       catalog.states.position(row.state) is some(state)
         and row.sums_up(visits_to(state, history.tracks, catalog))
-        and waits.is_limit(row.limit, row.waits, rows.map(each => each.waits), history.interval)
+        and waits.is_limit(
+          row.limit,
+          row.waits,
+          rows.map(each => each.waits),
+          history.interval,
+          given_limit,
+        )
     }
 }
 

@@ -34,6 +34,20 @@ test "a report has the states, the transitions and the long stays" {
     """
 }
 
+test "a report shows which of the listed limits were given" {
+  usual = "idle/busy/busy/".repeat(8) + "idle"
+  slow = "-/" + "idle/".repeat(7) + "busy/".repeat(9) + "idle"
+  history = watched([usual, usual, slow], ["idle", "busy"])
+  expect of(Summary.of(history, 3, 8s), Moment.epoch()).ends_with("""
+    pid  state   for  limit  times  began  ended   title changes
+      3  S2     9.0s  =8.0s      1  +8.0s  +17.0s              0
+      3  S1     7.0s   6.0s      1  +1.0s  +8.0s               0
+    A state's limit is 3 times the sum of its p90 and the sampling interval.
+    An = marks the limit that was given with --limit.
+
+    """)
+}
+
 test "a report says what it couldn't find out" {
   var history = new_history()
   history.add_sample(0s, [sighting(1, "talking to amina")])
@@ -42,7 +56,9 @@ test "a report says what it couldn't find out" {
   expect report.contains("Sampling stalled 1 time.")
   expect report.contains("It takes 3 workers to learn a word")
   expect report.contains("TRANSITIONS\nNone were seen.")
-  expect report.ends_with("Too early to say: no state has had 5 complete visits.\n")
+  expect report.ends_with(
+    "Too early to say: no state has had 5 complete visits. Give --limit to say what's too long.\n"
+  )
 }
 
 type Beats = Int where 1 <= it <= 20

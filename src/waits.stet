@@ -72,35 +72,68 @@ proof fn sorted_place(lengths: [Duration], at: Int) {
 }
 
 // A visit is unusually long if it lasts more than `length`.
-pub data Limit {
-  length: Duration,
-  is_borrowed: Bool,  // whether it's the slowest state's, for want of enough visits to this one
-}
+pub data Limit { length: Duration, source: Source }
 
-// Returns each state's limit, or none for them all if no state has had enough complete visits. A
-// state that nobody ever leaves is the likeliest place to be stuck, so it has to have a limit too.
-pub fn limits(waits_by_state: [Waits?], interval: Duration) -> List<Limit?> {
+pub type Source =
+  | own       // the state's own visits
+  | borrowed  // the slowest state's, for want of enough visits to this one
+  | given     // the operator
+
+// Returns each state's limit, or none for them all if none is given and no state has had enough
+// complete visits. A state that nobody ever leaves is the likeliest place to be stuck, so it has to
+// have a limit too.
+pub fn limits(waits_by_state: [Waits?], interval: Duration, given: Duration?) -> List<Limit?> {
   claim result.size == waits_by_state.size
-  claim every at, waits in waits_by_state { is_limit(result[at], waits, waits_by_state, interval) }
+  claim every at, waits in waits_by_state {
+    is_limit(result[at], waits, waits_by_state, interval, given)
+  }
 
   own = waits_by_state.map(waits => own_limit(try waits, interval))
   slowest = own.filter_map(length => length).max()
-  own.map(length => some(Limit { length: try (length else slowest), is_borrowed: length is none }))
+  own.map(length => {
+    usual = length else slowest
+    if given is some(most) and most <= (usual else most) {
+      some(Limit { length: most, source: :given })
+    } else {
+      some(Limit { length: try usual, source: if length is none { :borrowed } else { :own } })
+    }
+  })
 }
 
-// README.md's rule, for the state that has these `waits`.
+// README.md's rule, for the state that has these `waits`: the smaller of the given limit and the
+// one from the samples, or whichever there is.
 pub spec fn is_limit(
   limit: Limit?,
   waits: Waits?,
   all_waits: [Waits?],
   interval: Duration,
+  given: Duration?,
 ) -> Bool {
-  if judged(waits, interval) is some(length) {
-    return limit == Limit { length, is_borrowed: false }
+  most = given else return is_from_samples(limit, waits, all_waits, interval)
+  known = limit else return false
+  if known.source is not :given {
+    return known.length < most and is_from_samples(limit, waits, all_waits, interval)
   }
 
+  known.length == most
+    and if judged(waits, interval) is some(length) {
+      most <= length
+    } else {
+      (every other in all_waits { judged(other, interval) is none })
+        or any other in all_waits { judged(other, interval) is some(length) and most <= length }
+    }
+}
+
+spec fn is_from_samples(
+  limit: Limit?,
+  waits: Waits?,
+  all_waits: [Waits?],
+  interval: Duration,
+) -> Bool {
+  if judged(waits, interval) is some(length) { return limit == Limit { length, source: :own } }
+
   borrowed = limit else return every other in all_waits { judged(other, interval) is none }
-  borrowed.is_borrowed
+  borrowed.source is :borrowed
     and (any other in all_waits { judged(other, interval) == borrowed.length })
     and every other in all_waits {
       if judged(other, interval) is some(length) { length <= borrowed.length }

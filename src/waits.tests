@@ -16,21 +16,33 @@ test "the usual waits come from complete visits, in any order" {
 }
 
 test "one very long visit doesn't raise its own limit" {
-  expect limits([waits_of([2, 2, 3600, 2, 2])], 1s) == [Limit { length: 9s, is_borrowed: false }]
+  expect limits([waits_of([2, 2, 3600, 2, 2])], 1s, none) == [Limit { length: 9s, source: :own }]
+}
+
+fn four_states() -> List<Waits?> {
+  [waits_of([1, 1, 1, 1, 1]), waits_of([4, 4, 4, 4, 4]), waits_of([99]), none]
 }
 
 test "a state with too few visits borrows the slowest state's limit" {
-  found = limits([waits_of([1, 1, 1, 1, 1]), waits_of([4, 4, 4, 4, 4]), waits_of([99]), none], 1s)
+  found = limits(four_states(), 1s, none)
   expect found.map(limit => limit?.length) == [6s, 15s, 15s, 15s]
-  expect found.map(limit => limit?.is_borrowed) == [false, false, true, true]
+  expect found.map(limit => limit?.source) == [:own, :own, :borrowed, :borrowed]
+}
+
+test "a given limit replaces those that aren't below it, and is there when no other is" {
+  given = Limit { length: each(7s, 15s), source: :given }
+  expect limits(four_states(), 1s, given.length)
+    == [Limit { length: 6s, source: :own }, given, given, given]
+  expect limits(four_states(), 1s, 16s) == limits(four_states(), 1s, none)
+  expect limits([waits_of([1, 1, 1, 1]), none], 1s, given.length) == [given, given]
 }
 
 test "there are no limits until some state has five complete visits" {
-  expect limits([waits_of([1, 1, 1, 1]), none], 1s) == [none, none]
-  expect limits([], 1s).is_empty()
+  expect limits([waits_of([1, 1, 1, 1]), none], 1s, none) == [none, none]
+  expect limits([], 1s, none).is_empty()
 }
 
 test "a visit is long if what was seen of it is over the limit" {
   stuck = visit(10s, was_start_seen: false)
-  expect long_visits([visit(9s), stuck], Limit { length: 9s, is_borrowed: false }) == [stuck]
+  expect long_visits([visit(9s), stuck], Limit { length: 9s, source: :own }) == [stuck]
 }

@@ -2,7 +2,7 @@
 import unicode { Align }
 import ./summary { LongStay, Row, Summary }
 import ./visits { Visit }
-import ./waits
+import ./waits { Source }
 
 // A table with no rows isn't shown, but its notes are.
 pub data Table { columns: List<(Text, Align)>, rows: List<List<Text>>, notes: List<Text> }
@@ -178,12 +178,18 @@ fn long_stay_cells(at: Int, row: Row, stay: LongStay) -> List<Text> {
     "{visit.worker.pid}",
     state_name(at),
     "{if visit.is_complete() { "" } else { "at least " }}{duration(visit.length())}",
-    "{if limit.is_borrowed { "~" } else { "" }}{duration(limit.length)}",
+    "{mark(limit.source)}{duration(limit.length)}",
     "{stay.count}",
     if visit.was_start_seen { "+{duration(visit.since)}" } else { "unseen" },
     ending(visit),
     "{visit.rewrites}",
   ]
+}
+
+table mark(source: Source) -> Str {
+  :own      => ""
+  :borrowed => "~"
+  :given    => "="
 }
 
 fn ending(visit: Visit) -> Text {
@@ -196,17 +202,27 @@ fn ending(visit: Visit) -> Text {
 
 fn long_stay_notes(summary: Summary) -> List<Text> {
   if summary.rows.all(row => row.limit is none) {
-    return ["Too early to say: no state has had {waits.min_visits_to_judge} complete visits."]
+    return [
+      "Too early to say: no state has had {waits.min_visits_to_judge} complete visits. Give --limit to say what's too long.",
+    ]
   }
 
-  with_stays = summary.rows.filter(row => not row.long_stays.is_empty())
-  if with_stays.is_empty() { return ["None."] }
+  listed = summary.rows.filter_map(row => if row.long_stays.is_empty() { none } else { row.limit })
+  if listed.is_empty() { return ["None."] }
 
-  var notes: List<Text> = [
-    "A state's limit is {waits.unusual_factor} times the sum of its p90 and the sampling interval.",
-  ]
-  if with_stays.any(row => row.limit is some(limit) and limit.is_borrowed) {
+  var notes = List<Text>()
+  if listed.any(limit => limit.source is not :given) {
+    notes.push(
+      "A state's limit is {waits.unusual_factor} times the sum of its p90 and the sampling interval."
+    )
+  }
+
+  if listed.any(limit => limit.source is :borrowed) {
     notes.push("A ~ marks the slowest state's limit, used because this one has had too few visits.")
+  }
+
+  if listed.any(limit => limit.source is :given) {
+    notes.push("An = marks the limit that was given with --limit.")
   }
 
   notes

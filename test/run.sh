@@ -41,3 +41,8 @@ sleep 4
 kill -TERM $watcher
 wait $watcher
 expect_line late "^ *$stuck .* at least .* unseen +STILL THERE"
+
+# Watched alone, it has nobody to be compared with, so it takes --limit.
+"$PROGRAM" --pid $stuck --for 1s --limit 500ms --out alone.html > alone
+expect_line alone "^ *$stuck .* at least .* =500ms .* STILL THERE"
+expect_line alone.html '>=500ms<.*STILL THERE'
