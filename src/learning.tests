@@ -308,6 +308,12 @@ test "callers are found when a pin's star makes their endings the same" {
   expect templates_in(history) == ["* ringing on *", "* talking on *", "closing *", "idle"]
 }
 
+// Unlike `templates_in`, this lets a regular's name be printed.
+fn learned_from(round: Str) -> List<Text> {
+  rows = Summary.of(advice_line(round), 3).rows
+  rows.map(row => copy row.state.template.text().trim_prefix("advice: "))
+}
+
 // README.md gives these as its examples.
 test "some names still get through" {
   expect templates_in(advice_line("idle/NAME ringing", ["ann", "bo"]))
@@ -320,6 +326,17 @@ test "some names still get through" {
     expect templates_in(advice_line("idle/talking to NAME", callers.map(name => copy name)))
       == ["idle", "talking to *", "talking to * kamau"]
   }
+
+  for other in [copy `talking to "mrs name x"`, copy "talking to NAME"] {
+    expect learned_from("idle/name ringing/{other}").has("amina ringing")
+  }
+
+  expect learned_from("idle/name ringing/name Ns talking").has("amina *")
+  for quoted in [copy "'mary wanjiku otieno'", copy "“mary wanjiku otieno”"] {
+    expect learned_from("idle/talking to {quoted}/saving").has("talking to {quoted}")
+  }
+
+  expect learned_from(`idle/asked "is \"mary wanjiku otieno\" in"/saving`).has("asked * wanjiku *")
 
   round = "idle/saving/ringing/asked NAME"
   questions = List.filled_by(120, at => "why{Char(u8(97 + at % 20))} sow{at}")
