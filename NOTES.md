@@ -1,21 +1,5 @@
 # Notes
 
-## Open questions
-- **What else is a quote?** Only `"` makes one, and a backslash doesn't escape it. So a regular's name
-  can show in `'mary otieno'`, in `“mary otieno”` or within `"is \"mary wanjiku otieno\" in"`, against
-  rule 8. A `'` may be an apostrophe, and a `\` may end a quoted path.
-- **Should a word that begins every caller's name be hidden?** If the only callers are `amina` and
-  `amina yusuf`, and `yusuf` runs together with a number or another hidden word, their titles have one
-  template, such as `amina * ringing`. That can't be told from `call * ringing`, so `amina` stays.
-- **Which wins if rules 9 and 10 clash?** Hiding a word that stood behind a pin's `*` can make two
-  callers' endings the same. Rule 10 wins, so the callers are then hidden too.
-- **Should a pin leave alone the titles of another learned state that it fits?** If `call *` and
-  `call * (*)` were both learned, pinning the first takes the second's titles too, against rule 9. It
-  does so today because `--pin '*'` has to take every title, and a pin's `*` may be hiding a name.
-- **Should a stray use hide a state's word?** If a caller's unquoted question has `saving` in it, the
-  report shows `asked * saving *`. Hiding the word would be safer, but over a long watch questions
-  would then hide every state's word, and the states would become one.
-
 ## Rules that must always hold
 1. Every sampled title belongs to exactly one template.
 2. A template that I pinned is never merged with another, pinned or learned.
@@ -28,9 +12,12 @@
    pointed out, even if it got stuck before watching began. So is one that stayed for longer than my
    `--limit`, whatever the others did.
 7. Watching doesn't disturb the workers: they're only read, and never signaled or traced.
-8. Quoted text never shows in its title's learned template.
-9. Pinning a state as it was learned changes no other state, except to hide a word that stood behind
-   the pin's `*`.
+8. Text from a `"` to the next one, or to the end if there's none, never shows in its title's learned
+   template. No other mark makes a quote, and a backslash doesn't escape one.
+9. Pinning a state as it was learned changes no other state's template, times or transitions, with two
+   exceptions. The pin takes every title that it fits, unless a more exact pin does, so it may take
+   another learned state's. And a word that stood behind its `*` is hidden in every learned template, as
+   are any callers whom rule 10 then finds. Either may merge other states.
 10. A caller who goes through the same two states as another caller, by README.md's rule for phrases,
     is in no report, printed or saved, unless I wrote that name in a pin.
 11. A watch that has found no worker never changes the file at `--out`.
@@ -59,8 +46,8 @@
 - A word that always follows one hidden word is taken for a surname, even past a comma or an opening
   bracket, as in `grace (kisumu)`. So `farmdb` is hidden if just one of the callers before it was
   shown by too few workers. That doesn't apply after a number or a name that's hidden for its capital.
-- A word that touches a `"` is hidden with the quote, and a backslash doesn't escape one. Pins are
-  fitted to the title as it is, quoted words and all.
+- A word that touches a `"` is hidden with the quote. Pins are fitted to the title as it is, quoted
+  words and all.
 - A pin's own words are always shown, even if they're numbers or names, since the operator wrote them.
   Standing behind that same pin's `*` doesn't hide such a word in other states.
 - A worker's long stays in one state are one line, with the longest and their number. One that's still

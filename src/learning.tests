@@ -124,7 +124,6 @@ test "pinning states as they were learned changes no state, time or transition" 
   expect measures(advice_line(script, regulars, pin_texts, seed)) == measures(unpinned)
 }
 
-// This is an open question in NOTES.md.
 test "a pin takes every title that it fits, even those of another learned state" {
   round = "idle/call N/call N (N)"
   expect templates_in(advice_line(round)) == ["call *", "call * (*)", "idle"]
@@ -233,8 +232,8 @@ test "callers who go through the same two states are in no report, whatever is p
     expect wording is :numbered and drawn.has(:plain) and drawn.has(:longer)
   }
 
-  // This is the open question in NOTES.md. The vote hides `yusuf` and `state`, and the shortest
-  // phrases are then within that `*`.
+  // README.md lists this name as one that may stay. The vote hides `yusuf` and `state`, and the
+  // shortest phrases are then within that `*`.
   may_show_amina = wording is :fields and drawn == Set.of([Caller.plain, :longer]) and not has_pin
   reports = reports_of(found).lower_ascii()
   for name in templates.words_in(templates.split(callers.join(" ").lower_ascii())) {
