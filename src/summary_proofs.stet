@@ -85,6 +85,8 @@ proof fn visits_over_limit_are_shown(
   require every track in history.tracks { has_known_states(track, catalog) }
   claim every track in history.tracks { shows_visits_over(limit, track, rows, catalog) }
 
+  // Every state has a limit, which is no more than this one, and every visit is in some state's
+  // row.
   prove every row in rows { row.limit is some(own) and own.length <= limit }
   prove every track in history.tracks {
     every visit in visits_in(track, catalog) {
