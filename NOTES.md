@@ -2,15 +2,19 @@
 
 ## Rules that must always hold
 1. Every sampled title belongs to exactly one template.
-2. A template that I pinned is never merged with another, pinned or learned.
+2. A template that I pinned, with `--pin` or in the `--states` file, is never merged with another,
+   pinned or learned.
 3. A visit that was already under way when watching began counts as incomplete, and never goes into
    a state's usual waiting time.
-4. The only words from a title in a saved report are those that I wrote in a pin, whatever was
-   learned. The printed report also has the words that learning took to be fixed, which may be names.
+4. The only words from a title in a saved report are those that I wrote in a `--pin` or in a state's
+   name, whatever was learned. Nothing there comes from a template in the `--states` file, not even a
+   box's width. The printed report and the draft also have the words that learning took to be fixed,
+   which may be names, so only I may read the draft.
 5. Each moment that a worker was watched is counted once, in one state, and no transition is made up.
 6. A worker that was seen to stay in one state, with no gap, for longer than that state's limit is
    pointed out, even if it got stuck before watching began. So is one that stayed for longer than my
-   `--limit`, whatever the others did.
+   limit, whatever the others did. That's the duration on the state's line in the `--states` file, or
+   `--limit` if the line says `auto` or there's none. With `never`, no stay there is long.
 7. Watching doesn't disturb the workers: they're only read, and never signaled or traced.
 8. Text from a `"` to the next one, or to the end if there's none, never shows in its title's learned
    template. No other mark makes a quote, and a backslash doesn't escape one.
@@ -19,8 +23,14 @@
    another learned state's. And a word that stood behind its `*` is hidden in every learned template, as
    are any callers whom rule 10 then finds. Either may merge other states.
 10. A caller who goes through the same two states as another caller, by README.md's rule for phrases,
-    is in no report, printed or saved, unless I wrote that name in a pin.
-11. A watch that has found no worker never changes the file at `--out`.
+    is in no report, printed or saved, and in no draft, unless that name is in a pin or the `--states`
+    file.
+11. A watch that has found no worker never changes the file at `--out`, and writes no draft.
+12. Names and limits change no state's times, visits or transitions, and one state's line changes no
+    other state's limit, even a borrowed one.
+13. Every draft loads with `--states` just as it was written, whatever the titles were.
+14. My edits are safe. The `--states` file is only read, and a draft never replaces anything. It's
+    written whole or not at all.
 
 ## Other rules
 - Doubt hides a word, even if two states then become one.
@@ -53,5 +63,12 @@
 - A worker's long stays in one state are one line, with the longest and their number. One that's still
   going on has a line of its own, at the top.
 - If `--limit` equals the limit that a state would have had, it's shown as mine.
+- In the `--states` file, a `#` begins a comment even after spaces, but never later in a line. CR LF and
+  a byte-order mark are accepted, and only a comment may be other than UTF-8.
+- Names that differ in case are different. A name's length is in Unicode code points, and a tab inside
+  one isn't printable.
+- A `--pin` that repeats a template in the `--states` file is refused, like any repeated pin.
+- The printed report gives just the number of a state with no name, where the page adds `(not named)`.
+- The empty title's template can't be a pin, so it's drafted as a comment.
 - `--out` is checked before watching, and an old report there stays until the new one is whole.
-- If sampling fails, the watch ends, and what was seen until then is reported.
+- If sampling fails, the watch ends, and what was seen until then is reported and drafted.
