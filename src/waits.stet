@@ -79,6 +79,9 @@ pub type Source =
   | borrowed  // the slowest state's, for want of enough visits to this one
   | given     // the operator
 
+// The limit on a state's line in the states file, where `unlimited` is written `never`.
+pub type Setting = auto | unlimited | fixed(Duration)
+
 // Returns each state's limit, or none for them all if none is given and no state has had enough
 // complete visits. A state that nobody ever leaves is the likeliest place to be stuck, so it has to
 // have a limit too.

@@ -1,0 +1,82 @@
+// The file that --states reads. It has a line for each state: NAME | LIMIT | TEMPLATE
+import time
+import unicode
+import ./pins { PinError }
+import ./templates { Template }
+import ./waits { Setting }
+
+const max_name_chars = 40
+const byte_order_mark = "\u{feff}"
+
+// What a line says besides its template. A name of `?` is none.
+pub data Entry { name: Text?, limit: Setting }
+
+pub type StatesFile {
+  pub readonly pins: List<Template> = [],
+  pub readonly entries: List<Entry> = [],  // by position in `pins`
+}
+  claim @entries.size == @pins.size
+
+pub type LineError =
+  | not_utf8
+  | too_few_parts
+  | bad_name
+  | repeated_name
+  | bad_limit
+  | bad_template(PinError)
+
+pub data WrongLine { number: Int, reason: LineError }
+
+pub fn LineError.message(self) -> Text {
+  match self {
+    :not_utf8 => "it isn't UTF-8"
+    :too_few_parts => "expected NAME | LIMIT | TEMPLATE"
+    :bad_name => "the name has to be 1 to {max_name_chars} printable characters, or ?"
+    :repeated_name => "an earlier line has the same name"
+    :bad_limit => "the limit has to be a duration of more than 0s, never or auto"
+    :bad_template(reason) => "can't pin the template: {reason.message}"
+  }
+}
+
+pub fn StatesFile.parse(contents: [u8]) -> StatesFile {
+  var file = StatesFile {}
+  for at, line in (contents.strip_prefix(byte_order_mark) else contents).split('\n').list() {
+    file.add_line(line) catch reason { fail WrongLine { number: at + 1, reason } }
+  }
+
+  file
+}
+
+fn StatesFile.add_line(edit self, line: [u8]) {
+  if line.trim().is_empty() or line.trim().starts_with("#") { return }
+
+  text = line.utf8() else fail LineError.not_utf8
+  (name, some(rest)) = text.cut('|') else fail LineError.too_few_parts
+  (limit, some(template)) = rest.cut('|') else fail LineError.too_few_parts
+  entry = Entry { name: parse_name(unicode.trim(name)), limit: parse_limit(unicode.trim(limit)) }
+  if entry.name is not none and @entries.any(earlier => earlier.name == entry.name) {
+    fail LineError.repeated_name
+  }
+
+  pins.add(edit @pins, template) catch reason { fail LineError.bad_template(reason) }
+  @entries.push(entry)
+}
+
+fn parse_name(text: Str) -> Text? {
+  if text == "?" { return none }
+  if not (1 <= text.char_count() <= max_name_chars)
+      or not text.chars.all(c => unicode.is_printable(c)) {
+    fail LineError.bad_name
+  }
+
+  text
+}
+
+fn parse_limit(text: Str) -> Setting {
+  if text == "auto" { return :auto }
+  if text == "never" { return :unlimited }
+
+  length = time.parse_duration(text) else fail LineError.bad_limit
+  if length <= 0s { fail LineError.bad_limit }
+  :fixed(length)
+}

@@ -1,0 +1,60 @@
+fn parsed(text: Str) -> List<(Entry, Text)> {
+  file = StatesFile.parse(text)
+  List.filled_by(file.pins.size, at => (file.entries[at], file.pins[at].text()))
+}
+
+test "a line has a name, a limit and a template, and comments and blank lines are skipped" {
+  expect parsed("""
+    # the advice line
+    Waiting for work | never | advice: idle
+      # Ringing      | auto  | advice: ringing call=*
+
+    ?                | auto  | advice: talking to * call=*
+    ?|1m30s|advice: a | b #*
+    """)
+    == [
+      (Entry { name: "Waiting for work", limit: :unlimited }, "advice: idle"),
+      (Entry { name: none, limit: :auto }, "advice: talking to * call=*"),
+      (Entry { name: none, limit: :fixed(90s) }, "advice: a | b #*"),
+    ]
+  expect parsed(each("", "\n \t\n", "#")).is_empty()
+}
+
+test "a file from another editor is read alike" {
+  expect parsed("\u{feff}# mine\r\n\r\nIdle\t| 1s | idle\r\n") == parsed("Idle | 1s | idle")
+  expect StatesFile.parse(['#', 0xe9]).pins.is_empty()
+  expect StatesFile.parse(concat([[0xe9], " | auto | idle"])) fails WrongLine {
+    number: 1,
+    reason: :not_utf8,
+  }
+}
+
+test "a name's length is in characters" {
+  expect parsed("{"é".repeat(40)} | auto | idle")[0].0.name == "é".repeat(40)
+  expect parsed("{"e".repeat(41)} | auto | idle") fails WrongLine { reason: :bad_name, .. }
+}
+
+test "a wrong line is refused, with its number and what's wrong" {
+  cases: List<(Str, LineError)> = [
+    ("Busy", :too_few_parts),
+    ("Busy | advice: busy", :too_few_parts),
+    ("Busy | 0s | advice: busy", :bad_limit),
+    ("Busy | -1s | advice: busy", :bad_limit),
+    ("Busy | soon | advice: busy", :bad_limit),
+    ("Busy | | advice: busy", :bad_limit),
+    (" | auto | advice: busy", :bad_name),
+    ("Bu\u{1b}sy | auto | advice: busy", :bad_name),
+    ("Idle | auto | advice: busy", :repeated_name),
+    ("Busy | auto | advice:   idle", :bad_template(:repeated)),
+    ("Busy | auto | advice: bu*", :bad_template(:star_in_word)),
+    ("Busy | auto |", :bad_template(:empty)),
+  ]
+  for (line, reason) in cases {
+    _ = parsed("# mine\n\nIdle | auto | advice: idle\n{line}\n") catch wrong {
+      expect wrong == WrongLine { number: 4, reason }
+      continue
+    }
+
+    panic("{line} was accepted")
+  }
+}
