@@ -56,7 +56,7 @@ pub fn of(summary: Summary) -> Html {
 // The table of states has a long template in full.
 fn state_node(at: Int, row: Row) -> Node {
   var label = ""
-  for c in "{wording.state_name(at)} {wording.label(row)}".chars {
+  for c in "{wording.state_name(at, row)} {wording.label(row)}".trim_end().chars {
     if label.char_count() == max_label_chars {
       label.add("…")
       break

@@ -55,3 +55,16 @@ test "a word from a title is on the page just if it's in a pin" (round: Round, p
     expect html.contains(word.name) == pinned.any(title => title.has(word))
   }
 }
+
+test "the file's templates leave no trace on the page, however long they are" (is_named: Bool) {
+  entries: List<Entry> = [Entry { name: if is_named { "Talking" } else { none }, limit: :auto }]
+  pages = ["bo", "wanjiku".repeat(20)].map(caller => {
+    script = "idle/to {caller}/".repeat(8) + "idle"
+    history = watched([script, script, script], ["to {caller}", "idle"])
+    of(Summary.of(history, 3, none, entries), Moment.epoch()).into_text()
+  })
+
+  expect pages[0] == pages[1] and pages[0].contains("idle  (pinned)")
+  expect pages[0].contains("(not named)") != is_named
+  expect pages[0].contains("Pinning a state") != is_named
+}

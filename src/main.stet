@@ -1,7 +1,8 @@
-// titles [--parent PID]... [--pid PID]... [--prefix TEXT] [--pin TEMPLATE]... [--out FILE]
+// titles [--parent PID]... [--pid PID]... [--prefix TEXT] [--states FILE] [--out FILE]
 //
 // Samples the workers' titles until the time is up or a signal arrives, and then reports.
 import cli
+import error
 import io
 import sockets
 import system
@@ -10,8 +11,8 @@ import ./history { History }
 import ./html_report
 import ./pins
 import ./processes { Sampler, Selection }
+import ./states_file { StatesFile, WrongLine }
 import ./summary { Summary }
-import ./templates { Template }
 import ./text_report
 
 // Nothing is saved or printed but the reports, and each is made from a summary of the history.
@@ -22,14 +23,23 @@ claim before io.save(_, contents, _) {
 claim before io.write_stdout(contents) { last text_report.of returned text and contents == text }
 claim before html_report.of(shown, _) { last Summary.of returned found and identical(shown, found) }
 claim before text_report.of(shown, _) { last Summary.of returned found and identical(shown, found) }
-claim never uses files except [Sampler.new, Sampler.sample, check_can_save, io.save]
+
+claim never uses files except [
+  Sampler.new,
+  Sampler.sample,
+  io.read,
+  io.is_same_file,
+  check_can_save,
+  io.save,
+]
+
 claim never uses Stdout except [io.write_stdout, cli.read, cli.report]
 
 // So a watch that has found no worker prints no report, and never changes the file at --out.
-claim before Summary.of(seen, _, _) { not seen.tracks.is_empty() }
+claim before Summary.of(seen, _, _, _) { not seen.tracks.is_empty() }
 
 // No word is learned from just one worker.
-claim before Summary.of(_, min_workers, _) { min_workers >= 2 }
+claim before Summary.of(_, min_workers, _, _) { min_workers >= 2 }
 
 // Watches workers' process titles, and reports their states, transitions and waiting times.
 // Ctrl-C ends the watch with a report, and SIGUSR1 asks for one meanwhile.
@@ -38,6 +48,7 @@ data Options {
   pids: List<Pid>,              // watch this process
   prefix: Prefix?,              // watch the processes whose titles begin with this
   pins: List<Text>,             // a template that's never merged, such as 'talking to *'
+  states: cli.File?,            // read states from this, a line for each: NAME | LIMIT | TEMPLATE
   interval: Interval = 100ms,   // the time between samples
   length: Length?,              // stop after this long
   limit: Length?,               // point out every stay that's longer, whatever is usual
@@ -52,6 +63,7 @@ Options is cli.Cli {
   pids as "--pid PID"
   prefix as "--prefix TEXT"
   pins as "--pin TEMPLATE"
+  states as "--states FILE"
   interval as "--every DURATION"
   length as "--for DURATION"
   limit as "--limit DURATION"
@@ -67,7 +79,7 @@ type Length = Duration where it > 0s, "must be more than 0s"
 // With one, every word of every title would pass, including each caller's name.
 type MinWorkers = Int where it >= 2
 
-type Watch { options: Options, out: Path?, started: Moment, history: History }
+type Watch { options: Options, states: StatesFile?, out: Path?, started: Moment, history: History }
 
 // Returns the exit code.
 fn Watch.run(edit self, signals: sockets.SignalQueue) -> u8 {
@@ -126,7 +138,7 @@ fn Watch.take_sample(edit self, edit sampler: Sampler, start: MonotonicTime) {
 // Returns false if the report couldn't be saved or printed. It tries the one even if the other
 // fails.
 fn Watch.report(self) -> Bool {
-  found = Summary.of(@history, @options.min_workers, @options.limit)
+  found = Summary.of(@history, @options.min_workers, @options.limit, @states?.entries)
   var is_delivered = true
   if @out is some(path) {
     io.save(path, html_report.of(found, @started).text()) catch e {
@@ -141,6 +153,16 @@ fn Watch.report(self) -> Bool {
   }
 
   is_delivered
+}
+
+fn check_outputs(options: Options) {
+  if options.out?.path() is some(out) {
+    if options.states is some(states) and io.is_same_file(states.path(), out) {
+      fail error.other("--states and --out are the same file")
+    }
+
+    check_can_save(out)
+  }
 }
 
 type Abandoned {}
@@ -159,21 +181,30 @@ fn main() -> u8 {
   claim never uses programs
 
   options = cli.read<Options>("titles") catch e { return cli.report(e) }
-  var pinned = List<Template>()
+  var states: StatesFile? = none
+  if options.states is some(file) {
+    states = StatesFile.parse(io.read(file.path())) catch e {
+      return match e {
+        io.Error(reason) => io.report(2, "titles: {reason}")
+        WrongLine(wrong) => io.report(2, "titles: {file}, {system.unquoted_line(wrong.message())}")
+      }
+    }
+  }
+
+  // The file's pins come first, so they win ties, and each has the same position as its entry.
+  var pinned = copy states?.pins else []
   for text in options.pins {
     pins.add(edit pinned, text) catch e {
       return io.report(2, "titles: can't pin {text}: {system.unquoted_line(e.message)}")
     }
   }
 
-  out = options.out?.path()
-  if out is some(path) {
-    check_can_save(path) catch e { return io.report(2, "titles: {e}") }
-  }
+  check_outputs(options) catch e { return io.report(2, "titles: {e}") }
 
   var watch = Watch {
     options,
-    out,
+    states,
+    out: options.out?.path(),
     started: Moment.from_seconds(Clock.now().seconds()),
     history: History.new(pinned, options.interval),
   }

@@ -105,10 +105,22 @@ fn saved_page() -> Text { read_file("report.html") else panic("nothing was saved
 
 data Reports { printed: Text, saved: Text }
 
-// Watches eight workers, which begin with this title, while the scene plays.
-fn watch_eight(title: Str, options: Str, scene: fn()) -> Reports {
+const line_file = """
+  # the advice line
+  Waiting for work | never | advice: idle
+  Ringing          | auto  | advice: ringing call=*
+
+  ?                | auto  | advice: talking to * call=*
+  Saving <notes>   | 1s    | advice: saving call=*
+
+  """
+
+// Watches eight workers, which begin with this title, while the scene plays. The file `line` holds
+// `states`.
+fn watch_eight(title: Str, options: Str, states: Str = line_file, scene: fn()) -> Reports {
   var reports = Reports { printed: "", saved: "" }
   with_eight_workers(title, () => {
+    write_file("line", states)
     process = start_command("--parent 10 --every 10ms --out report.html {options}")
     scene()
     expect process.wait_for_exit(1m) == 0
@@ -522,6 +534,143 @@ test "a wrong command line is refused before watching" with scenarios {
     for (arguments, complaint) in cases {
       refusal = run_command(arguments)
       expect refusal.exit_code == 2 and refusal.stderr.contains(complaint)
+    }
+  })
+}
+
+table Stage | title: Str               | template: Str {
+  idle      | "idle"                   | "advice: idle"
+  ringing   | "ringing call=#"         | "advice: ringing call=*"
+  talking   | "talking to NAME call=#" | "advice: talking to * call=*"
+  saving    | "saving call=#"          | "advice: saving call=*"
+}
+
+// A stage that takes this long in one round, counted from 1, for one worker or for them all.
+data Delay { pid: Int?, round: Int, stage: Stage, length: Duration }
+
+// The eight workers make these rounds, whose stages take 100 ms each, and then exit.
+fn play_rounds(rounds: Int, delays: [Delay] = []) {
+  var rng = random.new(1)
+  scripts = eight_workers.map(pid => {
+    var titles = List<Text>()
+    for round in 1..=rounds {
+      caller = regulars[rng.below(regulars.size)]
+      for stage in Stage.all {
+        delay = delays.first_where(
+          each => (each.pid else pid) == pid and each.round == round and each.stage == stage
+        )
+        title = stage.title.replace("NAME", caller).replace("#", "{pid}{round}")
+        titles.grow_by((delay?.length else 100ms) / 100ms, "advice: {title}")
+      }
+    }
+
+    titles
+  })
+
+  wait(5ms)
+  for tick in 0..=(scripts.map(titles => titles.size).max() else 0) {
+    for at, pid in eight_workers {
+      if scripts[at].get(tick) is some(title) { retitle(pid, title) }
+      if tick == scripts[at].size { remove_file("/proc/{pid}/stat") }
+    }
+
+    wait(100ms)
+  }
+}
+
+fn ten_rounds(options: Str, states: Str = line_file) -> Reports {
+  watch_eight("idle", "--for 5s {options}", states, () => play_rounds(10))
+}
+
+// Returns the printed states and transitions, without the names of `line_file` or any padding.
+fn Reports.figures(self) -> List<Text> {
+  var text = copy @printed.cut_text("UNUSUALLY").0
+  for name in ["Waiting for work", "Ringing", "Saving <notes>", "|"] {
+    text = text.replace(name, "")
+  }
+
+  text.lines().map(line => line.words().list().join(" "))
+}
+
+test "the file's states are pins, with names in both reports, and templates only in print"
+    with scenarios {
+  named = ten_rounds("--states line")
+  pinned = ten_rounds(Stage.all.map(stage => "--pin '{stage.template}'").join(" "))
+  expect named.figures() == pinned.figures() and named.long_stays().is_empty()
+  for stage in Stage.all {
+    expect named.printed.contains("  {stage.template}  (pinned)\n")
+  }
+
+  for name in ["S1 Waiting for work", "S2 Ringing", "S4 Saving <notes>"] {
+    expect named.printed.contains("\n{name}  ")
+    expect named.printed.contains("\n{name} | advice: ")
+      and named.printed.contains("▶ {name} | advice: ")
+  }
+
+  for name in ["S1 Waiting for work", "S2 Ringing", "S3 (not named)", "S4 Saving &lt;notes&gt;"] {
+    expect named.saved.contains(">{name}</td>") and named.saved.contains(">{name}</text>")
+  }
+
+  for word in ["advice", "talking", "call=", "(pinned)", ">template<"] {
+    expect not named.saved.contains(word)
+  }
+
+  expect named.saved.count("naming it in a --states file") == 1
+}
+
+test "states from the file, from --pin and from learning share a page" with scenarios {
+  saved = ten_rounds("--states line --pin '* ringing *'", "Idle | auto | advice: idle").saved
+  expect saved.contains(">S1 Idle</text>") and not saved.contains("advice")
+  expect saved.contains(">S2 * ringing *  (pinned)</text>")
+  expect saved_lines(saved).count(line => line.ends_with(" (not pinned)")) == 2
+  expect not ten_rounds("--states line", "All | auto | *").saved.contains("Pinning a state")
+}
+
+test "a pin in the file wins a tie with a --pin" with scenarios {
+  tie = watch_eight("a b", "--for 1s --pin 'advice *' --states line", "Mine | auto | * b", () => {})
+  expect tie.printed.contains("\nS1 Mine        8 ")
+}
+
+test "a wrong line in the file is refused before watching, by its number" with scenarios {
+  with_workers(() => {
+    cases = [
+      ("Busy | advice: busy", "expected NAME | LIMIT | TEMPLATE"),
+      ("Busy | 0s | advice: busy", "the limit"),
+      ("Busy | soon | advice: busy", "the limit"),
+      (" | auto | advice: busy", "the name"),
+      ("Idle | auto | advice: busy", "an earlier line has the same name"),
+      ("Busy | auto | advice:   idle", "can't pin the template: it's the same as an earlier pin"),
+      ("Busy | auto | advice: bu*", "can't pin the template: a * has to stand for whole words"),
+    ]
+    for (line, complaint) in cases {
+      write_file("line", "Idle | auto | advice: idle\n{line}\n")
+      refusal = run_command("--parent 10 --states line")
+      expect refusal.exit_code == 2 and refusal.stdout == ""
+      expect refusal.stderr.contains("line 2: {complaint}")
+    }
+  })
+}
+
+test "a template may have a | in it, and the file may be empty" with scenarios {
+  states = "Idle | auto | advice: idle\nBusy | 1m30s | advice: a | b\n"
+  expect watch_eight("a|b", "--for 1s --states line", states, () => {}).printed
+    .contains("\nS1 Busy        8 ")
+  expect watch_eight("idle", "--for 1s --states line", "", () => {}).printed
+    .contains("  advice: idle\n")
+}
+
+test "a file that's missing, is also --out or has a --pin's template is refused" with scenarios {
+  with_workers(() => {
+    write_file("line", line_file)
+    cases = [
+      ("--states missing", "no such file"),
+      ("--states line --out ./line", "--states and --out are the same file"),
+      ("--states line --pin 'advice: idle'", "the same as an earlier pin"),
+    ]
+    for (arguments, complaint) in cases {
+      refusal = run_command("--parent 10 {arguments}")
+      expect refusal.exit_code == 2 and refusal.stderr.contains(complaint)
+      expect refusal.stdout == "" and read_file("line") == line_file
     }
   })
 }

@@ -27,8 +27,8 @@ pub type LineError =
 
 pub data WrongLine { number: Int, reason: LineError }
 
-pub fn LineError.message(self) -> Text {
-  match self {
+pub fn WrongLine.message(self) -> Text {
+  complaint: Text = match @reason {
     :not_utf8 => "it isn't UTF-8"
     :too_few_parts => "expected NAME | LIMIT | TEMPLATE"
     :bad_name => "the name has to be 1 to {max_name_chars} printable characters, or ?"
@@ -36,6 +36,8 @@ pub fn LineError.message(self) -> Text {
     :bad_limit => "the limit has to be a duration of more than 0s, never or auto"
     :bad_template(reason) => "can't pin the template: {reason.message}"
   }
+
+  "line {@number}: {complaint}"
 }
 
 pub fn StatesFile.parse(contents: [u8]) -> StatesFile {

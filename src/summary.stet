@@ -1,8 +1,10 @@
-// All that a report may say. Reports are made from this alone, and its only text is the templates.
+// All that a report may say. Reports are made from this alone, and its only text is the templates
+// and the states' names.
 part summary_rules, summary_proofs
 
 import ./history { History, Track, Worker }
 import ./states { Catalog, State }
+import ./states_file { Entry }
 import ./transitions { Transition }
 import ./visits { Visit }
 import ./vocabulary
@@ -21,6 +23,7 @@ pub data Summary {
 
 pub data Row {
   state: State,
+  entry: Entry?,  // its line in the states file, if it's from there
   worker_count: Size,
   total_time: Duration,  // including what was seen of the incomplete visits
   incomplete_count: Int,
@@ -32,7 +35,13 @@ pub data Row {
 // The longest of a worker's `count` long visits to a state. One that's still going on is apart.
 pub data LongStay { visit: Visit, count: Int }
 
-pub fn Summary.of(history: History, min_workers: Int, given_limit: Duration? = none) -> Summary {
+// `entries` are those of the states file, if there's one. They go with the history's first pins.
+pub fn Summary.of(
+  history: History,
+  min_workers: Int,
+  given_limit: Duration? = none,
+  entries: [Entry]? = none,
+) -> Summary {
   spec known =
     Catalog.of(history.shapes.keys(), history.pins, vocabulary.fixed_words(history, min_workers))
 
@@ -46,6 +55,9 @@ pub fn Summary.of(history: History, min_workers: Int, given_limit: Duration? = n
       }
     }
   }
+
+  // Each state from the file has its own line's entry, and no other state has one.
+  claim have_entries(result.rows, entries else [])
 
   // Every pin has a row, each row and transition is exact, and no stuck worker is missed.
   claim every at, pin in history.pins { has_row(State { template: pin, pin: at }, result.rows) }
@@ -62,7 +74,7 @@ pub fn Summary.of(history: History, min_workers: Int, given_limit: Duration? = n
   catalog = Catalog.of(history.shapes.keys(), history.pins, fixed)
   (visits_by_state, moves) = follow_tracks(history, catalog)
   order = transitions.reading_order(moves, visits_by_state.map(visits => Int(visits.size)))
-  rows = rows_in_order(order, visits_by_state, history, catalog, given_limit)
+  rows = rows_in_order(order, visits_by_state, history, catalog, given_limit, entries else [])
   moves_by_row = renumbered(moves, order)
   proof renumbering_is_exact(moves, moves_by_row, order, rows, history, catalog)
   prove every track in history.tracks { is_shown_if_stuck(track, rows, catalog) } by {
@@ -93,18 +105,22 @@ fn rows_in_order(
   history: History,
   catalog: Catalog,
   given_limit: Duration?,
+  entries: [Entry],
 ) -> List<Row> {
   proved require order.all_distinct(state => state)
   proved require every state: Size { order.has(state) == (state < catalog.states.size) }
   proved require are_by_state(visits_by_state, history.tracks, catalog)
   claim follows_order(result, order, catalog)
+  claim have_entries(result, entries)
   claim are_rows_of(result, history, catalog, given_limit)
 
   waits_by_state = visits_by_state.map(visits => Waits.of(visits))
   limits = waits.limits(waits_by_state, history.interval, given_limit)
-  rows = order.map(
-    at => Row.of(catalog.states.key_at(at), visits_by_state[at], waits_by_state[at], limits[at])
-  )
+  rows = order.map(at => {
+    state = catalog.states.key_at(at)
+    Row.of(state, entry_of(state, entries), visits_by_state[at], waits_by_state[at], limits[at])
+  })
+
   spec waits_by_row = rows.map(row => row.waits)
   prove every each in waits_by_row { waits_by_state.has(each) }
   prove every state in 0..waits_by_state.size {
@@ -119,6 +135,8 @@ fn rows_in_order(
 
   rows
 }
+
+fn entry_of(state: State, entries: [Entry]) -> Entry? { entries.get(try state.pin) }
 
 // Returns each state's visits, and the transitions between them.
 fn follow_tracks(history: History, catalog: Catalog) -> (List<List<Visit>>, List<Transition>) {
@@ -183,8 +201,15 @@ fn renumbered(moves: [Transition], order: [Size]) -> List<Transition> {
   })
 }
 
-fn Row.of(state: State, state_visits: [Visit], state_waits: Waits?, limit: Limit?) -> Row {
-  claim result.state == state and result.limit == limit and result.waits == state_waits
+fn Row.of(
+  state: State,
+  entry: Entry?,
+  state_visits: [Visit],
+  state_waits: Waits?,
+  limit: Limit?,
+) -> Row {
+  claim result.state == state and result.entry == entry
+  claim result.limit == limit and result.waits == state_waits
   claim if waits.are_waits_of(state_waits, state_visits) { result.sums_up(state_visits) }
 
   var workers = Set<Worker>(), total_time = 0s
@@ -197,6 +222,7 @@ fn Row.of(state: State, state_visits: [Visit], state_waits: Waits?, limit: Limit
 
   Row {
     state,
+    entry,
     worker_count: workers.size,
     total_time,
     incomplete_count: state_visits.count(visit => not visit.is_complete()),

@@ -5,6 +5,16 @@ spec fn has_row(state: State, rows: [Row]) -> Bool {
   any row in rows { row.state == state }
 }
 
+spec fn have_entries(rows: [Row], entries: [Entry]) -> Bool {
+  every row in rows {
+    if row.state.pin is some(pin) and pin < entries.size {
+      row.entry == entries[pin]
+    } else {
+      row.entry is none
+    }
+  }
+}
+
 // Each state has one row, with the time, the waits, the limit and the long stays of its own visits.
 spec fn are_rows_of(
   rows: [Row],

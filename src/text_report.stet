@@ -55,5 +55,7 @@ fn drawing(summary: Summary) -> Text {
 
 fn end_name(summary: Summary, row: Size?, outside: Str) -> Text {
   at = row else return outside
-  "{wording.state_name(at)} {summary.rows[at].state.template.text()}"
+  shown = summary.rows[at]
+  divider = if shown.entry?.name is none { " " } else { " | " }
+  "{wording.state_name(at, shown)}{divider}{shown.state.template.text()}"
 }

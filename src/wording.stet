@@ -13,7 +13,10 @@ spec fn Table.shows(self, line: [Text], heading: Str, text: Str) -> Bool {
     and any at, column in @columns { column.0 == heading and line[at] == text }
 }
 
-pub fn state_name(row: Int) -> Text { "S{row + 1}" }
+// The state's number, and its name if it has one.
+pub fn state_name(at: Int, row: Row) -> Text {
+  if row.entry?.name is some(name) { "S{at + 1} {name}" } else { "S{at + 1}" }
+}
 
 // This rounds down, so that "at least" stays true.
 pub fn duration(length: Duration) -> Text {
@@ -59,7 +62,7 @@ pub fn states(summary: Summary) -> Table {
   claim result.rows.size == summary.rows.size
   claim every at, row in summary.rows {
     line = result.rows[at]
-    result.shows(line, "", state_name(at))
+    result.shows(line, "", state_name(at, row))
       and result.shows(line, "template", label(row))
       and result.shows(line, "time", duration(row.total_time))
       and result.shows(line, "incomplete", "{row.incomplete_count}")
@@ -83,7 +86,7 @@ pub fn states(summary: Summary) -> Table {
     }
 
     rows.push([
-      state_name(at),
+      state_name(at, row),
       "{row.worker_count}",
       duration(row.total_time),
       percent(row.total_time.micros(), all_time.micros()),
@@ -125,7 +128,7 @@ pub fn long_stays(summary: Summary) -> Table {
   claim every at, row in summary.rows {
     every stay in row.long_stays {
       any line in result.rows {
-        line.size == result.columns.size and tells_of(line, at, stay.visit)
+        line.size == result.columns.size and tells_of(line, at, row, stay.visit)
       }
     }
   }
@@ -161,22 +164,22 @@ spec fn has_stays_of(stays: [(Int, LongStay)], rows: [Row]) -> Bool {
 }
 
 // The line names the worker and its state, and doesn't pass an incomplete visit off as whole.
-spec fn tells_of(line: [Text], row: Int, visit: Visit) -> Bool {
+spec fn tells_of(line: [Text], at: Int, row: Row, visit: Visit) -> Bool {
   line.size == 8
     and line[0] == "{visit.worker.pid}"
-    and line[1] == state_name(row)
+    and line[1] == state_name(at, row)
     and line[2] == "{if visit.is_complete() { "" } else { "at least " }}{duration(visit.length())}"
     and (line[6] == "STILL THERE") == (visit.end is :still_there)
 }
 
 fn long_stay_cells(at: Int, row: Row, stay: LongStay) -> List<Text> {
-  claim tells_of(result, at, stay.visit)
+  claim tells_of(result, at, row, stay.visit)
 
   limit = row.limit else panic("a stay is only long by a limit")
   visit = stay.visit
   [
     "{visit.worker.pid}",
-    state_name(at),
+    state_name(at, row),
     "{if visit.is_complete() { "" } else { "at least " }}{duration(visit.length())}",
     "{mark(limit.source)}{duration(limit.length)}",
     "{stay.count}",
