@@ -212,8 +212,10 @@ fn Reports.long_stays(self) -> List<List<Text>> {
     .map(line => line.words().map(word => copy word))
     .filter(words => { words[0].to_int() is not none })
 
-  expect saved_lines(@saved).filter(line => not line.starts_with("S"))
-    == stays.map(words => words.join(" "))
+  // Only the page says that a state isn't named.
+  saved = saved_lines(@saved).filter(line => not line.starts_with("S"))
+  expect saved.map(line => line.replace(" (not named)", ""))
+    == stays.map(words => words.join(" ").replace("<", "&lt;").replace(">", "&gt;"))
   stays
 }
 
@@ -673,4 +675,27 @@ test "a file that's missing, is also --out or has a --pin's template is refused"
       expect refusal.stdout == "" and read_file("line") == line_file
     }
   })
+}
+
+test "a line's limit replaces --limit and the learned one, and `never` lets a lull pass"
+    with scenarios {
+  reports = watch_eight("idle", "--for 8s --states line --limit 500ms", () => play_rounds(10, [
+    Delay { pid: none, round: 3, stage: :idle, length: 2s },
+    Delay { pid: 11, round: 5, stage: :saving, length: 700ms },
+    Delay { pid: 12, round: 5, stage: :saving, length: 1500ms },
+    Delay { pid: 13, round: 5, stage: :ringing, length: 700ms },
+  ]))
+
+  expect reports.long_stays().map(words => words[..words.size - 3].join(" "))
+    == ["12 S4 Saving <notes> 1.5s =1.0s 1", "13 S2 Ringing 700ms 330ms 1"]
+  expect reports.say("An = marks the limit that was given in the --states file.")
+}
+
+test "workers that were all stuck before the watch are pointed out by their line's limit"
+    with scenarios {
+  reports = stuck_line("--states line")
+  expect reports.long_stays().map(words => words.join(" ")) == eight_workers.map(
+    pid => "{pid} S1 Saving <notes> at least 3.0s =1.0s 1 unseen STILL THERE 0"
+  )
+  expect not reports.say("p90 and the")
 }

@@ -8,7 +8,7 @@ import ./states_file { Entry }
 import ./transitions { Transition }
 import ./visits { Visit }
 import ./vocabulary
-import ./waits { Limit, Waits }
+import ./waits { Limit, Setting, Waits }
 
 pub data Summary {
   length: Duration,
@@ -65,9 +65,10 @@ pub fn Summary.of(
   claim are_transitions_of(result.transitions, result.rows, history, known)
   claim every track in history.tracks { is_shown_if_stuck(track, result.rows, known) }
 
-  // Whatever the others did, a worker that stayed for longer than the given limit is pointed out.
-  claim if given_limit is some(limit) {
-    every track in history.tracks { shows_visits_over(limit, track, result.rows, known) }
+  // Whatever the others did, a worker that stayed for longer than the operator's limit is pointed
+  // out.
+  claim every track in history.tracks {
+    shows_visits_over(given_limit, entries else [], track, result.rows, known)
   }
 
   fixed = vocabulary.fixed_words(history, min_workers)
@@ -81,11 +82,7 @@ pub fn Summary.of(
     stuck_is_shown(track, rows, history, catalog, given_limit)
   }
 
-  prove if given_limit is some(limit) {
-    every track in history.tracks { shows_visits_over(limit, track, rows, catalog) }
-  } by {
-    if given_limit is some(limit) { visits_over_limit_are_shown(limit, rows, history, catalog) }
-  }
+  proof visits_over_limit_are_shown(given_limit, entries else [], rows, history, catalog)
 
   Summary {
     length: history.latest,
@@ -118,7 +115,9 @@ fn rows_in_order(
   limits = waits.limits(waits_by_state, history.interval, given_limit)
   rows = order.map(at => {
     state = catalog.states.key_at(at)
-    Row.of(state, entry_of(state, entries), visits_by_state[at], waits_by_state[at], limits[at])
+    entry = entry_of(state, entries)
+    limit = (entry?.limit else Setting.auto).applied_to(limits[at])
+    Row.of(state, entry, visits_by_state[at], waits_by_state[at], limit)
   })
 
   spec waits_by_row = rows.map(row => row.waits)

@@ -1,4 +1,4 @@
-import ./helpers { Seconds, Stays, new_history, sighting, watched }
+import ./helpers { Pinned, Seconds, Stays, new_history, sighting, watched, with_stays }
 import ./history { Sighting }
 
 fn Summary.row(self, template: Str) -> read Row {
@@ -41,6 +41,49 @@ test "a worker that stayed for longer than the given limit is listed, whatever t
       expect summary.row(state.name)
         .stays()
         .any(((pid, length, _)) => { pid == at + 1 and length >= seconds * 1s })
+    }
+  }
+}
+
+type Choice = auto | unlimited | fixed(Seconds)
+
+fn Choice.entry(self, name: Str) -> Entry {
+  limit: Setting = match self {
+    :auto => :auto
+    :unlimited => :unlimited
+    :fixed(seconds) => :fixed(seconds * 1s)
+  }
+
+  Entry { name, limit }
+}
+
+test "a line changes its own state's limit and long stays, and nothing else" (
+  stays: Stays,
+  choices: [Choice; 3],
+  given: Seconds?,
+) {
+  entries = Pinned.all.map(state => choices[Int(state)].entry(state.name))
+  limit = given.map(seconds => seconds * 1s)
+  (plain, named) =
+    (Summary.of(with_stays(stays), 3, limit), Summary.of(with_stays(stays), 3, limit, entries))
+  expect named.transitions == plain.transitions and named.rows.size == plain.rows.size
+  for at, row in named.rows {
+    before = plain.rows[at]
+    expect before == Row { ..row, entry: none, limit: before.limit, long_stays: before.long_stays }
+
+    state = Pinned.from_name(row.state.template.text()) else panic("every title is pinned")
+    expect row.entry?.name == state.name
+    match choices[Int(state)] {
+      :auto => {
+        expect row.limit == before.limit and row.long_stays == before.long_stays
+      }
+      :unlimited => { expect row.long_stays.is_empty() }
+      :fixed(most) => {
+        expect row.stays().all(((_, length, _)) => length > most * 1s)
+        if stays.any(((place, seconds)) => place == state and seconds > most) {
+          expect row.stays().any(((pid, _, _)) => pid == 2)
+        }
+      }
     }
   }
 }

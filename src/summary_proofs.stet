@@ -76,18 +76,25 @@ proof fn stuck_is_shown(
 }
 
 proof fn visits_over_limit_are_shown(
-  limit: Duration,
+  given_limit: Duration?,
+  entries: [Entry],
   rows: [Row],
   history: History,
   catalog: Catalog,
 ) {
-  require are_rows_of(rows, history, catalog, limit)
+  require are_rows_of(rows, history, catalog, given_limit), have_entries(rows, entries)
   require every track in history.tracks { has_known_states(track, catalog) }
-  claim every track in history.tracks { shows_visits_over(limit, track, rows, catalog) }
+  claim every track in history.tracks {
+    shows_visits_over(given_limit, entries, track, rows, catalog)
+  }
 
-  // Every state has a limit, which is no more than this one, and every visit is in some state's
-  // row.
-  prove every row in rows { row.limit is some(own) and own.length <= limit }
+  // A state's limit is no more than the operator's, and every visit is in some state's row.
+  prove every row in rows {
+    if operators_limit(row.state, entries, given_limit) is some(limit) {
+      row.limit is some(own) and own.length <= limit
+    }
+  }
+
   prove every track in history.tracks {
     every visit in visits_in(track, catalog) {
       visits_to(visit.state, history.tracks, catalog).has(visit)

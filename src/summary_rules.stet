@@ -27,14 +27,22 @@ spec fn are_rows_of(
     and every row in rows {
       catalog.states.position(row.state) is some(state)
         and row.sums_up(visits_to(state, history.tracks, catalog))
-        and waits.is_limit(
-          row.limit,
-          row.waits,
-          rows.map(each => each.waits),
-          history.interval,
-          given_limit,
-        )
+        and row.has_right_limit(rows.map(each => each.waits), history.interval, given_limit)
     }
+}
+
+// A state's limit depends on its own line in the states file, and on no other.
+spec fn Row.has_right_limit(
+  self,
+  all_waits: [Waits?],
+  interval: Duration,
+  given_limit: Duration?,
+) -> Bool {
+  match @entry?.limit else Setting.auto {
+    :auto => waits.is_limit(@limit, @waits, all_waits, interval, given_limit)
+    :unlimited => @limit is none
+    :fixed(length) => @limit == Limit { length, source: :file }
+  }
 }
 
 // Whether the row has these visits' time, and points out just the workers whose visits were long.
@@ -106,11 +114,30 @@ spec fn is_shown_if_stuck(track: Track, rows: [Row], catalog: Catalog) -> Bool {
   }
 }
 
-spec fn shows_visits_over(limit: Duration, track: Track, rows: [Row], catalog: Catalog) -> Bool {
+spec fn shows_visits_over(
+  given_limit: Duration?,
+  entries: [Entry],
+  track: Track,
+  rows: [Row],
+  catalog: Catalog,
+) -> Bool {
   every visit in visits_in(track, catalog) {
-    visit.length() <= limit or any row in rows {
-      catalog.states.position(row.state) == visit.state and points_out(row.long_stays, visit)
+    any row in rows {
+      catalog.states.position(row.state) == visit.state
+        and if operators_limit(row.state, entries, given_limit) is some(limit)
+            and visit.length() > limit {
+              points_out(row.long_stays, visit)
+            }
     }
+  }
+}
+
+// The duration on the state's line, or the given limit if the line says `auto` or there's none.
+spec fn operators_limit(state: State, entries: [Entry], given_limit: Duration?) -> Duration? {
+  match entries.get(state.pin else -1)?.limit else Setting.auto {
+    :auto => given_limit
+    :unlimited => none
+    :fixed(length) => length
   }
 }
 

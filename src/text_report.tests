@@ -1,4 +1,5 @@
 import ./helpers { Stays, new_history, sighting, watched, with_stays }
+import ./states_file { Entry }
 
 test "a report has the states, the transitions and the long stays" {
   usual = "w: idle/w: call 7 Amina/w: call 7 Amina/".repeat(8) + "w: idle"
@@ -44,6 +45,15 @@ test "a report shows which of the listed limits were given" {
       3  S1     7.0s   6.0s      1  +1.0s  +8.0s               0
     A state's limit is 3 times the sum of its p90 and the sampling interval.
     An = marks the limit that was given with --limit.
+
+    """)
+
+  entries: List<Entry> = [Entry { name: "Waiting", limit: :fixed(6500ms) }]
+  expect of(Summary.of(history, 3, 8s, entries), Moment.epoch()).ends_with("""
+    pid  state        for  limit  times  began  ended   title changes
+      3  S2          9.0s  =8.0s      1  +8.0s  +17.0s              0
+      3  S1 Waiting  7.0s  =6.5s      1  +1.0s  +8.0s               0
+    An = marks the limit that was given in the --states file or with --limit.
 
     """)
 }

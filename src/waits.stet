@@ -77,7 +77,8 @@ pub data Limit { length: Duration, source: Source }
 pub type Source =
   | own       // the state's own visits
   | borrowed  // the slowest state's, for want of enough visits to this one
-  | given     // the operator
+  | given     // the operator's --limit
+  | file      // the state's line in the states file
 
 // The limit on a state's line in the states file, where `unlimited` is written `never`.
 pub type Setting = auto | unlimited | fixed(Duration)
@@ -101,6 +102,16 @@ pub fn limits(waits_by_state: [Waits?], interval: Duration, given: Duration?) ->
       some(Limit { length: try usual, source: if length is none { :borrowed } else { :own } })
     }
   })
+}
+
+// Returns a state's limit, given the one that `limits` has for it. This comes after `limits`, so
+// that a state lends the others the same limit whatever its line says.
+pub fn Setting.applied_to(self, usual: Limit?) -> Limit? {
+  match self {
+    :auto => usual
+    :unlimited => none
+    :fixed(length) => Limit { length, source: :file }
+  }
 }
 
 // README.md's rule, for the state that has these `waits`: the smaller of the given limit and the

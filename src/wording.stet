@@ -193,6 +193,7 @@ table mark(source: Source) -> Str {
   :own      => ""
   :borrowed => "~"
   :given    => "="
+  :file     => "="
 }
 
 fn ending(visit: Visit) -> Text {
@@ -214,7 +215,7 @@ fn long_stay_notes(summary: Summary) -> List<Text> {
   if listed.is_empty() { return ["None."] }
 
   var notes = List<Text>()
-  if listed.any(limit => limit.source is not :given) {
+  if listed.any(limit => limit.source is :own | :borrowed) {
     notes.push(
       "A state's limit is {waits.unusual_factor} times the sum of its p90 and the sampling interval."
     )
@@ -224,8 +225,11 @@ fn long_stay_notes(summary: Summary) -> List<Text> {
     notes.push("A ~ marks the slowest state's limit, used because this one has had too few visits.")
   }
 
-  if listed.any(limit => limit.source is :given) {
-    notes.push("An = marks the limit that was given with --limit.")
+  var origins = List<Text>()
+  if listed.any(limit => limit.source is :file) { origins.push("in the --states file") }
+  if listed.any(limit => limit.source is :given) { origins.push("with --limit") }
+  if not origins.is_empty() {
+    notes.push("An = marks the limit that was given {origins.join(" or ")}.")
   }
 
   notes
