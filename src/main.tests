@@ -618,6 +618,8 @@ test "the file's states are pins, with names in both reports, and templates only
   }
 
   expect named.saved.count("naming it in a --states file") == 1
+  expect named.say("None.") and not named.say("Too early")
+  expect named.say("Never judged, as the --states file says: S1 Waiting for work.")
 }
 
 test "states from the file, from --pin and from learning share a page" with scenarios {
@@ -698,4 +700,16 @@ test "workers that were all stuck before the watch are pointed out by their line
     pid => "{pid} S1 Saving <notes> at least 3.0s =1.0s 1 unseen STILL THERE 0"
   )
   expect not reports.say("p90 and the")
+  expect reports.say("Never judged, as the --states file says: S2 Waiting for work.")
+  expect reports.printed.contains("Too early to say for S3 Ringing, S4: ")
+  expect reports.saved.contains("Too early to say for S3 Ringing, S4 (not named): ")
+}
+
+test "any states file has the unjudged states listed, and then nothing says that they're fine"
+    with scenarios {
+  empty = watch_eight("idle", "--for 1s --states line", "", () => {})
+  expect empty.say("Too early to say for S1: ") and not empty.say("None.")
+
+  unlimited = watch_eight("idle", "--for 1s --states line --limit 1ms", "All | never | *", () => {})
+  expect unlimited.printed.ends_with("STAYS\nNever judged, as the --states file says: S1 All.\n")
 }

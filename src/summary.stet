@@ -17,6 +17,7 @@ pub data Summary {
   gap_count: Int,
   worker_count: Size,
   min_workers: Int,
+  has_states_file: Bool,
   rows: List<Row>,                // in reading order
   transitions: List<Transition>,  // between positions in `rows`, the most frequent first
 }
@@ -91,6 +92,7 @@ pub fn Summary.of(
     gap_count: history.gap_count,
     worker_count: Set.of(history.tracks.map(track => track.worker)).size,
     min_workers,
+    has_states_file: entries is not none,
     rows,
     transitions: moves_by_row,
   }

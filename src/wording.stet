@@ -153,7 +153,7 @@ pub fn long_stays(summary: Summary) -> Table {
       ("title changes", :right),
     ],
     rows: stays.map(((at, stay)) => long_stay_cells(at, summary.rows[at], stay)),
-    notes: long_stay_notes(summary),
+    notes: limit_notes(summary) + unjudged_notes(summary),
   }
 }
 
@@ -204,12 +204,8 @@ fn ending(visit: Visit) -> Text {
   }
 }
 
-fn long_stay_notes(summary: Summary) -> List<Text> {
-  if summary.rows.all(row => row.limit is none) {
-    return [
-      "Too early to say: no state has had {waits.min_visits_to_judge} complete visits. Give --limit to say what's too long.",
-    ]
-  }
+fn limit_notes(summary: Summary) -> List<Text> {
+  if summary.rows.all(row => row.limit is none) { return [] }
 
   listed = summary.rows.filter_map(row => if row.long_stays.is_empty() { none } else { row.limit })
   if listed.is_empty() { return ["None."] }
@@ -230,6 +226,30 @@ fn long_stay_notes(summary: Summary) -> List<Text> {
   if listed.any(limit => limit.source is :given) { origins.push("with --limit") }
   if not origins.is_empty() {
     notes.push("An = marks the limit that was given {origins.join(" or ")}.")
+  }
+
+  notes
+}
+
+fn unjudged_notes(summary: Summary) -> List<Text> {
+  var never_judged = List<Text>(), too_early = List<Text>()
+  for at, row in summary.rows {
+    if row.limit is not none { continue }
+    edit names = if row.entry?.limit is some(:unlimited) { never_judged } else { too_early }
+    names.push(state_name(at, row))
+  }
+
+  var notes = List<Text>()
+  if not never_judged.is_empty() {
+    notes.push("Never judged, as the --states file says: {never_judged.join(", ")}.")
+  }
+
+  if not too_early.is_empty() {
+    // Without a states file, it's too early for all the states or for none.
+    which = if summary.has_states_file { " for {too_early.join(", ")}" } else { "" }
+    notes.push(
+      "Too early to say{which}: no state has had {waits.min_visits_to_judge} complete visits. Give --limit to say what's too long."
+    )
   }
 
   notes
