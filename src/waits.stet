@@ -159,7 +159,7 @@ spec fn judged(waits: Waits?, interval: Duration) -> Duration? {
 }
 
 // Sampling may have shortened the usual visit by up to one interval.
-fn own_limit(waits: Waits, interval: Duration) -> Duration? {
+pub fn own_limit(waits: Waits, interval: Duration) -> Duration? {
   if waits.count < min_visits_to_judge { none } else { (waits.p90 + interval) * unusual_factor }
 }
 

@@ -1,0 +1,115 @@
+import ./helpers { watched }
+import ./history { History, Sighting, Worker }
+
+fn drafted(history: History, given_limit: Duration? = none) -> Text {
+  of(Summary.of(history, 3, given_limit), []).utf8_lossy()
+}
+
+test "each state is drafted with its own limit, and never a borrowed or a given one" {
+  usual = "w: idle/w: call 7/w: call 7/".repeat(8) + "w: idle"
+  history = watched([usual, usual, usual, "-/w: idle/w: lock 1/w: idle"], ["w: lock *", "unused"])
+  expect drafted(history, each(none, some(1s))) == """
+    ? | 6s | w: idle
+    ? | 9s | w: call *
+    ? | auto | w: lock *
+    ? | auto | unused
+
+    """
+}
+
+test "a limit takes five complete visits, and is rounded up to the millisecond" {
+  (visits, limit) = each((4, "auto"), (5, "6.001s"))
+  var history = helpers.new_history(["a", "b"], interval: 1s + 1us)
+  for second in 0..=2 * visits {
+    history.add_sample(second * 1s, [helpers.sighting(1, if second % 2 == 0 { "a" } else { "b" })])
+  }
+
+  expect drafted(history).lines().has("? | {limit} | b")
+}
+
+test "the empty title is a comment, even beside a title that's printed alike" {
+  script = "/(empty title)/idle/".repeat(6) + "idle"
+  lines =
+    drafted(watched([script, script, script], ["(empty title)"])).lines().map(line => copy line)
+  expect lines.has("# ? | 6s | (empty title)") and lines.has("? | 6s | (empty title)")
+}
+
+test "a draft begins with the states file, to the byte, however that ends" {
+  states =
+    concat(["\u{feff}#", [0xe9], "\r\nIdle | never | idle", each("", "\n", "\r\n", "\r", "\n# x")])
+  summary = Summary.of(watched(["idle/7"], ["idle"]), 3, none, StatesFile.parse(states).entries)
+  expect of(summary, states)
+    == concat([states, if states.ends_with("\n") { "" } else { "\n" }, "? | auto | *\n"])
+}
+
+const awkward: List<Text> = [
+  "a",
+  "b",
+  "7",
+  "*",
+  "|",
+  "#",
+  "?",
+  "\"",
+  ":",
+  "(",
+  " ",
+  "\n",
+  "\r",
+  "\0",
+  "\u{b}",
+  "\u{a0}",
+  "\u{2028}",
+  "\u{feff}",
+  "(empty title)",
+]
+
+type Pick = Int where 0 <= it < awkward.size
+type Piece = picked(Pick) | byte(u8)
+type Title = List<Piece> where it.size <= 5
+type Titles = List<Title> where 1 <= it.size <= 6
+
+fn spelled(title: Title) -> List<u8> {
+  title.flat_map(piece => match piece {
+    :picked(at) => copy awkward[at].bytes
+    :byte(byte) => [byte]
+  })
+}
+
+// Three workers go round the titles together, so that their words can be learned.
+fn going_round(titles: Titles, take pinned: List<Template>) -> History {
+  var history = History.new(pinned, 1s)
+  for second in 0..4 * titles.size {
+    title = spelled(titles[second % titles.size])
+    history.add_sample(second * 1s, [1, 2, 3].map(pid => Sighting {
+      worker: Worker { pid, start_time: 0 },
+      title,
+    }))
+  }
+
+  history
+}
+
+test "whatever the titles and pins are, a draft loads as the same templates, and so does the next" (
+  first: Titles,
+  second: Titles,
+  pin_texts: Titles,
+) {
+  var pinned = List<Template>()
+  for text in pin_texts {
+    pins.add(edit pinned, spelled(text).utf8_lossy()) catch _ {}
+  }
+
+  summary = Summary.of(going_round(first, pinned), 3)
+  contents = of(summary, [])
+  file = StatesFile.parse(contents)
+  expect file.pins
+    == summary.rows.map(row => row.state.template).filter(template => not template.parts.is_empty())
+  expect contents.count(byte => byte == '\n') == summary.rows.size
+
+  next = Summary.of(going_round(second, file.pins), 3, none, file.entries)
+  learned =
+    next.rows.filter(row => row.state.pin is none and not row.state.template.parts.is_empty())
+  expect StatesFile.parse(of(next, contents)).pins
+    == file.pins + learned.map(row => row.state.template)
+}
