@@ -1,12 +1,15 @@
-// titles [--parent PID]... [--pid PID]... [--prefix TEXT] [--states FILE] [--out FILE]
+// titles [--parent PID]... [--pid PID]... [--prefix TEXT] [--states FILE] [--draft FILE] [--out
+// FILE]
 //
 // Samples the workers' titles until the time is up or a signal arrives, and then reports.
 import cli
 import error
+import file_details
 import io
 import sockets
 import system
 import unix
+import ./draft
 import ./history { History }
 import ./html_report
 import ./pins
@@ -15,7 +18,8 @@ import ./states_file { StatesFile, WrongLine }
 import ./summary { Summary }
 import ./text_report
 
-// Nothing is saved or printed but the reports, and each is made from a summary of the history.
+// Nothing is saved or printed but the reports and the draft, and each is made from a summary of the
+// history.
 claim before io.save(_, contents, _) {
   last html_report.of returned page and contents == page.text()
 }
@@ -23,19 +27,29 @@ claim before io.save(_, contents, _) {
 claim before io.write_stdout(contents) { last text_report.of returned text and contents == text }
 claim before html_report.of(shown, _) { last Summary.of returned found and identical(shown, found) }
 claim before text_report.of(shown, _) { last Summary.of returned found and identical(shown, found) }
+claim before draft.of(shown, _) { last Summary.of returned found and identical(shown, found) }
+
+// That call makes a file that only its owner may read, whole or not at all, and replaces nothing.
+claim before io.save_new_private(_, contents, _) {
+  last draft.of returned drafted and contents == drafted
+}
 
 claim never uses files except [
   Sampler.new,
   Sampler.sample,
   io.read,
+  io.exists,
   io.is_same_file,
+  would_create,
   check_can_save,
   io.save,
+  io.save_new_private,
 ]
 
 claim never uses Stdout except [io.write_stdout, cli.read, cli.report]
 
-// So a watch that has found no worker prints no report, and never changes the file at --out.
+// So a watch that has found no worker prints no report, writes no draft and never changes the file
+// at --out.
 claim before Summary.of(seen, _, _, _) { not seen.tracks.is_empty() }
 
 // No word is learned from just one worker.
@@ -53,6 +67,7 @@ data Options {
   length: Length?,              // stop after this long
   limit: Length?,               // point out every stay that's longer, whatever is usual
   out: cli.File?,               // also save the report as HTML, with a diagram
+  draft: cli.File?,             // at the end, write a new file for --states, to be edited
   min_workers: MinWorkers = 3,  // how many workers have to show a word before it can be fixed
 }
   where not (parents.is_empty() and pids.is_empty() and prefix is none),
@@ -68,6 +83,7 @@ Options is cli.Cli {
   length as "--for DURATION"
   limit as "--limit DURATION"
   out as "--out FILE"
+  draft as "--draft FILE"
   min_workers as "--min-workers N"
 }
 
@@ -79,7 +95,7 @@ type Length = Duration where it > 0s, "must be more than 0s"
 // With one, every word of every title would pass, including each caller's name.
 type MinWorkers = Int where it >= 2
 
-type Watch { options: Options, states: StatesFile?, out: Path?, started: Moment, history: History }
+type Watch { options: Options, states: StatesFile?, started: Moment, history: History }
 
 // Returns the exit code.
 fn Watch.run(edit self, signals: sockets.SignalQueue) -> u8 {
@@ -90,7 +106,11 @@ fn Watch.run(edit self, signals: sockets.SignalQueue) -> u8 {
   }
 
   if @history.tracks.is_empty() { return io.report(1, "titles: no workers were found") }
-  if @report() { exit_code } else { 3 }
+
+  found = @summary()
+  is_reported = @report(found)
+  is_drafted = @save_draft(found)
+  if is_reported and is_drafted { exit_code } else { 3 }
 }
 
 // Returns when the watch is over. A report that's asked for meanwhile doesn't end it.
@@ -117,7 +137,7 @@ fn Watch.take_samples(edit self, signals: sockets.SignalQueue) {
       if @history.tracks.is_empty() {
         Log.line("titles: no workers have been found yet")
       } else {
-        _ = @report()
+        _ = @report(@summary())
       }
     }
   }
@@ -135,12 +155,15 @@ fn Watch.take_sample(edit self, edit sampler: Sampler, start: MonotonicTime) {
   @history.add_sample(began - start, sightings)
 }
 
+fn Watch.summary(self) -> Summary {
+  Summary.of(@history, @options.min_workers, @options.limit, @states?.entries)
+}
+
 // Returns false if the report couldn't be saved or printed. It tries the one even if the other
 // fails.
-fn Watch.report(self) -> Bool {
-  found = Summary.of(@history, @options.min_workers, @options.limit, @states?.entries)
+fn Watch.report(self, found: Summary) -> Bool {
   var is_delivered = true
-  if @out is some(path) {
+  if @options.out?.path() is some(path) {
     io.save(path, html_report.of(found, @started).text()) catch e {
       Log.line("titles: the report wasn't saved: {e}")
       is_delivered = false
@@ -155,14 +178,43 @@ fn Watch.report(self) -> Bool {
   is_delivered
 }
 
-fn check_outputs(options: Options) {
-  if options.out?.path() is some(out) {
-    if options.states is some(states) and io.is_same_file(states.path(), out) {
-      fail error.other("--states and --out are the same file")
-    }
-
-    check_can_save(out)
+// Returns false if a draft was asked for and couldn't be saved.
+fn Watch.save_draft(self, found: Summary) -> Bool {
+  file = @options.draft else return true
+  io.save_new_private(file.path(), draft.of(found, @states?.contents else [])) catch e {
+    Log.line("titles: the draft wasn't saved: {e}")
+    return false
   }
+
+  true
+}
+
+// Fails if an output can't be saved, or would replace a file that the operator edits.
+fn check_outputs(options: Options) {
+  // The states file exists, so this keeps the draft off that too.
+  if options.draft?.path() is some(path) {
+    if io.exists(path) { fail io.error(path, :exists) }
+    check_can_save(path)
+  }
+
+  out = options.out?.path() else return
+  if options.states is some(file) and io.is_same_file(file.path(), out) {
+    fail error.other("--states and --out are the same file")
+  }
+
+  if options.draft is some(file) and would_create(out, file.path()) {
+    fail error.other("--draft and --out are the same file")
+  }
+
+  check_can_save(out)
+}
+
+// Whether a save at `path` would make the file `missing`. It follows a link that leads to nothing.
+fn would_create(path: Path, missing: Path) -> Bool {
+  claim never uses files except [files.read]
+
+  target = file_details.resolve_link(path)
+  io.is_within(target, missing) and io.is_within(missing, target)
 }
 
 type Abandoned {}
@@ -204,7 +256,6 @@ fn main() -> u8 {
   var watch = Watch {
     options,
     states,
-    out: options.out?.path(),
     started: Moment.from_seconds(Clock.now().seconds()),
     history: History.new(pinned, options.interval),
   }

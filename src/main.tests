@@ -1,4 +1,5 @@
 // These tests run the real main on a simulated machine. test/run.sh uses real workers.
+import file_details
 import random
 import server/scenarios {
   CommandResult, read_file, remove_file, run_command, start_command, wait, write_file,
@@ -103,7 +104,7 @@ fn make_rounds(calls: [Str], callers: [Text] = regulars) {
 
 fn saved_page() -> Text { read_file("report.html") else panic("nothing was saved") }
 
-data Reports { printed: Text, saved: Text }
+data Reports { printed: Text, saved: Text, draft: Text = "" }
 
 const line_file = """
   # the advice line
@@ -124,15 +125,19 @@ fn watch_eight(title: Str, options: Str, states: Str = line_file, scene: fn()) -
     process = start_command("--parent 10 --every 10ms --out report.html {options}")
     scene()
     expect process.wait_for_exit(1m) == 0
-    reports = Reports { printed: process.stdout(), saved: saved_page() }
+    reports = Reports {
+      printed: process.stdout(),
+      saved: saved_page(),
+      draft: read_file("new") else "",
+    }
   })
 
   reports
 }
 
 // Watches a line so busy that its workers go straight from one caller to the next.
-fn busy_line(pins: Str = "", callers: [Text] = regulars) -> Reports {
-  watch_eight("idle", "--for 2s {pins}", () => {
+fn busy_line(options: Str = "", callers: [Text] = regulars, states: Str = "") -> Reports {
+  watch_eight("idle", "--for 2s {options}", states, () => {
     make_rounds(["talking to name", "talking to name", "talking to name/idle"], callers)
   })
 }
@@ -146,7 +151,7 @@ fn saved_lines(page: Str) -> List<Text> {
 
 test "learned states are saved with their numbers and figures, and without their words"
     with scenarios {
-  Reports { printed, saved } = busy_line()
+  Reports { printed, saved, draft: _ } = busy_line()
   for name in regulars {
     expect printed.contains("  advice: talking to {name.lower_ascii()}\n")
     expect not saved.contains(name.lower_ascii())
@@ -712,4 +717,108 @@ test "any states file has the unjudged states listed, and then nothing says that
 
   unlimited = watch_eight("idle", "--for 1s --states line --limit 1ms", "All | never | *", () => {})
   expect unlimited.printed.ends_with("STAYS\nNever judged, as the --states file says: S1 All.\n")
+}
+
+test "a good day's draft points out the workers that all stall on a bad one" with scenarios {
+  drafted = ten_rounds("--draft new").draft
+  expect drafted == Stage.all.map(stage => "? | 330ms | {stage.template}\n").join("")
+
+  stall = [Delay { pid: none, round: 3, stage: :saving, length: 2s }]
+  bad_day = watch_eight("idle", "--for 5s --states line", drafted, () => play_rounds(5, stall))
+  expect bad_day.printed.contains("S4 advice: saving call=*\n")
+  expect bad_day.long_stays().map(words => words[..5].join(" ")).sorted()
+    == eight_workers.map(pid => "{pid} S4 2.0s =330ms 1")
+  expect bad_day.saved.count("<rect") == 5 and bad_day.saved.count(" (not named)</text>") == 4
+  expect watch_eight("idle", "--for 5s", () => play_rounds(5, stall)).long_stays().is_empty()
+}
+
+test "callers' names in a draft stay off the page, and a draft adds to the file" with scenarios {
+  first = busy_line("--draft new")
+  states = first.printed.lines().filter(line => line.starts_with("S") and line.contains("%"))
+  expect first.draft.lines().map(line => line.words().list()[4..].join(" "))
+    == states.map(line => line.words().list()[9..].join(" "))
+  expect first.draft.contains(" | advice: talking to amina\n")
+
+  saved = busy_line("--states line", states: first.draft).saved
+  for name in regulars { expect not saved.contains(name.lower_ascii()) }
+
+  mine = "# mine\nTalking | 1s | advice: talking to *"
+  expect busy_line("--states line --draft new", states: mine).draft
+    == "{mine}\n? | 120ms | advice: idle\n"
+}
+
+test "a draft that would replace a file, or can't be written, is refused before watching"
+    with scenarios {
+  with_workers(() => {
+    write_file("line", line_file)
+    scenarios.main_host().run_function(() => file_details.make_symlink("new", "link"))
+    cases = [
+      ("--draft line", "already exists"),
+      ("--draft link", "already exists"),
+      ("--states line --draft ./line", "already exists"),
+      ("--draft new --out ./new", "--draft and --out are the same file"),
+      ("--draft new --out link", "--draft and --out are the same file"),
+      ("--draft missing/new", "no such file or folder"),
+    ]
+    for (arguments, complaint) in cases {
+      refusal = run_command("--parent 10 {arguments}")
+      expect refusal.exit_code == 2 and refusal.stderr.contains(complaint) and refusal.stdout == ""
+      expect read_file("line") == line_file and read_file("new") is none
+    }
+  })
+}
+
+test "a watch that finds no worker writes no draft" with scenarios {
+  with_workers(() => {
+    expect run_command("--prefix advise: --for 1s --draft new").exit_code == 1
+    expect read_file("new") is none
+  })
+}
+
+test "SIGUSR1 writes no draft, and a file that appears during the watch stays" with scenarios {
+  with_eight_workers("idle", () => {
+    process = start_command("--parent 10 --every 10ms --for 5s --draft new --out report.html")
+    play_rounds(10)
+    process.signal(:usr1)
+    wait(200ms)
+    expect saved_page().contains("for 4.1s") and read_file("new") is none
+
+    write_file("new", "mine")
+    expect process.wait_for_exit(1m) == 3 and process.stderr().contains("the draft wasn't saved")
+    expect saved_page().contains("for 5.0s") and process.stdout().contains("for 5.0s")
+    expect read_file("new") == "mine"
+  })
+}
+
+test "a watch that a signal or a failure ends is still drafted" with scenarios {
+  with_workers(() => {
+    process = start_command("--parent 10 --draft new")
+    wait(1s)
+    exit_code = each(0, 1, 3)
+    if exit_code == 3 { process.close_output() }
+    if exit_code == 1 { write_file("/proc/11/stat", "nonsense") } else { process.signal(:int) }
+    expect process.wait_for_exit(1m) == exit_code
+    expect read_file("new") == "? | auto | advice: idle\n"
+  })
+}
+
+test "a full disk leaves no part of a draft" with scenarios {
+  with_workers(() => {
+    process = start_command("--parent 10 --for 5s --draft new")
+    wait(1s)
+    scenarios.set_disk_fault(:full)
+    expect process.wait_for_exit(1m) == 3 and process.stdout().contains("advice: idle")
+    expect read_file("new") is none
+  })
+}
+
+test "of two watches that draft one file at the same time, one saves it and the other fails"
+    with scenarios {
+  with_workers(() => {
+    pins: List<Str> = ["advice: *", "* idle"]
+    processes = pins.map(pin => start_command("--parent 10 --for 1s --draft new --pin '{pin}'"))
+    exit_codes = processes.map(process => process.wait_for_exit(1m) else -1)
+    expect exit_codes.sorted() == [0, 3]
+    expect read_file("new") == "? | auto | {pins[if exit_codes[0] == 0 { 0 } else { 1 }]}\n"
+  })
 }

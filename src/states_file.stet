@@ -12,6 +12,7 @@ const byte_order_mark = "\u{feff}"
 pub data Entry { name: Text?, limit: Setting }
 
 pub type StatesFile {
+  pub readonly contents: List<u8>,
   pub readonly pins: List<Template> = [],
   pub readonly entries: List<Entry> = [],  // by position in `pins`
 }
@@ -41,7 +42,9 @@ pub fn WrongLine.message(self) -> Text {
 }
 
 pub fn StatesFile.parse(contents: [u8]) -> StatesFile {
-  var file = StatesFile {}
+  claim if succeeds { result.contents == contents }
+
+  var file = StatesFile { contents }
   for at, line in (contents.strip_prefix(byte_order_mark) else contents).split('\n').list() {
     file.add_line(line) catch reason { fail WrongLine { number: at + 1, reason } }
   }
