@@ -115,13 +115,15 @@ fn rows_in_order(
 
   waits_by_state = visits_by_state.map(visits => Waits.of(visits))
   limits = waits.limits(waits_by_state, history.interval, given_limit)
-  rows = order.map(at => {
-    state = catalog.states.key_at(at)
-    entry = entry_of(state, entries)
-    limit = (entry?.limit else Setting.auto).applied_to(limits[at])
-    Row.of(state, entry, visits_by_state[at], waits_by_state[at], limit)
-  })
-
+  rows = order.map(
+    at => Row.of(
+      catalog.states.key_at(at),
+      entries,
+      visits_by_state[at],
+      waits_by_state[at],
+      limits[at],
+    )
+  )
   spec waits_by_row = rows.map(row => row.waits)
   prove every each in waits_by_row { waits_by_state.has(each) }
   prove every state in 0..waits_by_state.size {
@@ -136,8 +138,6 @@ fn rows_in_order(
 
   rows
 }
-
-fn entry_of(state: State, entries: [Entry]) -> Entry? { entries.get(try state.pin) }
 
 // Returns each state's visits, and the transitions between them.
 fn follow_tracks(history: History, catalog: Catalog) -> (List<List<Visit>>, List<Transition>) {
@@ -204,13 +204,14 @@ fn renumbered(moves: [Transition], order: [Size]) -> List<Transition> {
 
 fn Row.of(
   state: State,
-  entry: Entry?,
+  entries: [Entry],
   state_visits: [Visit],
   state_waits: Waits?,
-  limit: Limit?,
+  usual_limit: Limit?,
 ) -> Row {
-  claim result.state == state and result.entry == entry
-  claim result.limit == limit and result.waits == state_waits
+  claim result.state == state and result.waits == state_waits
+  claim result.entry == entries.get(state.pin else -1)
+  claim result.limit == (result.entry?.limit else Setting.auto).applied_to(usual_limit)
   claim if waits.are_waits_of(state_waits, state_visits) { result.sums_up(state_visits) }
 
   var workers = Set<Worker>(), total_time = 0s
@@ -221,6 +222,8 @@ fn Row.of(
     total_time += visit.length()
   }
 
+  entry: Entry? = if state.pin is some(pin) { entries.get(pin) } else { none }
+  limit = (entry?.limit else Setting.auto).applied_to(usual_limit)
   Row {
     state,
     entry,
