@@ -1,5 +1,5 @@
-// titles [--parent PID]... [--pid PID]... [--prefix TEXT] [--states FILE] [--draft FILE] [--out
-// FILE]
+// titles [--parent PID]... [--pid PID]... [--prefix TEXT] [--pin TEMPLATE]...
+//        [--states FILE] [--draft FILE] [--out FILE]
 //
 // Samples the workers' titles until the time is up or a signal arrives, and then reports.
 import cli
@@ -51,6 +51,19 @@ claim never uses Stdout except [io.write_stdout, cli.read, cli.report]
 // So a watch that has found no worker prints no report, writes no draft and never changes the file
 // at --out.
 claim before Summary.of(seen, _, _, _) { not seen.tracks.is_empty() }
+
+// Each line of the states file goes with its own template, so the page knows which ones to leave
+// out.
+claim before Summary.of(seen, _, _, entries) {
+  if entries is some(given) {
+    last StatesFile.parse returned file
+      and given == file.entries
+      and seen.pins.size >= file.pins.size
+      and seen.pins[..file.pins.size] == file.pins
+  } else {
+    StatesFile.parse never called
+  }
+}
 
 // No word is learned from just one worker.
 claim before Summary.of(_, min_workers, _, _) { min_workers >= 2 }
@@ -115,6 +128,9 @@ fn Watch.run(edit self, signals: sockets.SignalQueue) -> u8 {
 
 // Returns when the watch is over. A report that's asked for meanwhile doesn't end it.
 fn Watch.take_samples(edit self, signals: sockets.SignalQueue) {
+  // SIGUSR1 writes no draft.
+  claim io.save_new_private never called
+
   var sampler = Sampler(Selection {
     parents: @options.parents.map(pid => Int(pid)),
     pids: @options.pids.map(pid => Int(pid)),

@@ -60,7 +60,8 @@ pub fn Summary.of(
   // Each state from the file has its own line's entry, and no other state has one.
   claim have_entries(result.rows, entries else [])
 
-  // Every pin has a row, each row and transition is exact, and no stuck worker is missed.
+  // Every pin has a row, each row and transition is exact, and no stuck worker is missed. The
+  // entries have no part in what the times, visits and transitions have to be.
   claim every at, pin in history.pins { has_row(State { template: pin, pin: at }, result.rows) }
   claim are_rows_of(result.rows, history, known, given_limit)
   claim are_transitions_of(result.transitions, result.rows, history, known)
