@@ -57,5 +57,12 @@ perl -e '
   }
   sleep 60' $(seq 60000) &
 server=$!
-timeout 60 "$PROGRAM" --parent $server --prefix w: --for 3s > repeating
+timeout 60 "$PROGRAM" --parent $server --prefix w: --for 3s --draft states > repeating
 expect_line repeating '^Watched 4 workers'
+
+# Their draft loads, and so do thousands of states more.
+seq 5000 | sed 's/.*/State & | 1s | w: state &/' >> states
+timeout 60 "$PROGRAM" --parent $server --prefix w: --for 1s --states states --draft more --out more.html > loaded
+expect_line loaded '^Watched 4 workers'
+expect_line more.html '>S[0-9]+ State 5000<'
+cmp -n "$(wc -c < states)" states more
