@@ -145,10 +145,12 @@ fn names_in(parts: [Part]) -> List<Text> {
 fn words_outside(pin: Template, parts: [Part]) -> List<Text> {
   claim are_words_outside(result, pin, parts)
 
+  // A drafted pin is as long as its titles, so a scan of it for each word would take too long.
+  pin_parts = Set.of(pin.parts)
   var words = List<Text>()
   for part in parts {
     :word(word) = part else continue
-    if not pin.parts.has(part) and not templates.looks_like_data(word) { words.push(word) }
+    if not pin_parts.has(part) and not templates.looks_like_data(word) { words.push(word) }
   }
 
   words

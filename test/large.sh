@@ -41,6 +41,12 @@ perl -e 'sleep 60' $(seq 60000 | sed 's/$/;word/') &
 server=$!
 "$PROGRAM" --pid $server --for 1s --pin '* word * word * missing' --out huge.html > huge
 expect_line huge '^Watched 1 worker'
+
+# The template that a draft would give it is about as long.
+{ printf 'Huge | auto | perl -e sleep'; seq 60000 | sed 's/.*/ *; word/' | tr -d '\n'; } > huge.states
+timeout 10 "$PROGRAM" --pid $server --for 1s --states huge.states --draft huge.draft > huge
+expect_line huge '^S1 Huge +1 '
+cmp huge.states huge.draft
 kill $server
 
 # Huge titles that repeat themselves, so that nearly every beginning and every ending is shared.
