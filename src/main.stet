@@ -29,6 +29,10 @@ claim before html_report.of(shown, _) { last Summary.of returned found and ident
 claim before text_report.of(shown, _) { last Summary.of returned found and identical(shown, found) }
 claim before draft.of(shown, _) { last Summary.of returned found and identical(shown, found) }
 
+claim before draft.of(_, states) {
+  StatesFile.parse never called or (last StatesFile.parse returned file and states == file.contents)
+}
+
 // That call makes a file that only its owner may read, whole or not at all, and replaces nothing.
 claim before io.save_new_private(_, contents, _) {
   last draft.of returned drafted and contents == drafted
