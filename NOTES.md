@@ -1,5 +1,11 @@
 # Notes
 
+## Open question
+Should `--min-visits` leave out a rare state that has a long stay? Its ticket makes no exception, but
+rule 6 says that such a worker is pointed out, and a stuck worker is often alone in its state. For now
+rule 6 wins: that state is shown in full, and isn't counted as left out. The other choice is to list
+just its long stays, but it would then be both shown and counted, against rule 16.
+
 ## Rules that must always hold
 1. Every sampled title belongs to exactly one template.
 2. A template that I pinned, with `--pin` or in the `--states` file, is never merged with another,
@@ -15,6 +21,7 @@
    pointed out, even if it got stuck before watching began. So is one that stayed for longer than my
    limit, whatever the others did. That's the duration on the state's line in the `--states` file, or
    `--limit` if the line says `auto` or there's none. With `never`, no stay there is long.
+   So `--min-visits` never leaves out a state that has a long stay.
 7. Watching doesn't disturb the workers: they're only read, and never signaled or traced.
 8. Text from a `"` to the next one, or to the end if there's none, never shows in its title's learned
    template. No other mark makes a quote, and a backslash doesn't escape one.
@@ -31,6 +38,8 @@
 13. Every draft loads with `--states` just as it was written, whatever the titles were.
 14. My edits are safe. The `--states` file is only read, and a draft never replaces anything. It's
     written whole or not at all.
+15. A state that's shown has the same number, figures and limit with `--min-visits` as without it.
+16. Every state is either shown or counted in the sentence on those left out, and never both.
 
 ## Other rules
 - Doubt hides a word, even if two states then become one.
@@ -49,7 +58,7 @@
   separate words, and stay in templates, except for colons and commas between two variables.
 - Of two pins with equally many fixed parts, the longer gets a title that both fit, and then the
   earlier. A pin that's empty, repeated or has a `*` inside a word is refused. One that no title fits
-  is still listed.
+  is still listed, unless there's a `--min-visits`.
 - In the rule for phrases, a phrase may have any marks inside it, but only brackets at its ends. Its
   marks stay in the template. A `*` counts as a phrase, and as two if it stood for two different ones,
   or for a number or a capitalized name.
@@ -69,6 +78,10 @@
   one isn't printable.
 - A `--pin` that repeats a template in the `--states` file is refused, like any repeated pin.
 - The printed report gives just the number of a state with no name, where the page adds `(not named)`.
+- If no time has been watched yet, the sentence on the states left out gives no share.
+- If transitions were seen but all are left out, the printed report says that, and not that none were seen.
+- The lists of states that weren't judged name only those that are shown. If it's too early just for
+  states that were left out, the reports still say so, without naming them.
 - The empty title's template can't be a pin, so it's drafted as a comment.
 - `--out` is checked before watching, and an old report there stays until the new one is whole.
 - If sampling fails, the watch ends, and what was seen until then is reported and drafted.
