@@ -39,6 +39,7 @@ pub fn watched(scripts: [Str], pin_texts: [Str] = []) -> History {
 pub type Pinned = idle | busy | locked
 pub type Seconds = Int where 1 <= it <= 12
 pub type Stays = List<(Pinned, Seconds)> where it.size <= 8
+pub type MinVisits = Int where 1 <= it <= 16  // No state in `with_stays` has as many as 16.
 
 // One worker keeps to a beat, which sets the limits. Another makes these stays, and a third is
 // stuck.

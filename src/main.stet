@@ -54,11 +54,11 @@ claim never uses Stdout except [io.write_stdout, cli.read, cli.report]
 
 // So a watch that has found no worker prints no report, writes no draft and never changes the file
 // at --out.
-claim before Summary.of(seen, _, _, _) { not seen.tracks.is_empty() }
+claim before Summary.of(seen, _, _, _, _) { not seen.tracks.is_empty() }
 
 // Each line of the states file goes with its own template, so the page knows which ones to leave
 // out.
-claim before Summary.of(seen, _, _, entries) {
+claim before Summary.of(seen, _, _, entries, _) {
   if entries is some(given) {
     last StatesFile.parse returned file
       and given == file.entries
@@ -70,7 +70,7 @@ claim before Summary.of(seen, _, _, entries) {
 }
 
 // No word is learned from just one worker.
-claim before Summary.of(_, min_workers, _, _) { min_workers >= 2 }
+claim before Summary.of(_, min_workers, _, _, _) { min_workers >= 2 }
 
 // Watches workers' process titles, and reports their states, transitions and waiting times.
 // Ctrl-C ends the watch with a report, and SIGUSR1 asks for one meanwhile.

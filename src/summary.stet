@@ -17,6 +17,7 @@ pub data Summary {
   gap_count: Int,
   worker_count: Size,
   min_workers: Int,
+  min_visits: Int,  // for a state to be shown; the rarer ones have rows all the same
   has_states_file: Bool,
   rows: List<Row>,                // in reading order
   transitions: List<Transition>,  // between positions in `rows`, the most frequent first
@@ -36,12 +37,26 @@ pub data Row {
 // The longest of a worker's `count` long visits to a state. One that's still going on is apart.
 pub data LongStay { visit: Visit, count: Int }
 
+pub fn Row.visit_count(self) -> Int { (@waits?.count else 0) + @incomplete_count }
+
+// Whether the reports have this state. A stuck worker is often alone in its state and still has to
+// be pointed out, so a state with a long stay is shown however rare it is.
+pub fn Summary.shows(self, row: Row) -> Bool {
+  row.visit_count() >= @min_visits or not row.long_stays.is_empty()
+}
+
+// Returns the positions in `rows` of the states that the reports have.
+pub fn Summary.shown_positions(self) -> List<Size> {
+  List.filled_by(@rows.size, at => Size(at)).filter(at => @shows(@rows[at]))
+}
+
 // `entries` are those of the states file, if there's one. They go with the history's first pins.
 pub fn Summary.of(
   history: History,
   min_workers: Int,
   given_limit: Duration? = none,
   entries: [Entry]? = none,
+  min_visits: Int = 0,
 ) -> Summary {
   spec known =
     Catalog.of(history.shapes.keys(), history.pins, vocabulary.fixed_words(history, min_workers))
@@ -93,6 +108,7 @@ pub fn Summary.of(
     gap_count: history.gap_count,
     worker_count: Set.of(history.tracks.map(track => track.worker)).size,
     min_workers,
+    min_visits,
     has_states_file: entries is not none,
     rows,
     transitions: moves_by_row,

@@ -54,14 +54,40 @@ pub fn overview(summary: Summary, started: Moment) -> List<Text> {
     lines.push("It takes {summary.min_workers} workers to learn a word, so only pins have any.")
   }
 
+  left_out = summary.rows.filter(row => not summary.shows(row))
+  if not left_out.is_empty() {
+    lines.push(
+      left_out_note(left_out.size, summary.min_visits, time_in(left_out), time_in(summary.rows))
+    )
+  }
+
   lines
 }
 
+fn left_out_note(count: Int, min_visits: Int, time: Duration, all_time: Duration) -> Text {
+  which =
+    "{count.with_noun("state", "states")} with fewer than {min_visits.with_noun("visit", "visits")}"
+  share = if all_time == 0s {
+    ""
+  } else {
+    ", {percent(time.micros(), all_time.micros())} of the time"
+  }
+
+  "Left out {which}: {duration(time)}{share}."
+}
+
+fn time_in(rows: [Row]) -> Duration {
+  var total = 0s
+  for row in rows { total += row.total_time }
+  total
+}
+
 pub fn states(summary: Summary) -> Table {
-  // Each state has a line, with its own template, time and waits.
-  claim result.rows.size == summary.rows.size
-  claim every at, row in summary.rows {
-    line = result.rows[at]
+  // Each state that's shown has a line, with its own number, template, time and waits.
+  spec shown = summary.shown_positions()
+  claim result.rows.size == shown.size
+  claim every place, at in shown {
+    (line, row) = (result.rows[place], summary.rows[at])
     result.shows(line, "", state_name(at, row))
       and result.shows(line, "template", label(row))
       and result.shows(line, "time", duration(row.total_time))
@@ -74,41 +100,38 @@ pub fn states(summary: Summary) -> Table {
       }
   }
 
-  var all_time = 0s
-  for row in summary.rows { all_time += row.total_time }
-
-  var rows = List<List<Text>>()
-  for at, row in summary.rows {
-    usual = if row.waits is some(known) {
-      [duration(known.median), duration(known.p90), duration(known.longest)]
-    } else {
-      [copy "-", copy "-", copy "-"]
-    }
-
-    rows.push([
-      state_name(at, row),
-      "{row.worker_count}",
-      duration(row.total_time),
-      percent(row.total_time.micros(), all_time.micros()),
-      "{row.waits?.count else 0}",
-      "{row.incomplete_count}",
-      usual[0],
-      usual[1],
-      usual[2],
-      label(row),
-    ])
-  }
-
+  all_time = time_in(summary.rows)
   numbers: List<Text> = [
     "workers", "time", "share", "complete", "incomplete", "median", "p90", "longest",
   ]
   Table {
     columns: [("", :left)] + numbers.map(name => (copy name, Align.right)) + [("template", :left)],
-    rows,
+    rows: summary.shown_positions().map(at => state_cells(at, summary.rows[at], all_time)),
     notes: [
       "A * stands for variable parts. The median, p90 and longest are of complete visits only.",
     ],
   }
+}
+
+fn state_cells(at: Int, row: Row, all_time: Duration) -> List<Text> {
+  usual = if row.waits is some(known) {
+    [duration(known.median), duration(known.p90), duration(known.longest)]
+  } else {
+    [copy "-", copy "-", copy "-"]
+  }
+
+  [
+    state_name(at, row),
+    "{row.worker_count}",
+    duration(row.total_time),
+    percent(row.total_time.micros(), all_time.micros()),
+    "{row.waits?.count else 0}",
+    "{row.incomplete_count}",
+    usual[0],
+    usual[1],
+    usual[2],
+    label(row),
+  ]
 }
 
 pub fn label(row: Row) -> Text {
