@@ -13,22 +13,30 @@ data Node { label: Text, detail: Text, style: Style }
 type Style = state | alarm | outside
 
 pub fn of(summary: Summary) -> Html {
+  shown = summary.shown_positions()
+  if shown.is_empty() { return "" }
+
   // The start and the exit have boxes, first and last, only if a transition needs them.
+  moves = summary.transitions.filter(move => summary.shows_transition(move))
   var nodes = List<Node>()
-  if summary.transitions.any(move => move.from is none) {
+  if moves.any(move => move.from is none) {
     nodes.push(Node { label: "worker starts", detail: "", style: :outside })
   }
 
-  first_row = nodes.size
-  for at, row in summary.rows { nodes.push(state_node(at, row)) }
+  var node_by_row = Map<Size, Size>()
+  for at in shown {
+    node_by_row[at] = nodes.size
+    nodes.push(state_node(at, summary.rows[at]))
+  }
+
   exit = nodes.size
-  if summary.transitions.any(move => move.to is none) {
+  if moves.any(move => move.to is none) {
     nodes.push(Node { label: "worker exits", detail: "", style: :outside })
   }
 
-  links = summary.transitions.map(move => Link {
-    from: if move.from is some(row) { first_row + row } else { 0 },
-    to: if move.to is some(row) { first_row + row } else { exit },
+  links = moves.map(move => Link {
+    from: if move.from is some(row) { node_by_row[row] } else { 0 },
+    to: if move.to is some(row) { node_by_row[row] } else { exit },
   })
 
   var columns = 0
@@ -41,7 +49,7 @@ pub fn of(summary: Summary) -> Html {
 
   var shapes = List<Html>()
   for at, node in nodes { shapes.push(box(node, placed.boxes[at], width)) }
-  for at, move in summary.transitions {
+  for at, move in moves {
     shapes.push(arrow(placed.routes[at], move.count, summary.transitions[0].count))
   }
 

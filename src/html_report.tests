@@ -1,7 +1,7 @@
-import ./helpers { Stays, watched, with_stays }
+import ./helpers { MinVisits, Stays, watched, with_stays }
 
-fn page(scripts: [Str], pins: [Str] = []) -> Text {
-  of(Summary.of(watched(scripts, pins), 3), Moment.epoch()).into_text()
+fn page(scripts: [Str], pins: [Str] = [], min_visits: Int = 0) -> Text {
+  of(Summary.of(watched(scripts, pins), 3, min_visits: min_visits), Moment.epoch()).into_text()
 }
 
 test "the diagram has a box for each state, and an arrow for each transition" {
@@ -17,6 +17,62 @@ test "starts and exits have boxes of their own" {
   html = page(["a/a/a/a", "-/a/a"])
   expect html.count("<rect") == 3 and html.count("<polyline") == 2
   expect html.contains("worker starts") and html.contains("worker exits")
+}
+
+test "a start or an exit has no box if just a rare state needs it" {
+  (script, starts, exits) = each(
+    ("-/new/a/b/a/b/-", false, true),
+    ("-/a/b/a/b/last/-", true, false),
+    ("-/new/a/b/a/b/last/-", false, false),
+  )
+  html = page([script], ["a", "b", "new", "last"], min_visits: 2)
+  expect html.contains("worker starts") == starts and html.contains("worker exits") == exits
+}
+
+test "with every state left out, the page has no diagram and no table" {
+  html = page(["-/a/b/-"], ["a"], min_visits: 2)
+  expect html.contains("Left out 2 states") and html.ends_with("</html>\n")
+  expect not html.contains(each("<svg", "<table"))
+}
+
+fn number(text: Str?) -> Int { text?.to_int() else panic("expected a number") }
+fn attribute(tag: Str, name: Str) -> Str? { tag.cut_text(" {name}=\"").1?.cut('"').0 }
+fn first_text(shape: Str) -> Str { shape.cut_text("</text>").0.cut_last('>').1 else "" }
+
+// Reads a diagram back by its coordinates: each box's label, and each arrow's boxes and count.
+fn read_diagram(html: Str) -> (List<Text>, List<(Text, Text, Int)>) {
+  boxes = html.split_text("<rect").list()[1..].map(shape => {
+    (copy first_text(shape), number(attribute(shape, "y")), number(attribute(shape, "height")))
+  })
+
+  arrows = html.split_text("<polyline").list()[1..].map(shape => {
+    heights = (attribute(shape, "points") else "").words().map(point => number(point.cut(',').1))
+
+    // An arrow's line stops 10 short of its box.
+    ends = [heights[0], heights[heights.size - 1]].map(y => {
+      copy boxes.first_where(((_, top, height)) => top - 10 <= y <= top + height)?.0 else "nowhere"
+    })
+
+    (copy ends[0], copy ends[1], number(first_text(shape)))
+  })
+
+  (boxes.map(box => copy box.0), arrows)
+}
+
+test "the diagram keeps the table's states, and just the arrows between them" (
+  stays: Stays,
+  min_visits: MinVisits,
+) {
+  (whole, cut) =
+    (Summary.of(with_stays(stays), 3), Summary.of(with_stays(stays), 3, min_visits: min_visits))
+  (_, all_arrows) = read_diagram(of(whole, Moment.epoch()).text())
+  (boxes, arrows) = read_diagram(of(cut, Moment.epoch()).text())
+  labels = wording.states(cut).rows.map(cells => "{cells[0]} {cells[9]}")
+  expect boxes.filter(label => not label.starts_with("worker")) == labels
+  expect all_arrows.size == whole.transitions.size
+  expect arrows == all_arrows.filter(((from, to, _)) => {
+    labels.has(from) and (labels.has(to) or to == "worker exits")
+  })
 }
 
 test "a title or a pin can't put markup in the report" {

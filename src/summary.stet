@@ -50,6 +50,12 @@ pub fn Summary.shown_positions(self) -> List<Size> {
   List.filled_by(@rows.size, at => Size(at)).filter(at => @shows(@rows[at]))
 }
 
+// Whether the reports have this transition. A worker's start and its exit are never left out.
+pub fn Summary.shows_transition(self, move: Transition) -> Bool {
+  (move.from is not some(from) or @shows(@rows[from]))
+    and (move.to is not some(to) or @shows(@rows[to]))
+}
+
 // `entries` are those of the states file, if there's one. They go with the history's first pins.
 pub fn Summary.of(
   history: History,

@@ -27,7 +27,8 @@ fn table_text(table: Table) -> Text {
   text
 }
 
-// Draws each state with a branch to every state that followed it.
+// Draws each state with a branch to every state that followed it. A branch's share is of all the
+// transitions from its state, shown or not.
 fn drawing(summary: Summary) -> Text {
   if summary.transitions.is_empty() { return "None were seen.\n" }
 
@@ -35,12 +36,15 @@ fn drawing(summary: Summary) -> Text {
   for from, moves in summary.transitions
       .sorted_by(move => move.from else -1)
       .group_by(move => move.from) {
+    shown = moves.filter(move => summary.shows_transition(move))
+    if shown.is_empty() { continue }
+
     text.add("{end_name(summary, from, "(worker starts)")}\n")
     total = moves.sum(move => move.count)
     var rows = List<List<Text>>()
-    for at, move in moves {
+    for at, move in shown {
       rows.push([
-        if at == moves.size - 1 { "  └─" } else { "  ├─" },
+        if at == shown.size - 1 { "  └─" } else { "  ├─" },
         "{move.count}",
         wording.percent(move.count, total),
         "─▶ {end_name(summary, move.to, "(worker exits)")}",
@@ -50,7 +54,7 @@ fn drawing(summary: Summary) -> Text {
     text.add(unicode.format_table(rows, [:left, :right, :right]))
   }
 
-  text
+  if text.is_empty() { "All were to or from states that were left out.\n" } else { text }
 }
 
 fn end_name(summary: Summary, row: Size?, outside: Str) -> Text {

@@ -107,3 +107,22 @@ test "every line of both tables is printed, with its cells in order" (stays: Sta
     expect printed.has(cells.join(" ").words().list().join(" "))
   }
 }
+
+fn drawn(scripts: [Str], min_visits: Int) -> Text {
+  drawing(Summary.of(watched(scripts, ["a", "b", "new", "rare"]), 3, min_visits: min_visits))
+}
+
+test "transitions to or from a rare state are left out, and the others keep their shares" {
+  expect drawn(["-/new/a/b/a/b/a/rare/b/a/b"], 2) == """
+    S2 a
+      └─  3  75.0%  ─▶ S3 b
+    S3 b
+      └─  3  100.0%  ─▶ S2 a
+
+    """
+}
+
+test "transitions that were all left out aren't said to be unseen" {
+  expect drawn(["a/b/a"], each(2, 3)) == "All were to or from states that were left out.\n"
+  expect drawn(["a/a"], 2) == "None were seen.\n"
+}
