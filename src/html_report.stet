@@ -57,7 +57,7 @@ fn without_private_template(row: Row) -> Row {
 
 fn render(summary: Summary, started: Moment) -> Html {
   var overview = wording.overview(summary, started)
-  if summary.rows.any(row => row.state.template == not_pinned or row.entry?.name == not_named) {
+  if summary.rows.any(row => summary.shows(row) and is_unlabeled(row)) {
     overview.push(
       "Pinning a state with --pin, or naming it in a --states file, labels it here. Other templates are left out."
     )
@@ -80,6 +80,10 @@ fn render(summary: Summary, started: Moment) -> Html {
     </html>
 
     """
+}
+
+fn is_unlabeled(row: Row) -> Bool {
+  row.state.template == not_pinned or row.entry?.name == not_named
 }
 
 // Nothing on the page comes from a learned template or from one in the states file, not even the

@@ -124,3 +124,8 @@ test "the file's templates leave no trace on the page, however long they are" (i
   expect pages[0].contains("(not named)") != is_named
   expect pages[0].contains("Pinning a state") != is_named
 }
+
+test "the page doesn't say how to label states that it leaves out" {
+  expect page(["a/b/a/b/rare"], ["a", "b"], min_visits: 1).contains("Pinning a state")
+  expect not page(["a/b/a/b/rare"], ["a", "b"], min_visits: 2).contains("Pinning a state")
+}

@@ -257,14 +257,20 @@ fn limit_notes(summary: Summary) -> List<Text> {
 fn unjudged_notes(summary: Summary) -> List<Text> {
   var never_judged = List<Text>(), too_early = List<Text>()
   for at, row in summary.rows {
-    if row.limit is not none { continue }
-    edit names = if row.entry?.limit is some(:unlimited) { never_judged } else { too_early }
+    if row.limit is not none or not summary.shows(row) { continue }
+    edit names = if is_never_judged(row) { never_judged } else { too_early }
     names.push(state_name(at, row))
   }
 
   var notes = List<Text>()
   if not never_judged.is_empty() {
     notes.push("Never judged, as the --states file says: {never_judged.join(", ")}.")
+  }
+
+  // A worker may be stuck in a state that's left out, if that couldn't be judged.
+  if too_early.is_empty()
+      and summary.rows.any(row => row.limit is none and not is_never_judged(row)) {
+    too_early.push("states that were left out")
   }
 
   if not too_early.is_empty() {
@@ -277,3 +283,5 @@ fn unjudged_notes(summary: Summary) -> List<Text> {
 
   notes
 }
+
+fn is_never_judged(row: Row) -> Bool { row.entry?.limit is some(:unlimited) }

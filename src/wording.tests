@@ -1,4 +1,5 @@
 import ./helpers { MinVisits, Stays, watched, with_stays }
+import ./states_file { Entry }
 
 test "durations are short, and are never rounded up" {
   expect [0s, 999999us, 1s, 59999ms, 1m, 3599s, 1h, 100h].map(length => duration(length))
@@ -45,4 +46,20 @@ test "the states that are shown keep their lines, the rest are counted, and no l
   expect left_out_notes(whole).is_empty()
   expect left_out_notes(cut).map(note => note.words().get(2)?.to_int())
     == if kept.size == 3 { [] } else { [some(3 - kept.size)] }
+}
+
+test "a state that's left out isn't named as unjudged, but it's still too early to say" {
+  history = watched(["a/b/a/b/c/d"], ["a", "b", "c", "d"])
+  entries: List<Entry> = [
+    Entry { name: "A", limit: :unlimited },
+    Entry { name: "B", limit: :auto },
+    Entry { name: "C", limit: :unlimited },
+    Entry { name: "D", limit: :auto },
+  ]
+  why = "no state has had 5 complete visits. Give --limit to say what's too long."
+  expect long_stays(Summary.of(history, 3, none, entries, 2)).notes
+    == ["Never judged, as the --states file says: S1 A.", "Too early to say for S2 B: {why}"]
+  expect long_stays(Summary.of(history, 3, none, entries, 3)).notes
+    == ["Too early to say for states that were left out: {why}"]
+  expect long_stays(Summary.of(history, 3, min_visits: 3)).notes == ["Too early to say: {why}"]
 }
