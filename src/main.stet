@@ -1,5 +1,5 @@
 // titles [--parent PID]... [--pid PID]... [--prefix TEXT] [--pin TEMPLATE]...
-//        [--states FILE] [--draft FILE] [--out FILE]
+//        [--states FILE] [--draft FILE] [--out FILE] [--min-visits N]
 //
 // Samples the workers' titles until the time is up or a signal arrives, and then reports.
 import cli
@@ -86,6 +86,7 @@ data Options {
   out: cli.File?,               // also save the report as HTML, with a diagram
   draft: cli.File?,             // at the end, write a new file for --states, to be edited
   min_workers: MinWorkers = 3,  // how many workers have to show a word before it can be fixed
+  min_visits: MinVisits?,       // leave out states with fewer visits and no long stay
 }
   where not (parents.is_empty() and pids.is_empty() and prefix is none),
     "say which workers to watch, with --parent, --pid or --prefix"
@@ -102,9 +103,11 @@ Options is cli.Cli {
   out as "--out FILE"
   draft as "--draft FILE"
   min_workers as "--min-workers N"
+  min_visits as "--min-visits N"
 }
 
 type Pid = Int where it >= 1
+type MinVisits = Int where it >= 1
 type Prefix = Text where not it.is_empty(), "can't be empty"
 type Interval = Duration where it >= 1ms, "must be at least 1ms"
 type Length = Duration where it > 0s, "must be more than 0s"
@@ -176,7 +179,13 @@ fn Watch.take_sample(edit self, edit sampler: Sampler, start: MonotonicTime) {
 }
 
 fn Watch.summary(self) -> Summary {
-  Summary.of(@history, @options.min_workers, @options.limit, @states?.entries)
+  Summary.of(
+    @history,
+    @options.min_workers,
+    @options.limit,
+    @states?.entries,
+    @options.min_visits else 0,
+  )
 }
 
 // Returns false if the report couldn't be saved or printed. It tries the one even if the other

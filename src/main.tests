@@ -556,9 +556,12 @@ table Stage | title: Str               | template: Str {
 data Delay { pid: Int?, round: Int, stage: Stage, length: Duration }
 
 // The eight workers make these rounds, whose stages take 100 ms each, and then exit.
-fn play_rounds(rounds: Int, delays: [Delay] = []) {
+fn play_rounds(rounds: Int, delays: [Delay] = []) { play(round_scripts(rounds, delays)) }
+
+// Returns each worker's title at every 100 ms.
+fn round_scripts(rounds: Int, delays: [Delay]) -> List<List<Text>> {
   var rng = random.new(1)
-  scripts = eight_workers.map(pid => {
+  eight_workers.map(pid => {
     var titles = List<Text>()
     for round in 1..=rounds {
       caller = regulars[rng.below(regulars.size)]
@@ -573,7 +576,9 @@ fn play_rounds(rounds: Int, delays: [Delay] = []) {
 
     titles
   })
+}
 
+fn play(scripts: [List<Text>]) {
   wait(5ms)
   for tick in 0..=(scripts.map(titles => titles.size).max() else 0) {
     for at, pid in eight_workers {
@@ -820,5 +825,140 @@ test "of two watches that draft one file at the same time, one saves it and the 
     exit_codes = processes.map(process => process.wait_for_exit(1m) else -1)
     expect exit_codes.sorted() == [0, 3]
     expect read_file("new") == "? | auto | {pins[if exit_codes[0] == 0 { 0 } else { 1 }]}\n"
+  })
+}
+
+// Each worker keeps its first title for 100 ms and makes ten rounds. Four show `reloading` after
+// the fifth.
+fn play_with_rare_states(delays: [Delay] = []) {
+  var scripts = round_scripts(10, delays)
+  for at, edit titles in scripts {
+    if at >= 4 { titles.insert(20, "advice: reloading") }
+  }
+
+  wait(90ms)  // So the sample at 100 ms is the first to see `idle`.
+  play(scripts)
+}
+
+fn rare_line(options: Str, states: Str = "", delays: [Delay] = []) -> Reports {
+  watch_eight("starting", "--for 7s {options}", states, () => play_with_rare_states(delays))
+}
+
+// Returns the printed lines from one heading up to the next, without their padding.
+fn Reports.section(self, heading: Str) -> List<Text> {
+  rest = @printed.cut_text("\n{heading}\n").1 else panic("there's no {heading}")
+  rest.cut_text("\n\n").0.lines().map(line => line.words().list().join(" "))
+}
+
+// Returns the states' numbers. Both tables and the diagram have to have the same.
+fn Reports.state_numbers(self) -> Text {
+  numbers =
+    @section("STATES").filter(line => line.starts_with("S")).map(line => copy line.cut(' ').0)
+  expect saved_lines(@saved).filter(line => line.starts_with("S")).map(line => copy line.cut(' ').0)
+    == numbers
+  expect @saved.split_text(`"middle">S`).list()[1..].map(rest => "S{rest.cut(' ').0}") == numbers
+  numbers.join(" ")
+}
+
+test "--min-visits leaves out the rare states and their transitions" with scenarios {
+  (whole, cut) = (rare_line(""), rare_line("--min-visits 10"))
+  expect whole.state_numbers() == "S1 S2 S3 S4 S5 S6" and not whole.say("Left out")
+  expect cut.state_numbers() == "S1 S2 S3 S4"
+  expect cut.section("STATES")[..5] == whole.section("STATES")[..5]
+  expect saved_lines(cut.saved) == saved_lines(whole.saved)[..4]
+  expect cut.printed.count(" 24.1% ") == 4 and cut.saved.count(">24.1%<") == 4
+  expect cut.section("TRANSITIONS").last_items(3) == [
+    "S4 advice: saving call=*",
+    "├─ 68 85.0% ─▶ S1 advice: idle",
+    "└─ 8 10.0% ─▶ (worker exits)",
+  ]
+  expect cut.saved.count("<rect") == 5 and cut.saved.count("<polyline") == 5
+  expect cut.say("Left out 2 states with fewer than 10 visits: 1.2s, 3.6% of the time.")
+  for word in ["S5", "S6", "reloading", "starting"] { expect not cut.say(word) }
+}
+
+test "a state with just enough visits is shown, under its own number" with scenarios {
+  eight = rare_line("--min-visits 8")
+  expect eight.state_numbers() == "S1 S2 S3 S4 S6" and not eight.say("S5")
+  expect eight.section("TRANSITIONS").last_items(2)
+    == ["S6 advice: starting", "└─ 8 100.0% ─▶ S1 advice: idle"]
+  expect eight.say("Left out 1 state with fewer than 8 visits: 400ms, 1.2% of the time.")
+  expect rare_line("--min-visits 4") == rare_line("")
+}
+
+test "both reports are made even if every state is left out" with scenarios {
+  reports = rare_line("--min-visits 81")
+  expect reports.state_numbers() == "" and not reports.printed.contains("▶")
+  expect not reports.saved.contains("<rect") and not reports.saved.contains("<polyline")
+  expect reports.say("Left out 6 states with fewer than 81 visits: 33.2s, 100.0% of the time.")
+}
+
+test "a long stay is listed with the same limit when other states are left out" with scenarios {
+  stall = [Delay { pid: 11, round: 3, stage: :saving, length: 2s }]
+  stays = rare_line("--min-visits 10", delays: stall).long_stays()
+  expect stays.map(words => words[..5].join(" ")) == ["11 S4 2.0s 330ms 1"]
+  expect stays == rare_line("", delays: stall).long_stays()
+}
+
+test "a rare state is shown, and not counted, if a worker is stuck in it" with scenarios {
+  reports = watch_eight("starting", "--for 5s --min-visits 10", () => {
+    var scripts = round_scripts(10, [])
+    for at, edit titles in scripts {
+      if at == 0 { titles.grow_by(20, "advice: locked") }
+      titles.insert(0, "advice: starting")
+    }
+
+    play(scripts.map(titles => copy titles.first_items(55)))
+  })
+
+  expect reports.state_numbers() == "S1 S2 S3 S4 S5" and reports.saved.count(`class="alarm"`) == 1
+  expect reports.long_stays().map(words => words.join(" "))
+    == ["11 S5 at least 890ms ~330ms 1 +4.1s STILL THERE 0"]
+  expect reports.printed.contains("▶ S5 ") and reports.say("Left out 1 state ")
+}
+
+test "named states are left out too, even one that was never visited" with scenarios {
+  states = "Reloading | auto | advice: reloading\nStopping | auto | advice: stopping\n"
+  one = rare_line("--states line --min-visits 1", states)
+  expect one.say("Reloading") and not one.say("Stopping")
+  expect one.say("Left out 1 state with fewer than 1 visit: 0ms, 0.0% of the time.")
+
+  five = rare_line("--states line --min-visits 5", states)
+  expect not five.say("Reloading") and not five.say("Stopping")
+  expect five.say("Left out 2 states with fewer than 5 visits: 400ms, 1.2% of the time.")
+}
+
+test "the draft has the states that the reports leave out" with scenarios {
+  drafted = rare_line("--min-visits 10 --draft new").draft
+  expect drafted.lines().size == 6 and drafted == rare_line("--draft new").draft
+  expect drafted.ends_with("? | auto | advice: reloading\n? | auto | advice: starting\n")
+}
+
+test "SIGUSR1's report leaves states out by their visits so far" with scenarios {
+  with_workers(() => {
+    process = start_command("--parent 10 --every 500ms --min-visits 6 --out report.html")
+    wait(250ms)
+    take_calls(1)
+    wait(500ms)
+    process.signal(:usr1)
+    wait(100ms)
+    note = "Left out 1 state with fewer than 6 visits: 6.0s, 57.1% of the time."
+    expect process.stdout().contains(note) and saved_page().contains(note)
+
+    take_calls(1)
+    process.signal(:int)
+    expect process.wait_for_exit(1m) == 0
+    expect process.stdout().count("Left out") == 1 and not saved_page().contains("Left out")
+  })
+}
+
+test "a --min-visits that isn't a whole number from 1 up is refused before watching"
+    with scenarios {
+  with_workers(() => {
+    refusal = run_command("--parent 10 --min-visits {each("0", "2.5", "few", "-1")}")
+    expect refusal.exit_code == 2
+      and refusal.stderr.contains("--min-visits")
+      and refusal.stdout == ""
+    expect run_command("--help").stdout.contains("--min-visits N")
   })
 }

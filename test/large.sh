@@ -72,3 +72,10 @@ timeout 60 "$PROGRAM" --parent $server --prefix w: --for 1s --states states --dr
 expect_line loaded '^Watched 4 workers'
 expect_line more.html '>S[0-9]+ State 5000<'
 cmp -n "$(wc -c < states)" states more
+
+# Those that were never visited can be left out of the reports, and are still drafted.
+timeout 60 "$PROGRAM" --parent $server --prefix w: --for 1s --states states --min-visits 1 \
+  --draft all --out few.html > few
+expect_line few '^Left out 5,00[0-9] states with fewer than 1 visit: 0ms, 0\.0% of the time\.$'
+if grep -E 'State [0-9]' few few.html; then echo "an unvisited state was shown"; exit 1; fi
+cmp -n "$(wc -c < states)" states all

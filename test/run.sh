@@ -42,6 +42,14 @@ kill -TERM $watcher
 wait $watcher
 expect_line late "^ *$stuck .* at least .* unseen +STILL THERE"
 
+# No state has a million visits, but the stuck worker's is still shown.
+"$PROGRAM" --parent $line --prefix advice: --every 20ms --for 3s --limit 2s --min-visits 1000000 \
+  --out rare.html > rare
+expect_line rare "^ *$stuck .* at least .* STILL THERE"
+expect_line rare '^Left out [0-9]+ states with fewer than 1,000,000 visits: '
+expect_line rare.html 'class="alarm"'
+if grep 'class="state"' rare.html; then echo "a rare state with no long stay was drawn"; exit 1; fi
+
 # Watched alone, it has nobody to be compared with, so it takes --limit.
 "$PROGRAM" --pid $stuck --for 1s --limit 500ms --out alone.html > alone
 expect_line alone "^ *$stuck .* at least .* =500ms .* STILL THERE"
