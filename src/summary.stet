@@ -47,6 +47,12 @@ pub fn Summary.shows(self, row: Row) -> Bool {
 
 // Returns the positions in `rows` of the states that the reports have.
 pub fn Summary.shown_positions(self) -> List<Size> {
+  // They're in order, and a state is missing just if it's rare and no stay there was long.
+  claim every place in 1..result.size { result[place - 1] < result[place] }
+  claim every at in result { at < @rows.size }
+  claim every at, row in @rows { result.has(at) != row.is_left_out(@min_visits) }
+  claim result.size + @rows.count(row => row.is_left_out(@min_visits)) == @rows.size
+
   List.filled_by(@rows.size, at => Size(at)).filter(at => @shows(@rows[at]))
 }
 
@@ -77,6 +83,8 @@ pub fn Summary.of(
       }
     }
   }
+
+  claim result.min_visits == min_visits
 
   // Each state from the file has its own line's entry, and no other state has one.
   claim have_entries(result.rows, entries else [])
@@ -118,6 +126,20 @@ pub fn Summary.of(
     has_states_file: entries is not none,
     rows,
     transitions: moves_by_row,
+  }
+}
+
+// No state's number, figures or limit depends on `min_visits`, and nor does any transition.
+pub proof fn min_visits_changes_nothing_else(
+  history: History,
+  min_workers: Int,
+  given_limit: Duration?,
+  entries: [Entry]?,
+  min_visits: Int,
+) {
+  claim if Summary.of(history, min_workers, given_limit, entries) returns without
+      and Summary.of(history, min_workers, given_limit, entries, min_visits) returns given {
+    given == Summary { ..without, min_visits }
   }
 }
 

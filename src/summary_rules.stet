@@ -50,10 +50,15 @@ spec fn Row.sums_up(self, state_visits: [Visit]) -> Bool {
   is_total(@total_time, state_visits)
     and waits.are_waits_of(@waits, state_visits)
     and @incomplete_count == state_visits.count(visit => not visit.is_complete())
+    and (@waits?.count else 0) + @incomplete_count == state_visits.size
     and (every stay in @long_stays { state_visits.has(stay.visit) and @is_long(stay.visit) })
     and every visit in state_visits {
       if @is_long(visit) { points_out(@long_stays, visit) }
     }
+}
+
+pub spec fn Row.is_left_out(self, min_visits: Int) -> Bool {
+  (@waits?.count else 0) + @incomplete_count < min_visits and @long_stays.size == 0
 }
 
 spec fn Row.is_long(self, visit: Visit) -> Bool {

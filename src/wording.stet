@@ -32,6 +32,13 @@ pub fn percent(part: Int, whole: Int) -> Text {
 }
 
 pub fn overview(summary: Summary, started: Moment) -> List<Text> {
+  // The last sentence counts just the states that are left out, and their time.
+  spec missing = summary.rows.filter(row => row.is_left_out(summary.min_visits))
+  claim if missing.size > 0 {
+    result.last()
+      == left_out_note(missing.size, summary.min_visits, time_in(missing), time_in(summary.rows))
+  }
+
   workers = summary.worker_count.with_noun("worker", "workers")
   samples = summary.sample_count.with_noun("sample", "samples")
   var lines: List<Text> = [
@@ -77,8 +84,20 @@ fn left_out_note(count: Int, min_visits: Int, time: Duration, all_time: Duration
 }
 
 fn time_in(rows: [Row]) -> Duration {
+  // A Duration stops at about 36,000 years.
+  claim if every row in rows { row.total_time >= 0s } {
+    result.micros() == min(rows.sum(row => row.total_time.micros()), 1 << 60)
+  }
+
   var total = 0s
-  for row in rows { total += row.total_time }
+  for done, row in rows {
+    invariant if every earlier in rows[..done] { earlier.total_time >= 0s } {
+      total.micros() == min(rows[..done].sum(earlier => earlier.total_time.micros()), 1 << 60)
+    }
+
+    total += row.total_time
+  }
+
   total
 }
 
@@ -86,6 +105,8 @@ pub fn states(summary: Summary) -> Table {
   // Each state that's shown has a line, with its own number, template, time and waits.
   spec shown = summary.shown_positions()
   claim result.rows.size == shown.size
+  claim result.rows.size + summary.rows.count(row => row.is_left_out(summary.min_visits))
+    == summary.rows.size
   claim every place, at in shown {
     (line, row) = (result.rows[place], summary.rows[at])
     result.shows(line, "", state_name(at, row))
@@ -98,6 +119,18 @@ pub fn states(summary: Summary) -> Table {
           and result.shows(line, "p90", duration(known.p90))
           and result.shows(line, "longest", duration(known.longest))
       }
+  }
+
+  // A line, with its share, is the same whichever other states are left out.
+  claim every place, at in shown {
+    result.rows[place] == state_cells(at, summary.rows[at], time_in(summary.rows))
+  }
+
+  // Leaving out the rare states never hides one that a long stay's line refers to.
+  claim every at, row in summary.rows {
+    if not row.long_stays.is_empty() {
+      any line in result.rows { result.shows(line, "", state_name(at, row)) }
+    }
   }
 
   all_time = time_in(summary.rows)
