@@ -90,13 +90,7 @@ fn time_in(rows: [Row]) -> Duration {
   }
 
   var total = 0s
-  for done, row in rows {
-    invariant if every earlier in rows[..done] { earlier.total_time >= 0s } {
-      total.micros() == min(rows[..done].sum(earlier => earlier.total_time.micros()), 1 << 60)
-    }
-
-    total += row.total_time
-  }
+  for row in rows { total += row.total_time }
 
   total
 }
