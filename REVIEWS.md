@@ -57,3 +57,71 @@ README.md or NOTES.md allows each of the first five. All were seen with real wor
 6. **`--out` is compared with `--states` only before the watch.** When a link to the states file was put at
    `--out` during the watch, the page replaced the states file, with exit code 0. That's against rule 14
    in NOTES.md, but unlikely to happen by accident.
+
+## 2027-01-09, a second review, at 73dae0b
+The code is unchanged, so bugs 1 and 2 are still open. This one looked mostly at sampling, all with the
+built program and real processes: titles that are rewritten very fast, pauses of under a second, SIGUSR1
+after 5 million visits, workers that `exec`, heavy forking, and two watchers that watch each other. It also
+tried extreme durations and counts, odd and 255-byte file names, pins that aren't UTF-8, markup in a
+state's name, and Ctrl-C through `tee`. There was no panic, and no page or draft was lost.
+
+### Bug 3: a worker that's stuck in a fast retry loop isn't pointed out
+Save this as retry.c. The worker never leaves its state. Each time round, it clears its title and writes it.
+
+    #include <stdio.h>
+    #include <string.h>
+    #include <unistd.h>
+    int main(int argc, char **argv) { alarm(25);
+      size_t room = argv[1] + strlen(argv[1]) - argv[0];
+      for (long n = 0; access("/no/such/lock", F_OK); n++) {
+        memset(argv[0], 0, room); snprintf(argv[0], room, "advice: retrying attempt=%ld", n); } }
+
+Run `cc retry.c -o retry; ./retry "$(printf %60s)" &`, and then
+`tmp/main --pid $! --for 20s --limit 5s --pin 'advice: retrying attempt=*'`.
+- **Right:** one visit of at least 20s, listed as `STILL THERE`, and no transitions. By NOTES.md, a new
+  number isn't a new visit, no transition is made up (rule 5), and a stay over `--limit` is pointed out
+  (rule 6). That's the report if the same worker sleeps between tries.
+- **Seen,** in three runs of three: the long stays were "None.", with no warning. Half-written titles
+  became states, such as `(empty title)`, `*=` and `*`, with about a third of the time. The stay was cut
+  into over 40 complete visits, none over 1.2s. Among eight healthy workers, with no `--limit`, it was
+  missed too.
+- **How fast it has to be:** with 5µs of work between titles, a stay of 60s was cut into eight, and
+  `--limit 30s` missed it. With 20µs it was whole. One bad sample is enough to cut a stay.
+- **It happens with Perl's `$0` too,** though seldom. In three of four watches of 60s, this worker got a
+  second state, and its stay was listed as having ended:
+  `while (1) { for (qw(db archive cache)) { $0 = "advice: retrying $_ attempt=" . $n++; open F, "</no/$_" } }`.
+  A script that retried by `exec`ing itself every 20ms went to `(empty title)` three times in 20s.
+
+### Bug 4: asking for a report can get every healthy worker listed as a long stay
+Save this as pool.pl. Every title lasts 50ms.
+
+    for (1 .. $ARGV[0]) { next if fork; alarm $ARGV[1];
+      for (my $n = 1; ; $n++) { for ("idle", "ringing call=$n", "talking call=$n", "saving call=$n") {
+        $0 = "advice: $_"; select undef, undef, undef, 0.05 } } }
+    1 while wait > 0;
+
+Run `perl pool.pl 500 560 & tmp/main --parent $! --every 25ms --for 550s`, and send the watcher SIGUSR1
+after 540s. That's 5.4 million visits, fewer than README.md's day at 100 a second.
+- **Right:** no long stays, as in the report that SIGUSR1 printed, or at least a word on the pause.
+  README.md says that times are as exact as `--every`, and rule 5 that no transition is made up. NOTES.md
+  doesn't count a pause of under a second as a gap, but here the watcher's own delay is blamed on the workers.
+- **Seen:** the first report took just under a second. The last one then listed all 500 workers, with
+  complete visits of about 1s against a limit of 227ms. It had over 400 transitions of kinds that the first
+  lacked and no worker makes, such as `saving` to `talking`. Nothing said that sampling had paused.
+- **A quick way to see it:** watch `perl pool.pl 8 12` with `--every 10ms --for 10s`, and stop the watcher
+  for 0.3s midway, by SIGSTOP and SIGCONT. All eight are listed, for over 310ms each, with no warning.
+
+### For the owner to decide
+README.md or NOTES.md allows each of these, or is silent. The numbers go on from the list above.
+
+7. **A drafted state can take all of a `--pin`'s titles, with no tie.** Workers went round `idle`, `ringing`,
+   `looking up CROP (call=N)` and `saving`, and `--pin 'advice: * cassava *'` had 77 visits. The draft also
+   had the learned `advice: * (*=*)`, whose marks count as fixed parts. Once it was loaded, that line took
+   them all, and the pin had none, with no warning. Mending bug 2's order won't change this.
+8. **A comment at the end of a line in the states file turns that line off.** With
+   `Save | 1ms | advice: saving notes call=*  # the slow one`, the comment is part of the template. `Save` had
+   no visits, and its titles went to a learned state, where that limit didn't apply. There's no warning.
+9. **A mistyped ID among good ones isn't mentioned.** With a second `--parent` that no process had, the report
+   covered just the first one's workers. Only the count of workers could show that a whole pool was missing.
+10. **A process whose first thread ends is reported as having exited,** though its other threads run on.
+    One that was still running after 3s, with `--limit 2s`, had an exit at 1.1s and no long stay.
