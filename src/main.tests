@@ -2,7 +2,7 @@
 import file_details
 import random
 import server/scenarios {
-  CommandResult, read_file, remove_file, run_command, start_command, wait, write_file,
+  CommandResult, HostProcess, read_file, remove_file, run_command, start_command, wait, write_file,
 }
 import sim
 import ./helpers { regulars, stat_line }
@@ -119,11 +119,16 @@ const line_file = """
 // Watches eight workers, which begin with this title, while the scene plays. The file `line` holds
 // `states`.
 fn watch_eight(title: Str, options: Str, states: Str = line_file, scene: fn()) -> Reports {
+  watch_and_signal(title, options, states, _ => scene())
+}
+
+// The same, for a scene that needs the watcher's process.
+fn watch_and_signal(title: Str, options: Str, states: Str, scene: fn(HostProcess)) -> Reports {
   var reports = Reports { printed: "", saved: "" }
   with_eight_workers(title, () => {
     write_file("line", states)
     process = start_command("--parent 10 --every 10ms --out report.html {options}")
-    scene()
+    scene(process)
     expect process.wait_for_exit(1m) == 0
     reports = Reports {
       printed: process.stdout(),
@@ -960,5 +965,81 @@ test "a --min-visits that isn't a whole number from 1 up is refused before watch
       and refusal.stderr.contains("--min-visits")
       and refusal.stdout == ""
     expect run_command("--help").stdout.contains("--min-visits N")
+  })
+}
+
+const plain_round = "idle/ringing call=N/talking call=N/saving call=N"
+
+// The eight workers go round these titles from one time until another, 50 ms at each. N is a new
+// number in each round.
+fn go_round(round: Str, since: Duration, until: Duration) {
+  titles = round.split('/').list()
+  for tick in since / 50ms..until / 50ms {
+    title = titles[tick % titles.size].replace("N", "{tick / titles.size}")
+    for pid in eight_workers { retitle(pid, "advice: {title}") }
+    wait(50ms)
+  }
+}
+
+// Returns each printed state's template, with its time and its share.
+fn Reports.times(self) -> List<Text> {
+  @section("STATES").filter(line => line.starts_with("S")).map(line => {
+    words = line.words().list()
+    "{words[9..].join(" ")} {words[2]} {words[3]}"
+  })
+}
+
+// Watches healthy workers for 10 s, and stops the watcher midway for this long.
+fn paused_line(pause: Duration) -> Reports {
+  watch_and_signal("idle", "--for 10s", "", process => {
+    wait(5ms)
+    go_round(plain_round, 0s, 5s)
+    process.signal(:stop)
+    go_round(plain_round, 5s, 5s + pause)
+    process.signal(:cont)
+    go_round(plain_round, 5s + pause, 10s)
+  })
+}
+
+test "a short pause in the watcher is told of, and isn't blamed on the workers" with scenarios {
+  reports = paused_line(300ms)
+  expect reports.long_stays().is_empty() and reports.say("None.")
+  expect reports.say(
+    "Sampling had 1 short pause, and the longest was 305ms. Transitions across a pause may be wrong."
+  )
+  expect not reports.say("stall")
+  expect reports.times() == [
+    "advice: talking call=* 19.6s 24.6%",
+    "advice: saving call=* 21.8s 27.4%",
+    "advice: idle 19.2s 24.1%",
+    "advice: ringing call=* 19.2s 24.0%",
+  ]
+}
+
+test "a stall isn't counted as a short pause" with scenarios {
+  reports = paused_line(1500ms)
+  expect reports.say("Sampling stalled 1 time.") and not reports.say("pause")
+  expect reports.long_stays().is_empty()
+}
+
+test "a stuck worker is listed just if it's over the limit without the short pause" with scenarios {
+  (limit, is_paused, is_listed) =
+    each(("3s", true, true), ("5800ms", true, false), ("5800ms", false, true))
+  with_workers(() => {
+    sim.set_max_delay(0s)
+    retitle(11, "advice: saving")
+    process = start_command("--pid 11 --every 10ms --for 6s --limit {limit}")
+    wait(3005ms)
+    if is_paused {
+      process.signal(:stop)
+      wait(500ms)
+      process.signal(:cont)
+    }
+
+    expect process.wait_for_exit(1m) == 0
+    expect process.stdout().contains(" 6.0s  100.0% ")
+    stays = process.stdout().lines().filter(line => line.contains("STILL THERE"))
+    expect stays.map(line => line.words().list()[..5].join(" "))
+      == if is_listed { ["11 S1 at least 6.0s"] } else { [] }
   })
 }
