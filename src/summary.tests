@@ -109,6 +109,76 @@ test "a brief delay at a short interval doesn't cut a stuck worker's stay" {
   expect Summary.of(history, 3).row("locked").stays() == [(2, 1980ms, 1)]
 }
 
+// The times between samples that are meant to be 10 ms apart, on each side of both boundaries.
+table Delay | length: Duration | is_short_pause: Bool {
+  on_time   | 10ms             | false
+  late      | 30ms             | false
+  shortest  | 30001us          | true
+  short     | 100ms            | true
+  longest   | 1s               | true
+  gap       | 1000001us        | false
+}
+
+// A worker either keeps its title for the next sample, or takes this one.
+data Sample { delay: Delay, titles: [Pinned?; 2] }
+data Stay { state: Pinned, delays: List<Delay> = [], is_going_on: Bool = false }
+type Tens = Int where 1 <= it <= 24
+
+// Cuts the samples of a worker that was idle at first into stays. It knows nothing of tracks.
+fn stays_of(worker: Size, samples: [Sample]) -> List<Stay> {
+  var stays = List<Stay>(), stay = Stay { state: :idle }
+  for sample in samples {
+    state = sample.titles[worker] else stay.state
+    if sample.delay is not :gap { stay.delays.push(sample.delay) }
+    if sample.delay is :gap or state != stay.state {
+      stays.push(replace(edit stay, Stay { state }))
+    }
+  }
+
+  stays + [Stay { ..stay, is_going_on: true }]
+}
+
+fn Stay.length(self) -> Duration { @delays.sum(delay => delay.length.micros()) * 1us }
+
+fn Stay.longest_pause(self) -> Duration {
+  @delays.filter(delay => delay.is_short_pause).map(delay => delay.length).max() else 0s
+}
+
+test "a worker is pointed out just if a stay, less its longest short pause, is over its limit" (
+  samples: List<Sample>,
+  given: Tens?,
+  on_first_line: Tens?,
+) {
+  var history = new_history(Pinned.all.map(state => state.name), interval: 10ms)
+  var states = [Pinned.idle, :idle]
+  history.add_sample(0s, [sighting(0, "idle"), sighting(1, "idle")])
+  for sample in samples {
+    for pid in 0..2 { states[pid] = sample.titles[pid] else states[pid] }
+    sightings = [0, 1].map(pid => sighting(pid, states[pid].name))
+    history.add_sample(history.latest + sample.delay.length, sightings)
+  }
+
+  setting: Setting = if on_first_line is some(tens) { :fixed(tens * 10ms) } else { :auto }
+  summary =
+    Summary.of(history, 3, given.map(tens => tens * 10ms), [Entry { name: none, limit: setting }])
+  for state in Pinned.all {
+    row = summary.row(state.name)
+    var expected = List<(Int, Duration, Int)>()
+    for pid in 0..2 {
+      long = stays_of(pid, samples).filter(stay => {
+        stay.state == state
+          and stay.length() - stay.longest_pause() > (row.limit?.length else forever)
+      })
+
+      for _, alike in long.group_by(stay => stay.is_going_on) {
+        expected.push((pid, alike.map(stay => stay.length()).max() else 0s, alike.size))
+      }
+    }
+
+    expect row.stays().sorted() == expected.sorted()
+  }
+}
+
 table Activity | title: Str             | template: Str {
   absent       | "-"                    | ""
   idle         | "idle"                 | "idle"
