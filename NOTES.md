@@ -1,10 +1,7 @@
 # Notes
 
-## Open question
-Should `--min-visits` leave out a rare state that has a long stay? Its ticket makes no exception, but
-rule 6 says that such a worker is pointed out, and a stuck worker is often alone in its state. For now
-rule 6 wins: that state is shown in full, and isn't counted as left out. The other choice is to list
-just its long stays, but it would then be both shown and counted, against rule 16.
+## Open questions
+None.
 
 ## Rules that must always hold
 1. Every sampled title belongs to exactly one template.
@@ -17,11 +14,13 @@ just its long stays, but it would then be both shown and counted, against rule 1
    box's width. The printed report and the draft also have the words that learning took to be fixed,
    which may be names, so only I may read the draft.
 5. Each moment that a worker was watched is counted once, in one state, and no transition is made up.
-6. A worker that was seen to stay in one state, with no gap, for longer than that state's limit is
-   pointed out, even if it got stuck before watching began. So is one that stayed for longer than my
-   limit, whatever the others did. That's the duration on the state's line in the `--states` file, or
-   `--limit` if the line says `auto` or there's none. With `never`, no stay there is long.
-   So `--min-visits` never leaves out a state that has a long stay.
+   Those across a short pause may be wrong, and both reports then say so.
+6. A worker is pointed out just if it was seen to stay in one state, with no gap, and that stay, less
+   the longest short pause in it, is over the state's limit. That holds even if it got stuck before
+   watching began. The state's limit is never above mine, whatever the others did. Mine is the duration
+   on the state's line in the `--states` file, or `--limit` if the line says `auto` or there's none.
+   With `never`, no stay there is long. `--min-visits` never leaves out a state that has a long stay:
+   it's shown in full, and isn't counted as left out.
 7. Watching doesn't disturb the workers: they're only read, and never signaled or traced.
 8. Text from a `"` to the next one, or to the end if there's none, never shows in its title's learned
    template. No other mark makes a quote, and a backslash doesn't escape one.
@@ -70,7 +69,7 @@ just its long stays, but it would then be both shown and counted, against rule 1
 - A pin's own words are always shown, even if they're numbers or names, since the operator wrote them.
   Standing behind that same pin's `*` doesn't hide such a word in other states.
 - A worker's long stays in one state are one line, with the longest and their number. One that's still
-  going on has a line of its own, at the top.
+  going on has a line of its own, at the top. The length that's shown includes any short pauses.
 - If `--limit` equals the limit that a state would have had, it's shown as mine.
 - In the `--states` file, a `#` begins a comment even after spaces, but never later in a line. CR LF and
   a byte-order mark are accepted, and only a comment may be other than UTF-8.

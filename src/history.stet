@@ -1,6 +1,7 @@
 // What the samples showed, kept until a report is wanted. Which words are fixed isn't known till
 // then, so a title is kept as its shape, without the parts that are plainly variable. A counter
 // that ticks therefore takes no memory.
+import ./pauses { Pause }
 import ./readings { Reading, Shape }
 import ./templates { Template }
 
@@ -42,10 +43,13 @@ pub type History {
   pub readonly behind_stars: Set<Text> = Set(),  // words that stood where a pin has a variable
   pub readonly sample_count: Int = 0,
   pub readonly gap_count: Int = 0,
+  pub readonly short_pauses: List<Pause> = [],
   pub readonly latest: Duration = 0s,
   watched: Map<Worker, Watched> = Map(),
 }
   claim @latest >= 0s and @sample_count >= 0
+  claim pauses.are_in_order(@short_pauses)
+    and every pause in @short_pauses { pause.until <= @latest }
 
   // Each watched worker has one open track, which lasts until the latest sample.
   claim every worker, watched in @watched {
@@ -134,6 +138,11 @@ pub fn is_gap(pause: Duration, interval: Duration) -> Bool {
   pause > max(interval * 3, 1s)
 }
 
+// A pause that's too short for a gap cuts no visit, but it isn't held against a worker.
+fn is_short_pause(pause: Duration, interval: Duration) -> Bool {
+  pause > interval * 3 and not is_gap(pause, interval)
+}
+
 // Adds a sample of all the workers. One that isn't in it has exited.
 pub fn History.add_sample(edit self, at: Duration, sightings: [Sighting]) {
   require at >= @latest
@@ -143,6 +152,12 @@ pub fn History.add_sample(edit self, at: Duration, sightings: [Sighting]) {
   spec is_after_gap = not is_first and is_gap(at - old @latest, old @interval)
   claim @latest == at and @sample_count == old @sample_count + 1
   claim @gap_count == old @gap_count + if is_after_gap { 1 } else { 0 }
+  claim @short_pauses
+    == if not is_first and (old @interval) * 3 < at - old @latest <= 1s {
+      old @short_pauses + [Pause { since: old @latest, until: at }]
+    } else {
+      old @short_pauses
+    }
 
   // A gap ends an open track where it was last seen. Otherwise the track lasts until this sample,
   // and ends there just if its worker is missing.
@@ -168,7 +183,10 @@ pub fn History.add_sample(edit self, at: Duration, sightings: [Sighting]) {
 
   follows_gap = @sample_count > 0 and is_gap(at - @latest, @interval)
   if follows_gap { @cut_tracks() }
+
+  pause = Pause { since: @latest, until: at }
   @advance(at, Set.of(sightings.map(sighting => sighting.worker)))
+  if @sample_count > 0 and is_short_pause(pause.length(), @interval) { @short_pauses.push(pause) }
 
   @add_sightings(sightings, sees_starts: @sample_count > 0 and not follows_gap)
   @sample_count += 1

@@ -3,6 +3,7 @@
 part summary_rules, summary_proofs
 
 import ./history { History, Track, Worker }
+import ./pauses { Pause }
 import ./states { Catalog, State }
 import ./states_file { Entry }
 import ./transitions { Transition }
@@ -15,6 +16,7 @@ pub data Summary {
   interval: Duration,
   sample_count: Int,
   gap_count: Int,
+  short_pauses: List<Pause>,
   worker_count: Size,
   min_workers: Int,
   min_visits: Int,  // for a state to be shown; the rarer ones have rows all the same
@@ -84,7 +86,7 @@ pub fn Summary.of(
     }
   }
 
-  claim result.min_visits == min_visits
+  claim result.min_visits == min_visits and result.short_pauses == history.short_pauses
 
   // Each state from the file has its own line's entry, and no other state has one.
   claim have_entries(result.rows, entries else [])
@@ -94,12 +96,14 @@ pub fn Summary.of(
   claim every at, pin in history.pins { has_row(State { template: pin, pin: at }, result.rows) }
   claim are_rows_of(result.rows, history, known, given_limit)
   claim are_transitions_of(result.transitions, result.rows, history, known)
-  claim every track in history.tracks { is_shown_if_stuck(track, result.rows, known) }
-
-  // Whatever the others did, a worker that stayed for longer than the operator's limit is pointed
-  // out.
   claim every track in history.tracks {
-    shows_visits_over(given_limit, entries else [], track, result.rows, known)
+    is_shown_if_stuck(track, result.rows, known, history.short_pauses)
+  }
+
+  // Whatever the others did, a worker that stayed for longer than the operator's limit, without
+  // the longest short pause in that stay, is pointed out.
+  claim every track in history.tracks {
+    shows_visits_over(given_limit, entries else [], track, result.rows, known, history.short_pauses)
   }
 
   fixed = vocabulary.fixed_words(history, min_workers)
@@ -109,7 +113,9 @@ pub fn Summary.of(
   rows = rows_in_order(order, visits_by_state, history, catalog, given_limit, entries else [])
   moves_by_row = renumbered(moves, order)
   proof renumbering_is_exact(moves, moves_by_row, order, rows, history, catalog)
-  prove every track in history.tracks { is_shown_if_stuck(track, rows, catalog) } by {
+  prove every track in history.tracks {
+    is_shown_if_stuck(track, rows, catalog, history.short_pauses)
+  } by {
     stuck_is_shown(track, rows, history, catalog, given_limit)
   }
 
@@ -120,6 +126,7 @@ pub fn Summary.of(
     interval: history.interval,
     sample_count: history.sample_count,
     gap_count: history.gap_count,
+    short_pauses: history.short_pauses,
     worker_count: Set.of(history.tracks.map(track => track.worker)).size,
     min_workers,
     min_visits,
@@ -167,6 +174,7 @@ fn rows_in_order(
       visits_by_state[at],
       waits_by_state[at],
       limits[at],
+      history.short_pauses,
     )
   )
   spec waits_by_row = rows.map(row => row.waits)
@@ -253,11 +261,15 @@ fn Row.of(
   state_visits: [Visit],
   state_waits: Waits?,
   usual_limit: Limit?,
+  short_pauses: [Pause],
 ) -> Row {
+  proved require pauses.are_in_order(short_pauses)
   claim result.state == state and result.waits == state_waits
   claim result.entry == entries.get(state.pin else -1)
   claim result.limit == (result.entry?.limit else Setting.auto).applied_to(usual_limit)
-  claim if waits.are_waits_of(state_waits, state_visits) { result.sums_up(state_visits) }
+  claim if waits.are_waits_of(state_waits, state_visits) {
+    result.sums_up(state_visits, short_pauses)
+  }
 
   var workers = Set<Worker>(), total_time = 0s
   for done, visit in state_visits {
@@ -278,7 +290,7 @@ fn Row.of(
     waits: state_waits,
     limit,
     long_stays: if limit is some(known) {
-      by_worker(waits.long_visits(state_visits, known))
+      by_worker(waits.long_visits(state_visits, known, short_pauses))
     } else {
       []
     },

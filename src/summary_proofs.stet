@@ -68,7 +68,7 @@ proof fn stuck_is_shown(
 ) {
   require history.tracks.has(track), are_rows_of(rows, history, catalog, given_limit)
   require has_last_visit(track, catalog)
-  claim is_shown_if_stuck(track, rows, catalog)
+  claim is_shown_if_stuck(track, rows, catalog, history.short_pauses)
 
   if visits_in(track, catalog).last() is some(last) {
     prove visits_to(last.state, history.tracks, catalog).has(last)
@@ -85,7 +85,7 @@ proof fn visits_over_limit_are_shown(
   require are_rows_of(rows, history, catalog, given_limit), have_entries(rows, entries)
   require every track in history.tracks { has_known_states(track, catalog) }
   claim every track in history.tracks {
-    shows_visits_over(given_limit, entries, track, rows, catalog)
+    shows_visits_over(given_limit, entries, track, rows, catalog, history.short_pauses)
   }
 
   // A state's limit is no more than the operator's, and every visit is in some state's row.

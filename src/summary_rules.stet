@@ -26,7 +26,7 @@ spec fn are_rows_of(
     and (every state in catalog.states { has_row(state, rows) })
     and every row in rows {
       catalog.states.position(row.state) is some(state)
-        and row.sums_up(visits_to(state, history.tracks, catalog))
+        and row.sums_up(visits_to(state, history.tracks, catalog), history.short_pauses)
         and row.has_right_limit(rows.map(each => each.waits), history.interval, given_limit)
     }
 }
@@ -46,14 +46,16 @@ spec fn Row.has_right_limit(
 }
 
 // Whether the row has these visits' time, and points out just the workers whose visits were long.
-spec fn Row.sums_up(self, state_visits: [Visit]) -> Bool {
+spec fn Row.sums_up(self, state_visits: [Visit], short_pauses: [Pause]) -> Bool {
   is_total(@total_time, state_visits)
     and waits.are_waits_of(@waits, state_visits)
     and @incomplete_count == state_visits.count(visit => not visit.is_complete())
     and (@waits?.count else 0) + @incomplete_count == state_visits.size
-    and (every stay in @long_stays { state_visits.has(stay.visit) and @is_long(stay.visit) })
+    and (every stay in @long_stays {
+      state_visits.has(stay.visit) and @is_long(stay.visit, short_pauses)
+    })
     and every visit in state_visits {
-      if @is_long(visit) { points_out(@long_stays, visit) }
+      if @is_long(visit, short_pauses) { points_out(@long_stays, visit) }
     }
 }
 
@@ -61,8 +63,8 @@ pub spec fn Row.is_left_out(self, min_visits: Int) -> Bool {
   (@waits?.count else 0) + @incomplete_count < min_visits and @long_stays.size == 0
 }
 
-spec fn Row.is_long(self, visit: Visit) -> Bool {
-  @limit is some(limit) and visit.length() > limit.length
+spec fn Row.is_long(self, visit: Visit, short_pauses: [Pause]) -> Bool {
+  @limit is some(limit) and waits.is_over(visit, limit.length, short_pauses)
 }
 
 spec fn points_out(stays: [LongStay], visit: Visit) -> Bool {
@@ -104,14 +106,22 @@ spec fn are_transitions_of(
     }
 }
 
-// A worker that has kept its title for longer than its state's limit is pointed out as still there,
-// whether or not it was seen to take that title on.
-spec fn is_shown_if_stuck(track: Track, rows: [Row], catalog: Catalog) -> Bool {
+// A worker that has kept its title for longer than its state's limit, without any one short pause
+// since, is pointed out as still there, whether or not it was seen to take that title on.
+spec fn is_shown_if_stuck(
+  track: Track,
+  rows: [Row],
+  catalog: Catalog,
+  short_pauses: [Pause],
+) -> Bool {
   step = track.steps.last() else return true
   track.ending is not :still_watched or every row in rows {
     if catalog.states.position(row.state) == catalog.by_shape.get(step.shape)
         and row.limit is some(limit)
-        and track.until - step.since > limit.length {
+        and track.until - step.since > limit.length
+        and (every pause in short_pauses {
+          pause.until <= step.since or track.until - step.since - pause.length() > limit.length
+        }) {
       any stay in row.long_stays {
         stay.visit.worker == track.worker and stay.visit.end is :still_there
       }
@@ -125,12 +135,13 @@ spec fn shows_visits_over(
   track: Track,
   rows: [Row],
   catalog: Catalog,
+  short_pauses: [Pause],
 ) -> Bool {
   every visit in visits_in(track, catalog) {
     any row in rows {
       catalog.states.position(row.state) == visit.state
         and if operators_limit(row.state, entries, given_limit) is some(limit)
-            and visit.length() > limit {
+            and waits.is_over(visit, limit, short_pauses) {
               points_out(row.long_stays, visit)
             }
     }

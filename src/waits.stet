@@ -1,4 +1,5 @@
 // How long visits to a state usually last, and which ones lasted unusually long.
+import ./pauses { Pause }
 import ./visits { Visit }
 
 // With fewer complete visits than this, a state's own times don't say what's usual.
@@ -71,7 +72,7 @@ proof fn sorted_place(lengths: [Duration], at: Int) {
   claim at < lengths.count(length => length <= lengths[at])
 }
 
-// A visit is unusually long if it lasts more than `length`.
+// A visit is unusually long if it lasts more than `length`, without its longest short pause.
 pub data Limit { length: Duration, source: Source }
 
 pub type Source =
@@ -163,10 +164,30 @@ pub fn own_limit(waits: Waits, interval: Duration) -> Duration? {
   if waits.count < min_visits_to_judge { none } else { (waits.p90 + interval) * unusual_factor }
 }
 
+// README.md's rule: the visit is over the limit, and still is without any one short pause in it.
+pub spec fn is_over(visit: Visit, limit: Duration, short_pauses: [Pause]) -> Bool {
+  visit.length() > limit and every pause in short_pauses {
+    if visit.since <= pause.since and pause.until <= visit.until {
+      visit.length() - pause.length() > limit
+    }
+  }
+}
+
 // Returns the unusually long visits. An incomplete one lasted at least as long as it was seen to.
-pub fn long_visits(visits: [Visit], limit: Limit) -> List<Visit> {
-  claim every visit in visits { result.has(visit) == (visit.length() > limit.length) }
+pub fn long_visits(visits: [Visit], limit: Limit, short_pauses: [Pause]) -> List<Visit> {
+  proved require pauses.are_in_order(short_pauses)
+  claim every visit in visits {
+    result.has(visit) == is_over(visit, limit.length, short_pauses)
+  }
+
   claim every visit in result { visits.has(visit) }
 
-  visits.filter(visit => visit.length() > limit.length)
+  var long = List<Visit>()
+  for visit in visits {
+    if visit.length() <= limit.length { continue }  // This spares most visits the search.
+    pause = pauses.longest_within(short_pauses, visit.since, visit.until)
+    if visit.length() - pause > limit.length { long.push(visit) }
+  }
+
+  long
 }

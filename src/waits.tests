@@ -44,5 +44,5 @@ test "there are no limits until some state has five complete visits" {
 
 test "a visit is long if what was seen of it is over the limit" {
   stuck = visit(10s, was_start_seen: false)
-  expect long_visits([visit(9s), stuck], Limit { length: 9s, source: :own }) == [stuck]
+  expect long_visits([visit(9s), stuck], Limit { length: 9s, source: :own }, []) == [stuck]
 }

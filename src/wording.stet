@@ -49,6 +49,13 @@ pub fn overview(summary: Summary, started: Moment) -> List<Text> {
     lines.push("Sampling stalled {times}. The visits that this cut count as incomplete.")
   }
 
+  if summary.short_pauses.map(pause => pause.length()).max() is some(longest) {
+    count = summary.short_pauses.size.with_noun("short pause", "short pauses")
+    lines.push(
+      "Sampling had {count}, and the longest was {duration(longest)}. Transitions across a pause may be wrong."
+    )
+  }
+
   // A busy machine misses a beat now and then, which isn't worth a warning.
   due = summary.length / summary.interval + 1
   if summary.sample_count * 4 < due * 3 {

@@ -8,6 +8,18 @@ test "durations are short, and are never rounded up" {
 
 test "there's no share of nothing" { expect percent(1, 3) == "33.3%" and percent(0, 0) == "-" }
 
+test "short pauses are counted and the longest is given, and a gap or a late sample isn't one" {
+  var history = helpers.new_history(interval: 10ms)
+  for at in [500ms, 530ms, 570ms, 1570ms, 3s, 3300ms] {
+    history.add_sample(at, [helpers.sighting(1, "idle")])
+  }
+
+  expect overview(Summary.of(history, 3), Moment.epoch())[1..3] == [
+    "Sampling stalled 1 time. The visits that this cut count as incomplete.",
+    "Sampling had 3 short pauses, and the longest was 1.0s. Transitions across a pause may be wrong.",
+  ]
+}
+
 fn left_out_notes(summary: Summary) -> List<Text> {
   overview(summary, Moment.epoch()).filter(line => line.starts_with("Left out"))
 }
