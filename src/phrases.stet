@@ -164,28 +164,52 @@ fn slots_of_variables(learned: [CutTemplate]) -> Map<Number, Slot> {
     }
   }
 
-  // For each beginning, how many values were seen before just these endings. A shape doesn't tell
-  // numbers or capitalized names apart, so a value with no words counts as two.
-  var counts = Map<Number, Map<List<Ending>, Int>>()
+  // A shape doesn't tell numbers or capitalized names apart, so a value with no words counts as
+  // two.
+  var values_by_beginning = Map<Number, List<List<Ending>>>()
   for (beginning, value), endings in endings_by_value {
     if not has_two_wordings(endings) { continue }
-    edit count = counts.get_or_insert(beginning, Map()).get_or_insert(endings, 0)
-    count += if value.is_empty() { 2 } else { 1 }
+    values_by_beginning.get_or_insert(beginning, [])
+      .grow_by(if value.is_empty() { 2 } else { 1 }, endings)
   }
 
-  var slots = Map<Number, Slot>()
-  for beginning, by_endings in counts {
-    for endings, count in by_endings {
-      own = Set.of(endings)
-      for others, _ in by_endings {
-        if count == 1 and others == endings { continue }
-        shared = others.filter(ending => own.has(ending))
-        if has_two_wordings(shared) { slots.get_or_insert(beginning, Slot {}).add(shared) }
+  Map.of_pairs(values_by_beginning.map((beginning, values) => (beginning, Slot.of(values))))
+}
+
+// Returns the endings that two of these values share, wherever those have two wordings. There's a
+// value for each caller, so it goes by the endings, and doesn't try every two values.
+fn Slot.of(values: [List<Ending>]) -> Slot {
+  var holders_by_ending = Map<Ending, List<[Ending]>>()
+  for value in values {
+    for ending in value { holders_by_ending.get_or_insert(ending, []).push(value) }
+  }
+
+  var slot = Slot {}
+  for ending, holders in holders_by_ending {
+    if holders.size < 2 or slot.endings.has(ending.number) { continue }
+    if shared_besides(ending, holders) is some(shared) { slot.add(shared) }
+  }
+
+  slot
+}
+
+// Finds two of the values that also share an ending with another wording, and returns all that they
+// share. It stops at the first such ending that it meets twice.
+fn shared_besides(ending: Ending, holders: [[Ending]]) -> List<Ending>? {
+  var first_holders = Map<Number, Size>()
+  for at, value in holders {
+    for other in value {
+      if other.wording == ending.wording { continue }
+      if first_holders.get(other.number) is some(earlier) {
+        theirs = Set.of(holders[earlier])
+        return value.filter(each => theirs.has(each))
       }
+
+      first_holders[other.number] = at
     }
   }
 
-  slots
+  none
 }
 
 fn has_two_wordings(endings: [Ending]) -> Bool {

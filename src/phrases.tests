@@ -132,3 +132,26 @@ test "the rule agrees with a slow search" (
 
   expect pairs_slowly(shown).is_empty()
 }
+
+type Wording = Int where 1 <= it <= 3
+type Values = List<[Bool; 5]> where it.size <= 6
+
+test "a slot has the endings that trying every two hidden values finds" (
+  wordings: [Wording; 5],
+  are_seen: Values,
+) {
+  endings = List.filled_by(5, at => {
+    Ending { number: at, size: 5 - at, wording: wordings[at], past_variable: none }
+  })
+
+  values = are_seen.map(is_seen => endings.filter(ending => is_seen[ending.number]))
+  var expected = Slot {}
+  for at, one in values {
+    for other in values[..at] {
+      shared = one.filter(ending => other.has(ending))
+      if Set.of(shared.map(ending => ending.wording)).size >= 2 { expected.add(shared) }
+    }
+  }
+
+  expect Slot.of(values) == expected
+}
