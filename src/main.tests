@@ -1043,3 +1043,44 @@ test "a stuck worker is listed just if it's over the limit without the short pau
       == if is_listed { ["11 S1 at least 6.0s"] } else { [] }
   })
 }
+
+test "a worker in a fast retry loop is pointed out, though its title is read half written"
+    with scenarios {
+  pieces: List<Str> = ["", "advice: retrying attempt=", "\0".repeat(14) + "ing attempt=4208990"]
+  with_workers(() => {
+    write_file("/proc/11/stat", stat_line(11, parent: 10, state: "R"))
+    retitle(11, "advice: retrying attempt=0")
+    process = start_command("--pid 11 --for 20s --limit 5s --pin 'advice: retrying attempt=*'")
+    wait(50ms)
+    for tick in 0..200 {
+      retitle(11, if tick % 2 == 0 { pieces[tick % 3] } else { "advice: retrying attempt={tick}" })
+      wait(100ms)
+    }
+
+    expect process.wait_for_exit(1m) == 0
+    expect process.stdout()
+      .contains(" 11  S1     at least 20.0s  =5.0s      1  unseen  STILL THERE")
+    expect process.stdout().contains("TRANSITIONS\nNone were seen.")
+  })
+}
+
+test "a sleeping worker is believed, even if its title is a piece of its last one" with scenarios {
+  options = "--for 3s --pin 'advice: idle in transaction' --pin 'advice: idle'"
+  reports = watch_eight("idle in transaction", options, () => {
+    wait(5ms)
+    go_round("idle in transaction/idle/saving call=N", 0s, 3s)
+  })
+
+  expect reports.times() == [
+    "advice: idle in transaction (pinned) 8.0s 33.7%",
+    "advice: idle (pinned) 8.0s 33.3%",
+    "advice: saving call=* 7.9s 33.0%",
+  ]
+
+  emptied = watch_eight("idle", "--for 1s", () => {
+    wait(495ms)
+    retitle(11, "")
+  })
+
+  expect emptied.times() == ["advice: idle 7.5s 93.8%", "(empty title) 500ms 6.3%"]
+}
