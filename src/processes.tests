@@ -92,3 +92,91 @@ test "a process that ends during a read is gone, but other failures aren't taken
 test "the children of a parent that /proc hides are still workers" {
   expect pids(Selection { parents: [1] }) == [10, 101]
 }
+
+// Adds a sample of process 11, whose stat file has these states before and after its title is read.
+// Returns the title that it's given.
+fn add_reads(edit history: History, states: (Str, Str), readings: [Text]) -> Text {
+  var sampler = Sampler(Selection { pids: [11] })
+  Fs.read.answer_next(:ok(stat_line(11, 10, state: states.0).bytes))
+  for reading in readings { Fs.read.answer_next(:ok(reading.bytes)) }
+  Fs.read.answer_next(:ok(stat_line(11, 10, state: states.1).bytes))
+
+  sightings = sampler.sample(history)
+  history.add_sample(history.latest + 1s, sightings)
+  sightings[0].title.utf8_lossy()
+}
+
+table Letter | text: Str {
+  a          | "a"
+  b          | "b"
+  space      | " "
+  one        | "1"
+  seven      | "7"
+}
+
+table Activity | letter: Str {
+  running      | "R"
+  sleeping     | "S"
+  on_disk      | "D"
+}
+
+type Letters = List<Letter> where it.size <= 5
+
+// With a # for each run of digits.
+fn outline(title: Str) -> Text {
+  var text = title.trim().replace("1", "#").replace("7", "#")
+  while text.contains("##") { text = text.replace("##", "#") }
+  text
+}
+
+// Tries every way to cut something off the last title.
+fn is_piece_slowly(reading: Str, last_title: Str) -> Bool {
+  whole = outline(last_title)
+  for start in 0..=whole.size {
+    for end in start..=whole.size {
+      if end - start < whole.size and whole[start..end] == outline(reading) { return true }
+    }
+  }
+
+  false
+}
+
+test "a reading is believed unless it's a piece of the last title and the worker is running" (
+  samples: List<(Activity, Letters, Activity)>,
+) {
+  var history = new_history(), expected = ""
+  for (before, letters, after) in samples {
+    reading = letters.map(letter => letter.text).join("")
+    is_running = before is :running or after is :running
+    if not (is_running and is_piece_slowly(reading, expected)) { expected = reading.trim_end() }
+    expect add_reads(edit history, (before.letter, after.letter), [reading, reading]) == expected
+  }
+}
+
+// A reading of the retry loop's title, which has been wiped before one byte and from another.
+data Torn { attempt: u32, start: Offset, end: Offset }
+type Offset = Int where 0 <= it <= 40
+
+fn Torn.reading(self) -> Text {
+  title = "advice: retrying attempt={@attempt}"
+  kept = title.first_bytes(@end)
+  kept.last_bytes(max(kept.size - @start, 0)).pad_start(kept.size).trim_end()
+}
+
+test "once any sample's first reading is whole, no half-written title cuts a running worker's stay" (
+  earlier: List<[Torn; 3]>,
+  rest_of_sample: [Torn; 2],
+  later: List<[Torn; 3]>,
+) {
+  whole = [Torn { attempt: 9, start: 0, end: 40 }, rest_of_sample[0], rest_of_sample[1]]
+  var history = new_history(["advice: retrying attempt=*"])
+  for at, sample in earlier + [whole] + later {
+    // A third reading is taken only if the first two differ.
+    readings = sample.map(torn => torn.reading())
+    count = if readings[0] == readings[1] { 2 } else { 3 }
+    title = add_reads(edit history, ("R", "R"), readings[..count])
+    if at >= earlier.size {
+      expect title.strip_prefix("advice: retrying attempt=")?.parse_digits(10) is not none
+    }
+  }
+}
