@@ -44,6 +44,9 @@ None.
 - Doubt hides a word, even if two states then become one.
 - A new call number isn't a new visit. A visit lasts for as long as the template stays the same.
 - A title is the process's command line. The 15-byte name that `prctl` sets isn't read.
+- A sample reads each title two or three times, and goes by the last. If the worker is running, and has no
+  last title or one that's only a piece of the first reading, that reading counts as its last title. A
+  worker whose first sample catches only pieces is believed until a whole title is read.
 - A worker is a process ID with its start time. Once selected, it's watched until it exits, whatever
   its title or parent becomes. The watcher itself, zombies and processes that /proc hides aren't workers.
 - An ID that's given to `--pid` or `--parent` means the process that had it when the watch began.

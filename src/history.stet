@@ -119,6 +119,8 @@ pub fn History.new(take pins: List<Template>, interval: Duration) -> History {
 
 pub fn History.is_watching(self, worker: Worker) -> Bool { @watched.has(worker) }
 
+pub fn History.last_title(self, worker: Worker) -> [u8]? { (try @watched.get(worker)).title }
+
 // Returns each shape's template, pinned or not.
 pub fn History.templates(self) -> List<Template> {
   claim result.size == @shapes.size

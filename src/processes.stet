@@ -38,7 +38,7 @@ pub fn Sampler.new(take selection: Selection) -> Sampler {
   Sampler { selection, named }
 }
 
-// Returns the title of each worker that's running. A process that was once selected stays a worker,
+// Returns the title of each worker that's alive. A process that was once selected stays a worker,
 // even if it takes a title with another prefix, or outlives its parent.
 pub fn Sampler.sample(edit self, history: History) -> List<Sighting> {
   // No worker is seen twice.
@@ -62,7 +62,7 @@ pub fn Sampler.sample(edit self, history: History) -> List<Sighting> {
     is_known = history.is_watching(worker)
     if not (is_known or (@has_right_pid(worker) and @is_right_parent(stat.parent))) {
       latecomers.add(worker)
-    } else if title_of(worker, if is_known { [] } else { @selection.prefix }) is some(title) {
+    } else if @title_of(worker, stat, history.last_title(worker)) is some(title) {
       sightings.push(Sighting { worker, title, is_latecomer })
     } else if is_latecomer or history.sample_count == 0 {
       latecomers.add(worker)
@@ -93,15 +93,40 @@ fn candidates(selection: Selection) -> List<Int> {
   Set.of(io.list_names("/proc").filter_map(name => name.parse_digits(10)).sorted()).into_list()
 }
 
-// Returns none if the title doesn't have this prefix, or the process has ended.
-fn title_of(worker: Worker, prefix: [u8]) -> List<u8>? {
+// Returns none if the process has ended, or has no last title and lacks the selection's prefix.
+fn Sampler.title_of(self, worker: Worker, before: Stat, last_title: [u8]?) -> List<u8>? {
   first_reading = try read_title(worker.pid)
-  if not first_reading.starts_with(prefix) { return none }
+  if last_title is none and not first_reading.starts_with(@selection.prefix) { return none }
   title = try settled_title(worker.pid, first_reading)
 
   // If the process ended meanwhile, that title may be blank, or belong to the next with this ID.
-  if (try read_stat(worker.pid)).start_time != worker.start_time { return none }
-  title
+  after = try read_stat(worker.pid)
+  if after.start_time != worker.start_time { return none }
+  if not (before.is_running or after.is_running) { return title }
+
+  // A worker may have no last title, or just a piece from its first sample. Being read slows its
+  // writes, so the first reading is the likeliest to put that right.
+  last = last_title else []
+  known = if is_piece(last, first_reading) { first_reading[..] } else { last }
+  if is_piece(title, known) { known } else { title }
+}
+
+// Whether this could be what's left of the title while a running worker wipes or rewrites it.
+fn is_piece(reading: [u8], title: [u8]) -> Bool {
+  if reading == title { return false }  // Most are, and this spares them the copies.
+
+  (piece, whole) = (with_numbers_alike(reading.trim()), with_numbers_alike(title.trim()))
+  piece.size < whole.size and whole.contains(piece)
+}
+
+// Writes each run of digits as one 0.
+fn with_numbers_alike(title: [u8]) -> List<u8> {
+  var alike = List<u8>()
+  for byte in title {
+    if not byte.is_digit() { alike.push(byte) } else if alike.last() != '0' { alike.push('0') }
+  }
+
+  alike
 }
 
 // A worker rewrites its title in place, so one reading can catch half of each. Two that agree are
@@ -117,7 +142,7 @@ fn read_title(pid: Int) -> List<u8>? {
   command_line.replace("\0", " ").trim_end()
 }
 
-data Stat { parent: Int, start_time: Int, has_ended: Bool }
+data Stat { parent: Int, start_time: Int, is_running: Bool, has_ended: Bool }
 
 // Returns none for a process that has ended, even if its parent hasn't collected it yet.
 fn read_stat(pid: Int) -> Stat? {
@@ -138,6 +163,7 @@ fn parse_stat(line: [u8]) -> Stat? {
   Stat {
     parent: try (try fields.get(4 - 3)).parse_digits(10),
     start_time: try (try fields.get(22 - 3)).parse_digits(10),
+    is_running: state == "R",
     has_ended: state == "Z" or state == "X" or (flags & exiting_flag) != 0,
   }
 }
