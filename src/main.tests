@@ -1084,3 +1084,26 @@ test "a sleeping worker is believed, even if its title is a piece of its last on
 
   expect emptied.times() == ["advice: idle 7.5s 93.8%", "(empty title) 500ms 6.3%"]
 }
+
+// Watches the workers go round these titles for 3 s.
+fn steady_line(round: Str, options: Str, states: Str = "") -> Reports {
+  watch_eight("idle", "--for 3s {options}", states, () => {
+    wait(5ms)
+    go_round(round, 0s, 3s)
+  })
+}
+
+fn Reports.drafted_templates(self) -> List<Text> {
+  @draft.lines().map(line => line.words().list()[4..].join(" "))
+}
+
+test "a draft has the pins in their order, so a tie goes the same way once it's loaded"
+    with scenarios {
+  pinned = steady_line(plain_round, "--pin '*: saving call=*' --pin 'advice: * call=*' --draft new")
+  expect pinned.drafted_templates() == ["*: saving call=*", "advice: * call=*", "*: idle"]
+  expect steady_line(plain_round, "--states line", pinned.draft).times() == [
+    "*: idle (pinned) 6.0s 25.3%",
+    "advice: * call=* (pinned) 12.0s 50.0%",
+    "*: saving call=* (pinned) 5.9s 24.7%",
+  ]
+}
