@@ -113,3 +113,45 @@ test "whatever the titles and pins are, a draft loads as the same templates, and
   expect StatesFile.parse(of(next, contents)).pins
     == file.pins + learned.map(row => row.state.template)
 }
+
+table Word | text: Str {
+  a        | "a"
+  b        | "b"
+  star     | "*"
+}
+
+// With so few words, pins often tie. A title's `*` is data, like a number.
+type Words = List<Word> where 1 <= it.size <= 3
+type Lines = List<Words> where it.size <= 5
+
+fn spaced(words: [Word]) -> Text { words.map(word => word.text).join(" ") }
+
+test "a loaded draft has my templates as they were, so a title leaves one only for a more exact" (
+  in_file: Lines,
+  on_command_line: Lines,
+  titles: Lines,
+) {
+  states = Set.of(in_file.map(words => "? | auto | {spaced(words)}\n")).keys().join("")
+  file = StatesFile.parse(states)
+  var mine = copy file.pins
+  for words in on_command_line {
+    pins.add(edit mine, spaced(words)) catch :repeated {}
+  }
+
+  script = (titles.map(words => spaced(words)).join("/") + "/").repeat(4) + "-"
+  texts = mine.map(pin => pin.text())
+  history = watched([script, script, script], texts.map(text => text[..]))
+  loaded = StatesFile.parse(of(Summary.of(history, 3, none, file.entries), states)).pins
+  expect loaded.first_items(mine.size) == mine
+
+  for words in titles {
+    title = templates.split(spaced(words))
+    before = pins.choose(mine, title) else continue
+    after = pins.choose(loaded, title) else panic("the pin that fitted is gone")
+    expect after == before or exactness(loaded[after]) > exactness(mine[before])
+  }
+}
+
+fn exactness(pin: Template) -> (Int, Int) {
+  (pin.parts.count(part => part is not :variable), pin.parts.size)
+}
