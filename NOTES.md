@@ -34,7 +34,8 @@ None.
 11. A watch that has found no worker never changes the file at `--out`, and writes no draft.
 12. Names and limits change no state's times, visits or transitions, and one state's line changes no
     other state's limit, even a borrowed one.
-13. Every draft loads with `--states` just as it was written, whatever the titles were.
+13. Every draft loads with `--states` just as it was written, whatever the titles were. A tie between my
+    own templates then goes as it did.
 14. My edits are safe. The `--states` file is only read, and a draft never replaces anything. It's
     written whole or not at all.
 15. A state that's shown has the same number, figures and limit with `--min-visits` as without it.

@@ -11,9 +11,12 @@ pub fn of(summary: Summary, states: [u8]) -> List<u8> {
   claim result.starts_with(states)
   claim loads(result)
 
+  // A tie goes to the earlier line, so the pins come first, and in the order that they were given.
+  var rows = summary.rows.filter(row => row.entry is none)
+  rows.sort_by(row => row.state.pin else Int.max_value())
+
   var contents = copy states
-  for row in summary.rows {
-    if row.entry is not none { continue }
+  for row in rows {
     if contents.last() is some(last) and last != '\n' { contents.push('\n') }
     contents.extend("{line(row, summary.interval)}\n")
   }

@@ -9,10 +9,10 @@ test "each state is drafted with its own limit, and never a borrowed or a given 
   usual = "w: idle/w: call 7/w: call 7/".repeat(8) + "w: idle"
   history = watched([usual, usual, usual, "-/w: idle/w: lock 1/w: idle"], ["w: lock *", "unused"])
   expect drafted(history, each(none, some(1s))) == """
-    ? | 6s | w: idle
-    ? | 9s | w: call *
     ? | auto | w: lock *
     ? | auto | unused
+    ? | 6s | w: idle
+    ? | 9s | w: call *
 
     """
 }
@@ -103,15 +103,18 @@ test "whatever the titles and pins are, a draft loads as the same templates, and
   summary = Summary.of(going_round(first, pinned), 3)
   contents = of(summary, [])
   file = StatesFile.parse(contents)
-  expect file.pins
-    == summary.rows.map(row => row.state.template).filter(template => not template.parts.is_empty())
+  expect file.pins == pinned + learned_templates(summary)
   expect contents.count(byte => byte == '\n') == summary.rows.size
 
   next = Summary.of(going_round(second, file.pins), 3, none, file.entries)
-  learned =
-    next.rows.filter(row => row.state.pin is none and not row.state.template.parts.is_empty())
-  expect StatesFile.parse(of(next, contents)).pins
-    == file.pins + learned.map(row => row.state.template)
+  expect StatesFile.parse(of(next, contents)).pins == file.pins + learned_templates(next)
+}
+
+// In the report's order, without the empty title's.
+fn learned_templates(summary: Summary) -> List<Template> {
+  summary.rows
+    .filter(row => row.state.pin is none and not row.state.template.parts.is_empty())
+    .map(row => row.state.template)
 }
 
 table Word | text: Str {

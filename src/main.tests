@@ -1102,8 +1102,8 @@ test "a draft has the pins in their order, so a tie goes the same way once it's 
   pinned = steady_line(plain_round, "--pin '*: saving call=*' --pin 'advice: * call=*' --draft new")
   expect pinned.drafted_templates() == ["*: saving call=*", "advice: * call=*", "*: idle"]
   expect steady_line(plain_round, "--states line", pinned.draft).times() == [
+    "*: saving call=* (pinned) 5.9s 24.7%",
     "*: idle (pinned) 6.0s 25.3%",
     "advice: * call=* (pinned) 12.0s 50.0%",
-    "*: saving call=* (pinned) 5.9s 24.7%",
   ]
 }
