@@ -1107,3 +1107,32 @@ test "a draft has the pins in their order, so a tie goes the same way once it's 
     "advice: * call=* (pinned) 12.0s 50.0%",
   ]
 }
+
+test "a comment at the end of a line is refused, and one on a line of its own is skipped"
+    with scenarios {
+  with_workers(() => {
+    write_file("line", "# mine\nSave | 1ms | advice: saving call=*  # the slow one\n")
+    refusal = run_command("--parent 10 --for 1s --states line")
+    expect refusal.exit_code == 2 and refusal.stdout == ""
+    expect refusal.stderr.contains("line 2: a comment needs a line of its own")
+  })
+
+  states = "# the slow one\nSave | 1ms | advice: saving call=*\n"
+  stays = steady_line(plain_round, "--states line", states).long_stays()
+  expect Set.of(stays.map(words => "{words[0]} {words[2]}"))
+    == Set.of(eight_workers.map(pid => "{pid} Save"))
+}
+
+test "titles with a # are drafted and loaded, and a --pin may have one between spaces"
+    with scenarios {
+  round = "idle/call #N/line # N"
+  drafted = steady_line(round, "--draft new")
+  expect drafted.drafted_templates() == ["advice: idle", "advice: call #*", "advice: line #*"]
+  expect steady_line(round, "--states line", drafted.draft).times() == [
+    "advice: idle (pinned) 8.0s 33.7%",
+    "advice: call #* (pinned) 8.0s 33.3%",
+    "advice: line #* (pinned) 7.9s 33.0%",
+  ]
+  expect steady_line(round, "--pin 'advice: line # *' --draft new").drafted_templates()[0]
+    == "advice: line #*"
+}
