@@ -58,3 +58,37 @@ test "a wrong line is refused, with its number and what's wrong" {
     panic("{line} was accepted")
   }
 }
+
+table Piece | text: Str {
+  word      | "call"
+  hash      | "#"
+  bar       | "|"
+  space     | " "
+  tab       | "\t"
+}
+
+type Pieces = List<Piece> where it.size <= 6
+
+fn Piece.is_blank(self) -> Bool { self is :space | :tab }
+
+test "a line is refused if a # stands apart before more text, and otherwise pins what --pin would" (
+  pieces: Pieces,
+  ends_with_cr: Bool,
+) {
+  template = pieces.map(piece => piece.text).join("")
+  line = "Line # 2 | 1s |{template}{if ends_with_cr { "\r" } else { "" }}\n"
+  if pieces.all(piece => piece.is_blank()) { return }
+
+  has_comment = List.filled_by(pieces.size, at => at).any(at => {
+    pieces[at..] is [:space | :tab, :hash, :space | :tab, ..]
+      and not pieces[at + 2..].all(piece => piece.is_blank())
+  })
+
+  if has_comment {
+    expect StatesFile.parse(line) fails WrongLine { number: 1, .. }
+  } else {
+    var pinned = List<Template>()
+    pins.add(edit pinned, template)
+    expect StatesFile.parse(line).pins == pinned
+  }
+}
