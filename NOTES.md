@@ -75,8 +75,9 @@ None.
 - A worker's long stays in one state are one line, with the longest and their number. One that's still
   going on has a line of its own, at the top. The length that's shown includes any short pauses.
 - If `--limit` equals the limit that a state would have had, it's shown as mine.
-- In the `--states` file, a `#` begins a comment even after spaces, but never later in a line. CR LF and
-  a byte-order mark are accepted, and only a comment may be other than UTF-8.
+- In the `--states` file, a `#` begins a comment even after spaces, but never later in a line. A template
+  that begins with a `#` between spaces is refused too, but spaces after a `#` that ends a line don't count.
+- The `--states` file may have CR LF and a byte-order mark, and only a comment may be other than UTF-8.
 - Names that differ in case are different. A name's length is in Unicode code points, and a tab inside
   one isn't printable.
 - A `--pin` that repeats a template in the `--states` file is refused, like any repeated pin.

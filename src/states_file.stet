@@ -24,6 +24,7 @@ pub type LineError =
   | bad_name
   | repeated_name
   | bad_limit
+  | trailing_comment
   | bad_template(PinError)
 
 pub data WrongLine { number: Int, reason: LineError }
@@ -35,6 +36,7 @@ pub fn WrongLine.message(self) -> Text {
     :bad_name => "the name has to be 1 to {max_name_chars} printable characters, or ?"
     :repeated_name => "an earlier line has the same name"
     :bad_limit => "the limit has to be a duration of more than 0s, never or auto"
+    :trailing_comment => "a comment needs a line of its own. For a title's #, put no space after it"
     :bad_template(reason) => "can't pin the template: {reason.message}"
   }
 
@@ -62,6 +64,9 @@ fn StatesFile.add_line(edit self, line: [u8]) {
   if entry.name is not none and @entries.any(earlier => earlier.name == entry.name) {
     fail LineError.repeated_name
   }
+
+  // A comment would become part of the template, which then fits no title.
+  if template.trim_end().replace("\t", " ").contains(" # ") { fail LineError.trailing_comment }
 
   pins.add(edit @pins, template) catch reason { fail LineError.bad_template(reason) }
   @entries.push(entry)

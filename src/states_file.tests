@@ -47,6 +47,7 @@ test "a wrong line is refused, with its number and what's wrong" {
     ("Idle | auto | advice: busy", :repeated_name),
     ("Busy | auto | advice:   idle", :bad_template(:repeated)),
     ("Busy | auto | advice: bu*", :bad_template(:star_in_word)),
+    ("Busy | auto | advice: busy\t#\tnot bu*", :trailing_comment),
     ("Busy | auto |", :bad_template(:empty)),
   ]
   for (line, reason) in cases {
@@ -85,7 +86,7 @@ test "a line is refused if a # stands apart before more text, and otherwise pins
   })
 
   if has_comment {
-    expect StatesFile.parse(line) fails WrongLine { number: 1, .. }
+    expect StatesFile.parse(line) fails WrongLine { number: 1, reason: :trailing_comment }
   } else {
     var pinned = List<Template>()
     pins.add(edit pinned, template)
