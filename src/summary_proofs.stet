@@ -72,6 +72,14 @@ proof fn stuck_is_shown(
 
   if visits_in(track, catalog).last() is some(last) {
     prove visits_to(last.state, history.tracks, catalog).has(last)
+
+    // A pause from before the last title adds as much to the visit as it can take away.
+    prove every row in rows {
+      if row.limit is some(limit)
+          and has_kept_title_over(limit.length, track, history.short_pauses) {
+        waits.is_over(last, limit.length, history.short_pauses)
+      }
+    }
   }
 }
 

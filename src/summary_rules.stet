@@ -118,15 +118,19 @@ spec fn is_shown_if_stuck(
   track.ending is not :still_watched or every row in rows {
     if catalog.states.position(row.state) == catalog.by_shape.get(step.shape)
         and row.limit is some(limit)
-        and track.until - step.since > limit.length
-        and (every pause in short_pauses {
-          pause.until <= step.since or track.until - step.since - pause.length() > limit.length
-        }) {
+        and has_kept_title_over(limit.length, track, short_pauses) {
       any stay in row.long_stays {
         stay.visit.worker == track.worker and stay.visit.end is :still_there
       }
     }
   }
+}
+
+spec fn has_kept_title_over(limit: Duration, track: Track, short_pauses: [Pause]) -> Bool {
+  step = track.steps.last() else return false
+  kept = track.until - step.since
+  kept > limit
+    and every pause in short_pauses { pause.until <= step.since or kept - pause.length() > limit }
 }
 
 spec fn shows_visits_over(
