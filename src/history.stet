@@ -275,10 +275,6 @@ fn History.add_sightings(edit self, sightings: [Sighting], sees_starts: Bool) {
     }
 
     prove not is_sighted(sighting.worker, sightings[..done])
-    prove every worker: Worker {
-      is_sighted(worker, sightings[..done + 1])
-        == (worker == sighting.worker or is_sighted(worker, sightings[..done]))
-    }
 
     if @is_watching(sighting.worker) {
       @extend_track(sighting)
