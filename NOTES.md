@@ -19,73 +19,75 @@ None.
    the longest short pause in it, is over the state's limit. That holds even if it got stuck before
    watching began. The state's limit is never above mine, whatever the others did. Mine is the duration
    on the state's line in the `--states` file, or `--limit` if the line says `auto` or there's none.
-   With `never`, no stay there is long. `--min-visits` never leaves out a state that has a long stay:
-   it's shown in full, and isn't counted as left out.
+   With `never`, no stay there is long.
 7. Watching doesn't disturb the workers: they're only read, and never signaled or traced.
 8. Text from a `"` to the next one, or to the end if there's none, never shows in its title's learned
    template. No other mark makes a quote, and a backslash doesn't escape one.
-9. Pinning a state as it was learned changes no other state's template, times or transitions, with two
-   exceptions. The pin takes every title that it fits, unless a more exact pin does, so it may take
-   another learned state's. And a word that stood behind its `*` is hidden in every learned template, as
-   are any callers whom rule 10 then finds. Either may merge other states.
-10. A caller who goes through the same two states as another caller, by README.md's rule for phrases,
-    is in no report, printed or saved, and in no draft, unless that name is in a pin or the `--states`
-    file.
-11. A watch that has found no worker never changes the file at `--out`, and writes no draft.
-12. Names and limits change no state's times, visits or transitions, and one state's line changes no
+9. A caller who goes through the same two states as another caller, by README.md's rule for phrases,
+   is in no report, printed or saved, and in no draft, unless that name is in a pin or the `--states`
+   file.
+10. Pinning a state as it was learned changes no other state's template, times or transitions, with two
+    exceptions. The pin takes every title that it fits, unless a more exact pin does, so it may take
+    another learned state's. And a word that stood behind its `*` is hidden in every learned template, as
+    are any callers whom rule 9 then finds. Either may merge other states.
+11. Names and limits change no state's times, visits or transitions, and one state's line changes no
     other state's limit, even a borrowed one.
+12. With `--min-visits`, every state is either shown or counted in the sentence on those left out, and
+    never both. One that has a long stay is always shown. One that's shown has the same number, figures
+    and limit as without that option.
 13. Every draft loads with `--states` just as it was written, whatever the titles were. A tie between my
     own templates then goes as it did.
-14. My edits are safe. The `--states` file is only read, and a draft never replaces anything. It's
-    written whole or not at all.
-15. A state that's shown has the same number, figures and limit with `--min-visits` as without it.
-16. Every state is either shown or counted in the sentence on those left out, and never both.
+14. My files are safe. The `--states` file is only read. A draft never replaces anything, and is written
+    whole or not at all. A watch that has found no worker writes no draft, and never changes the file at
+    `--out`.
 
 ## Other rules
-- Doubt hides a word, even if two states then become one.
-- A new call number isn't a new visit. A visit lasts for as long as the template stays the same.
+**Workers and samples**
 - A title is the process's command line. The 15-byte name that `prctl` sets isn't read.
+- A worker is a process ID with its start time, so an ID that's given to `--pid` or `--parent` means the
+  process that had it when the watch began. Once selected, a worker is watched until it exits, whatever
+  its title or parent becomes. The watcher itself, zombies and processes that /proc hides aren't workers.
 - A sample reads each title two or three times, and goes by the last. If the worker is running, and has no
   last title or one that's only a piece of the first reading, that reading counts as its last title. A
   worker whose first sample catches only pieces is believed until a whole title is read.
-- A worker is a process ID with its start time. Once selected, it's watched until it exits, whatever
-  its title or parent becomes. The watcher itself, zombies and processes that /proc hides aren't workers.
-- An ID that's given to `--pid` or `--parent` means the process that had it when the watch began.
-- A worker's first visit is complete if the worker appeared between two samples and the visit's end
-  was seen. A process that was running before the watch, or was seen with another parent, has no seen
-  start when it becomes a worker later. A visit that's still going on at the report is incomplete.
-- A pause between samples of more than three intervals, and more than a second, is a gap. It cuts
-  every visit, isn't counted as time in any state, and has no transition across it. A sample that
-  itself takes that long is thrown away, and taken once more.
+- A sample that itself takes as long as a gap is thrown away, and taken once more.
+- If sampling fails, the watch ends, and what was seen until then is reported and drafted.
+
+**Visits**
+- A new call number isn't a new visit. A visit lasts for as long as the template stays the same.
+- A process that was running before the watch, or was seen with another parent, has no seen start when it
+  becomes a worker later, so its first visit is incomplete.
+- A gap isn't counted as time in any state, and has no transition across it.
+
+**Templates and pins**
 - Spacing doesn't matter in a title or a pin, and reports use their own. The marks `:;,=|#()[]{}<>`
   separate words, and stay in templates, except for colons and commas between two variables.
-- Of two pins with equally many fixed parts, the longer gets a title that both fit, and then the
-  earlier. A pin that's empty, repeated or has a `*` inside a word is refused. One that no title fits
-  is still listed, unless there's a `--min-visits`.
+- A pin is refused if it's empty, has a `*` inside a word or repeats another, even one in the `--states`
+  file. So the empty title's template is drafted as a comment.
+- A pin's own words are always shown, even if they're numbers or names, since the operator wrote them.
+  Standing behind that same pin's `*` doesn't hide such a word in other states.
 - In the rule for phrases, a phrase may have any marks inside it, but only brackets at its ends. Its
   marks stay in the template. A `*` counts as a phrase, and as two if it stood for two different ones,
   or for a number or a capitalized name.
 - A word that always follows one hidden word is taken for a surname, even past a comma or an opening
   bracket, as in `grace (kisumu)`. So `farmdb` is hidden if just one of the callers before it was
   shown by too few workers. That doesn't apply after a number or a name that's hidden for its capital.
-- A word that touches a `"` is hidden with the quote. Pins are fitted to the title as it is, quoted
-  words and all.
-- A pin's own words are always shown, even if they're numbers or names, since the operator wrote them.
-  Standing behind that same pin's `*` doesn't hide such a word in other states.
+- A word that touches a `"` is hidden with the quote, but a pin can fit quoted words.
+
+**The `--states` file**
+- A `#` begins a comment even after spaces, but never later in a line. A template that begins with a `#`
+  between spaces is refused, but spaces after a `#` that ends a line don't count.
+- It may have CR LF and a byte-order mark, and only a comment may be other than UTF-8.
+- Names that differ in case are different. A name's length is in Unicode code points, and a tab inside
+  one isn't printable.
+
+**The reports**
 - A worker's long stays in one state are one line, with the longest and their number. One that's still
   going on has a line of its own, at the top. The length that's shown includes any short pauses.
 - If `--limit` equals the limit that a state would have had, it's shown as mine.
-- In the `--states` file, a `#` begins a comment even after spaces, but never later in a line. A template
-  that begins with a `#` between spaces is refused too, but spaces after a `#` that ends a line don't count.
-- The `--states` file may have CR LF and a byte-order mark, and only a comment may be other than UTF-8.
-- Names that differ in case are different. A name's length is in Unicode code points, and a tab inside
-  one isn't printable.
-- A `--pin` that repeats a template in the `--states` file is refused, like any repeated pin.
-- The printed report gives just the number of a state with no name, where the page adds `(not named)`.
+- The printed report gives just the number of a state with no name.
 - If no time has been watched yet, the sentence on the states left out gives no share.
 - If transitions were seen but all are left out, the printed report says that, and not that none were seen.
 - The lists of states that weren't judged name only those that are shown. If it's too early just for
   states that were left out, the reports still say so, without naming them.
-- The empty title's template can't be a pin, so it's drafted as a comment.
 - `--out` is checked before watching, and an old report there stays until the new one is whole.
-- If sampling fails, the watch ends, and what was seen until then is reported and drafted.
