@@ -6,6 +6,7 @@ import server/scenarios {
 }
 import sim
 import ./helpers { regulars, stat_line }
+import ./scenes/reports { Reports, figures, saved_page }
 
 const workers = [11, 12, 13]
 
@@ -102,10 +103,6 @@ fn make_rounds(calls: [Str], callers: [Text] = regulars) {
   }
 }
 
-fn saved_page() -> Text { read_file("report.html") else panic("nothing was saved") }
-
-data Reports { printed: Text, saved: Text, draft: Text = "" }
-
 const line_file = """
   # the advice line
   Waiting for work | never | advice: idle
@@ -147,36 +144,22 @@ fn busy_line(options: Str = "", callers: [Text] = regulars, states: Str = "") ->
   })
 }
 
-// Returns the lines of a page's tables, with a space between their cells.
-fn saved_lines(page: Str) -> List<Text> {
-  page.lines().filter(line => line.starts_with("<tr><td")).map(line => {
-    line.split_text("</td>").map(cell => copy cell.cut_last('>').1 else "").join(" ").trim()
-  })
-}
-
 test "learned states are saved with their numbers and figures, and without their words"
     with scenarios {
-  Reports { printed, saved, draft: _ } = busy_line()
+  reports = busy_line()
   for name in regulars {
-    expect printed.contains("  advice: talking to {name.lower_ascii()}\n")
-    expect not saved.contains(name.lower_ascii())
+    expect reports.printed.contains("  advice: talking to {name.lower_ascii()}\n")
+    expect not reports.saved.contains(name.lower_ascii())
   }
 
-  for word in ["advice", "talking", "idle"] { expect not saved.contains(word) }
-  expect saved.count("Pinning a state") == 1
+  for word in ["advice", "talking", "idle"] { expect not reports.saved.contains(word) }
+  expect reports.saved.count("Pinning a state") == 1
 
-  states = printed.lines().filter(line => line.starts_with("S") and line.contains("%"))
-  expect states.size == 7
-  for at, line in states {
-    expect saved_lines(saved).has("{line.words().list()[..9].join(" ")} (not pinned)")
-    expect saved.contains(">S{at + 1} (not pinned)</text>")
-  }
-
-  // Each arrow is followed by its count.
-  arrows = saved.split_text("<polyline").list()[1..].map(rest => rest.cut_text("</text>").0)
-  branches = printed.lines().filter(line => line.contains("─▶"))
-  expect arrows.map(arrow => arrow.cut_last('>').1).sorted_by(count => count else "")
-    == branches.map(line => line.words().get(1)).sorted_by(count => count else "")
+  expect reports.state_numbers() == "S1 S2 S3 S4 S5 S6 S7"
+  expect reports.saved_states().lines()
+    == reports.states().pick(["state"] + figures).map(line => "{line} (not pinned)")
+  expect reports.boxes() == reports.states().pick(["state"]).map(state => "{state} (not pinned)")
+  expect reports.arrows().sorted() == reports.transitions().pick(["count"]).sorted()
 }
 
 test "longer names save the same page to the byte" with scenarios {
@@ -185,10 +168,10 @@ test "longer names save the same page to the byte" with scenarios {
 }
 
 test "pinning a state names it in the saved report" with scenarios {
-  one = busy_line("--pin 'advice: idle'").saved
-  expect saved_lines(one).count(line => line.ends_with(" advice: idle  (pinned)")) == 1
-  expect saved_lines(one).count(line => line.ends_with(" (not pinned)")) == 6
-  expect one.contains("Pinning a state") and not one.contains("talking")
+  one = busy_line("--pin 'advice: idle'")
+  expect one.saved_states().having("template", "advice: idle  (pinned)").rows.size == 1
+  expect one.saved_states().having("template", "(not pinned)").rows.size == 6
+  expect one.saved.contains("Pinning a state") and not one.saved.contains("talking")
 
   both = busy_line("--pin 'advice: idle' --pin 'advice: talking to *'").saved
   expect both.count("<rect") == 2 and both.count("  (pinned)</td>") == 2
@@ -215,26 +198,6 @@ test "a name that learning misses isn't saved, after SIGUSR1 or at the end" with
   })
 }
 
-// Returns the words of each long stay's line. The saved report has to list the same.
-fn Reports.long_stays(self) -> List<List<Text>> {
-  listed = @printed.cut_text("UNUSUALLY LONG STAYS\n").1 else panic("there's no such heading")
-  stays = listed.lines()
-    .map(line => line.words().map(word => copy word))
-    .filter(words => { words[0].to_int() is not none })
-
-  // Only the page says that a state isn't named.
-  saved = saved_lines(@saved).filter(line => not line.starts_with("S"))
-  expect saved.map(line => line.replace(" (not named)", ""))
-    == stays.map(words => words.join(" ").replace("<", "&lt;").replace(">", "&gt;"))
-  stays
-}
-
-// Returns whether the reports have this text. They have to agree.
-fn Reports.say(self, text: Str) -> Bool {
-  expect @printed.contains(text) == @saved.contains(text)
-  @printed.contains(text)
-}
-
 // Watches workers that are all stuck from before the watch.
 fn stuck_line(options: Str) -> Reports {
   watch_eight("saving call=5", "--for 3s {options}", () => {})
@@ -242,15 +205,17 @@ fn stuck_line(options: Str) -> Reports {
 
 test "workers that were all stuck before the watch are pointed out by --limit" with scenarios {
   low = stuck_line("--limit 1s")
-  expect low.long_stays().map(words => words.join(" "))
+  expect low.long_stays().lines()
     == eight_workers.map(pid => "{pid} S1 at least 3.0s =1.0s 1 unseen STILL THERE 0")
   expect low.say("An = marks the limit that was given with --limit.") and not low.say("p90 and the")
 
   high = stuck_line("--limit 60s")
-  expect high.long_stays().is_empty() and high.say("None.") and not high.say("Too early")
+  expect high.long_stays().rows.is_empty() and high.say("None.") and not high.say("Too early")
 
   without = stuck_line("")
-  expect without.long_stays().is_empty() and without.say("Too early") and without.say("--limit")
+  expect without.long_stays().rows.is_empty()
+    and without.say("Too early")
+    and without.say("--limit")
 }
 
 // Watches five rounds of titles that take 100 ms each, after which the workers exit. The third
@@ -274,17 +239,18 @@ fn stalling_line(stalling: Int, options: Str) -> Reports {
 test "workers that all stall at once are pointed out by --limit" with scenarios {
   (limited, without) = (stalling_line(8, "--limit 1s"), stalling_line(8, ""))
   expect limited.printed.contains("S4 advice: saving call=*\n")
-  expect limited.long_stays().map(words => words[..5].join(" ")).sorted()
+  expect limited.long_stays().pick(["pid", "state", "for", "limit", "times"]).sorted()
     == eight_workers.map(pid => "{pid} S4 2.0s =1.0s 1")
   expect not limited.say("STILL THERE")
-  expect without.long_stays().is_empty() and without.say("None.")
+  expect without.long_stays().rows.is_empty() and without.say("None.")
   expect limited.printed.cut_text("UNUSUALLY").0 == without.printed.cut_text("UNUSUALLY").0
 }
 
 test "a state keeps its own limit if that's below --limit" with scenarios {
   reports = stalling_line(1, "--limit 60s")
   expect reports.printed.contains("S4 advice: saving call=*\n")
-  expect reports.long_stays().map(words => words[..5].join(" ")) == ["11 S4 2.0s 330ms 1"]
+  expect reports.long_stays().pick(["pid", "state", "for", "limit", "times"])
+    == ["11 S4 2.0s 330ms 1"]
   expect not reports.say("--limit") and reports.say("p90 and the")
 }
 
@@ -388,13 +354,18 @@ test "a stall in the middle of a sample has no transition across it" with scenar
 
 // Returns how many visits to a pinned state were complete, and how many workers started in it.
 fn complete_and_started(report: Str, state: Str) -> (Int, Int) {
-  lines = report.lines()
-  row = lines.first_where(line => line.ends_with("{state}  (pinned)")) else panic("no {state}")
-  complete = row.words().get(4)?.to_int() else panic("no count in {row}")
-  starts = lines.find("(worker starts)") else return (complete, 0)
-  expect lines[starts + 1].ends_with(state) and lines[starts + 1].contains("100.0%")
-  (complete, lines[starts + 1].words().get(1)?.to_int() else panic("no count of starts"))
+  reports = Reports { printed: report }
+  [complete] = reports.states().having("template", "{state}  (pinned)").pick(["complete"]) else {
+    panic("no {state}")
+  }
+
+  starts = reports.transitions().having("from", "(worker starts)")
+  expect starts.pick(["to"]).all(to => to.ends_with(state))
+  expect starts.pick(["share"]).all(share => share == "100.0%")
+  (number(complete), starts.pick(["count"]).sum(count => number(count)))
 }
+
+fn number(text: Str) -> Int { text.to_int() else panic("{text} isn't a number") }
 
 test "a process that was running all along doesn't start when it becomes a worker" with scenarios {
   with_workers(() => {
@@ -613,7 +584,7 @@ test "the file's states are pins, with names in both reports, and templates only
     with scenarios {
   named = ten_rounds("--states line")
   pinned = ten_rounds(Stage.all.map(stage => "--pin '{stage.template}'").join(" "))
-  expect named.figures() == pinned.figures() and named.long_stays().is_empty()
+  expect named.figures() == pinned.figures() and named.long_stays().rows.is_empty()
   for stage in Stage.all {
     expect named.printed.contains("  {stage.template}  (pinned)\n")
   }
@@ -638,10 +609,10 @@ test "the file's states are pins, with names in both reports, and templates only
 }
 
 test "states from the file, from --pin and from learning share a page" with scenarios {
-  saved = ten_rounds("--states line --pin '* ringing *'", "Idle | auto | advice: idle").saved
-  expect saved.contains(">S1 Idle</text>") and not saved.contains("advice")
-  expect saved.contains(">S2 * ringing *  (pinned)</text>")
-  expect saved_lines(saved).count(line => line.ends_with(" (not pinned)")) == 2
+  reports = ten_rounds("--states line --pin '* ringing *'", "Idle | auto | advice: idle")
+  expect reports.boxes().has("S1 Idle") and not reports.saved.contains("advice")
+  expect reports.boxes().has("S2 * ringing *  (pinned)")
+  expect reports.saved_states().having("template", "(not pinned)").rows.size == 2
   expect not ten_rounds("--states line", "All | auto | *").saved.contains("Pinning a state")
 }
 
@@ -703,7 +674,7 @@ test "a line's limit replaces --limit and the learned one, and `never` lets a lu
     Delay { pid: 13, round: 5, stage: :ringing, length: 700ms },
   ]))
 
-  expect reports.long_stays().map(words => words[..words.size - 3].join(" "))
+  expect reports.long_stays().pick(["pid", "state", "for", "limit", "times"])
     == ["12 S4 Saving <notes> 1.5s =1.0s 1", "13 S2 Ringing 700ms 330ms 1"]
   expect reports.say("An = marks the limit that was given in the --states file.")
 }
@@ -711,7 +682,7 @@ test "a line's limit replaces --limit and the learned one, and `never` lets a lu
 test "workers that were all stuck before the watch are pointed out by their line's limit"
     with scenarios {
   reports = stuck_line("--states line")
-  expect reports.long_stays().map(words => words.join(" ")) == eight_workers.map(
+  expect reports.long_stays().lines() == eight_workers.map(
     pid => "{pid} S1 Saving <notes> at least 3.0s =1.0s 1 unseen STILL THERE 0"
   )
   expect not reports.say("p90 and the")
@@ -736,17 +707,15 @@ test "a good day's draft points out the workers that all stall on a bad one" wit
   stall = [Delay { pid: none, round: 3, stage: :saving, length: 2s }]
   bad_day = watch_eight("idle", "--for 5s --states line", drafted, () => play_rounds(5, stall))
   expect bad_day.printed.contains("S4 advice: saving call=*\n")
-  expect bad_day.long_stays().map(words => words[..5].join(" ")).sorted()
+  expect bad_day.long_stays().pick(["pid", "state", "for", "limit", "times"]).sorted()
     == eight_workers.map(pid => "{pid} S4 2.0s =330ms 1")
   expect bad_day.saved.count("<rect") == 5 and bad_day.saved.count(" (not named)</text>") == 4
-  expect watch_eight("idle", "--for 5s", () => play_rounds(5, stall)).long_stays().is_empty()
+  expect watch_eight("idle", "--for 5s", () => play_rounds(5, stall)).long_stays().rows.is_empty()
 }
 
 test "callers' names in a draft stay off the page, and a draft adds to the file" with scenarios {
   first = busy_line("--draft new")
-  states = first.printed.lines().filter(line => line.starts_with("S") and line.contains("%"))
-  expect first.draft.lines().map(line => line.words().list()[4..].join(" "))
-    == states.map(line => line.words().list()[9..].join(" "))
+  expect first.drafted().pick(["template"]) == first.states().pick(["template"])
   expect first.draft.contains(" | advice: talking to amina\n")
 
   saved = busy_line("--states line", states: first.draft).saved
@@ -849,34 +818,16 @@ fn rare_line(options: Str, states: Str = "", delays: [Delay] = []) -> Reports {
   watch_eight("starting", "--for 7s {options}", states, () => play_with_rare_states(delays))
 }
 
-// Returns the printed lines from one heading up to the next, without their padding.
-fn Reports.section(self, heading: Str) -> List<Text> {
-  rest = @printed.cut_text("\n{heading}\n").1 else panic("there's no {heading}")
-  rest.cut_text("\n\n").0.lines().map(line => line.words().list().join(" "))
-}
-
-// Returns the states' numbers. Both tables and the diagram have to have the same.
-fn Reports.state_numbers(self) -> Text {
-  numbers =
-    @section("STATES").filter(line => line.starts_with("S")).map(line => copy line.cut(' ').0)
-  expect saved_lines(@saved).filter(line => line.starts_with("S")).map(line => copy line.cut(' ').0)
-    == numbers
-  expect @saved.split_text(`"middle">S`).list()[1..].map(rest => "S{rest.cut(' ').0}") == numbers
-  numbers.join(" ")
-}
-
 test "--min-visits leaves out the rare states and their transitions" with scenarios {
   (whole, cut) = (rare_line(""), rare_line("--min-visits 10"))
   expect whole.state_numbers() == "S1 S2 S3 S4 S5 S6" and not whole.say("Left out")
   expect cut.state_numbers() == "S1 S2 S3 S4"
-  expect cut.section("STATES")[..5] == whole.section("STATES")[..5]
-  expect saved_lines(cut.saved) == saved_lines(whole.saved)[..4]
+  expect cut.states().rows == whole.states().rows.first_items(4)
+  expect cut.saved_states().rows == whole.saved_states().rows.first_items(4)
   expect cut.printed.count(" 24.1% ") == 4 and cut.saved.count(">24.1%<") == 4
-  expect cut.section("TRANSITIONS").last_items(3) == [
-    "S4 advice: saving call=*",
-    "├─ 68 85.0% ─▶ S1 advice: idle",
-    "└─ 8 10.0% ─▶ (worker exits)",
-  ]
+  from_saving = cut.transitions().having("from", "S4 advice: saving call=*")
+  expect from_saving.pick(["branch", "count", "share", "to"])
+    == ["├─ 68 85.0% S1 advice: idle", "└─ 8 10.0% (worker exits)"]
   expect cut.saved.count("<rect") == 5 and cut.saved.count("<polyline") == 5
   expect cut.say("Left out 2 states with fewer than 10 visits: 1.2s, 3.6% of the time.")
   for word in ["S5", "S6", "reloading", "starting"] { expect not cut.say(word) }
@@ -885,8 +836,7 @@ test "--min-visits leaves out the rare states and their transitions" with scenar
 test "a state with just enough visits is shown, under its own number" with scenarios {
   eight = rare_line("--min-visits 8")
   expect eight.state_numbers() == "S1 S2 S3 S4 S6" and not eight.say("S5")
-  expect eight.section("TRANSITIONS").last_items(2)
-    == ["S6 advice: starting", "└─ 8 100.0% ─▶ S1 advice: idle"]
+  expect eight.transitions().lines().last() == "S6 advice: starting └─ 8 100.0% S1 advice: idle"
   expect eight.say("Left out 1 state with fewer than 8 visits: 400ms, 1.2% of the time.")
   expect rare_line("--min-visits 4") == rare_line("")
 }
@@ -901,7 +851,7 @@ test "both reports are made even if every state is left out" with scenarios {
 test "a long stay is listed with the same limit when other states are left out" with scenarios {
   stall = [Delay { pid: 11, round: 3, stage: :saving, length: 2s }]
   stays = rare_line("--min-visits 10", delays: stall).long_stays()
-  expect stays.map(words => words[..5].join(" ")) == ["11 S4 2.0s 330ms 1"]
+  expect stays.pick(["pid", "state", "for", "limit", "times"]) == ["11 S4 2.0s 330ms 1"]
   expect stays == rare_line("", delays: stall).long_stays()
 }
 
@@ -917,8 +867,7 @@ test "a rare state is shown, and not counted, if a worker is stuck in it" with s
   })
 
   expect reports.state_numbers() == "S1 S2 S3 S4 S5" and reports.saved.count(`class="alarm"`) == 1
-  expect reports.long_stays().map(words => words.join(" "))
-    == ["11 S5 at least 890ms ~330ms 1 +4.1s STILL THERE 0"]
+  expect reports.long_stays().lines() == ["11 S5 at least 890ms ~330ms 1 +4.1s STILL THERE 0"]
   expect reports.printed.contains("▶ S5 ") and reports.say("Left out 1 state ")
 }
 
@@ -981,14 +930,6 @@ fn go_round(round: Str, since: Duration, until: Duration) {
   }
 }
 
-// Returns each printed state's template, with its time and its share.
-fn Reports.times(self) -> List<Text> {
-  @section("STATES").filter(line => line.starts_with("S")).map(line => {
-    words = line.words().list()
-    "{words[9..].join(" ")} {words[2]} {words[3]}"
-  })
-}
-
 // Watches healthy workers for 10 s, and stops the watcher midway for this long.
 fn paused_line(pause: Duration) -> Reports {
   watch_and_signal("idle", "--for 10s", "", process => {
@@ -1003,12 +944,12 @@ fn paused_line(pause: Duration) -> Reports {
 
 test "a short pause in the watcher is told of, and isn't blamed on the workers" with scenarios {
   reports = paused_line(300ms)
-  expect reports.long_stays().is_empty() and reports.say("None.")
+  expect reports.long_stays().rows.is_empty() and reports.say("None.")
   expect reports.say(
     "Sampling had 1 short pause, and the longest was 305ms. Transitions across a pause may be wrong."
   )
   expect not reports.say("stall")
-  expect reports.times() == [
+  expect reports.states().pick(["template", "time", "share"]) == [
     "advice: talking call=* 19.6s 24.6%",
     "advice: saving call=* 21.8s 27.4%",
     "advice: idle 19.2s 24.1%",
@@ -1019,7 +960,7 @@ test "a short pause in the watcher is told of, and isn't blamed on the workers" 
 test "a stall isn't counted as a short pause" with scenarios {
   reports = paused_line(1500ms)
   expect reports.say("Sampling stalled 1 time.") and not reports.say("pause")
-  expect reports.long_stays().is_empty()
+  expect reports.long_stays().rows.is_empty()
 }
 
 test "a stuck worker is listed just if it's over the limit without the short pause" with scenarios {
@@ -1038,9 +979,9 @@ test "a stuck worker is listed just if it's over the limit without the short pau
 
     expect process.wait_for_exit(1m) == 0
     expect process.stdout().contains(" 6.0s  100.0% ")
-    stays = process.stdout().lines().filter(line => line.contains("STILL THERE"))
-    expect stays.map(line => line.words().list()[..5].join(" "))
-      == if is_listed { ["11 S1 at least 6.0s"] } else { [] }
+    stays = Reports { printed: process.stdout() }.long_stays()
+    expect stays.pick(["pid", "state", "for", "ended"])
+      == if is_listed { ["11 S1 at least 6.0s STILL THERE"] } else { [] }
   })
 }
 
@@ -1071,9 +1012,9 @@ test "a sleeping worker is believed, even if its title is a piece of its last on
     go_round("idle in transaction/idle/saving call=N", 0s, 3s)
   })
 
-  expect reports.times() == [
-    "advice: idle in transaction (pinned) 8.0s 33.7%",
-    "advice: idle (pinned) 8.0s 33.3%",
+  expect reports.states().pick(["template", "time", "share"]) == [
+    "advice: idle in transaction  (pinned) 8.0s 33.7%",
+    "advice: idle  (pinned) 8.0s 33.3%",
     "advice: saving call=* 7.9s 33.0%",
   ]
 
@@ -1082,7 +1023,8 @@ test "a sleeping worker is believed, even if its title is a piece of its last on
     retitle(11, "")
   })
 
-  expect emptied.times() == ["advice: idle 7.5s 93.8%", "(empty title) 500ms 6.3%"]
+  expect emptied.states().pick(["template", "time", "share"])
+    == ["advice: idle 7.5s 93.8%", "(empty title) 500ms 6.3%"]
 }
 
 // Watches the workers go round these titles for 3 s.
@@ -1093,19 +1035,18 @@ fn steady_line(round: Str, options: Str, states: Str = "") -> Reports {
   })
 }
 
-fn Reports.drafted_templates(self) -> List<Text> {
-  @draft.lines().map(line => line.words().list()[4..].join(" "))
-}
-
 test "a draft has the pins in their order, so a tie goes the same way once it's loaded"
     with scenarios {
   pinned = steady_line(plain_round, "--pin '*: saving call=*' --pin 'advice: * call=*' --draft new")
-  expect pinned.drafted_templates() == ["*: saving call=*", "advice: * call=*", "*: idle"]
-  expect steady_line(plain_round, "--states line", pinned.draft).times() == [
-    "*: saving call=* (pinned) 5.9s 24.7%",
-    "*: idle (pinned) 6.0s 25.3%",
-    "advice: * call=* (pinned) 12.0s 50.0%",
-  ]
+  expect pinned.drafted().pick(["template"]) == ["*: saving call=*", "advice: * call=*", "*: idle"]
+  expect steady_line(plain_round, "--states line", pinned.draft)
+      .states()
+      .pick(["template", "time", "share"])
+    == [
+      "*: saving call=*  (pinned) 5.9s 24.7%",
+      "*: idle  (pinned) 6.0s 25.3%",
+      "advice: * call=*  (pinned) 12.0s 50.0%",
+    ]
 }
 
 test "a comment at the end of a line is refused, and one on a line of its own is skipped"
@@ -1119,20 +1060,23 @@ test "a comment at the end of a line is refused, and one on a line of its own is
 
   states = "# the slow one\nSave | 1ms | advice: saving call=*\n"
   stays = steady_line(plain_round, "--states line", states).long_stays()
-  expect Set.of(stays.map(words => "{words[0]} {words[2]}"))
-    == Set.of(eight_workers.map(pid => "{pid} Save"))
+  expect Set.of(stays.pick(["pid", "state"])) == Set.of(eight_workers.map(pid => "{pid} S1 Save"))
 }
 
 test "titles with a # are drafted and loaded, and a --pin may have one between spaces"
     with scenarios {
   round = "idle/call #N/line # N"
   drafted = steady_line(round, "--draft new")
-  expect drafted.drafted_templates() == ["advice: idle", "advice: call #*", "advice: line #*"]
-  expect steady_line(round, "--states line", drafted.draft).times() == [
-    "advice: idle (pinned) 8.0s 33.7%",
-    "advice: call #* (pinned) 8.0s 33.3%",
-    "advice: line #* (pinned) 7.9s 33.0%",
-  ]
-  expect steady_line(round, "--pin 'advice: line # *' --draft new").drafted_templates()[0]
+  expect drafted.drafted().pick(["template"])
+    == ["advice: idle", "advice: call #*", "advice: line #*"]
+  expect steady_line(round, "--states line", drafted.draft)
+      .states()
+      .pick(["template", "time", "share"])
+    == [
+      "advice: idle  (pinned) 8.0s 33.7%",
+      "advice: call #*  (pinned) 8.0s 33.3%",
+      "advice: line #*  (pinned) 7.9s 33.0%",
+    ]
+  expect steady_line(round, "--pin 'advice: line # *' --draft new").drafted().pick(["template"])[0]
     == "advice: line #*"
 }
