@@ -51,9 +51,14 @@ pub fn with_stays(stays: Stays) -> History {
 
 pub const regulars: List<Text> = ["Amina", "Joseph", "Grace", "Baraka", "Wanjiku", "Otieno"]
 
-// Eight workers make 15 rounds each, out of step, and every title begins with `advice: `. In each
-// round NAME is one of the callers, `name` is the same in lower case, and N is a new number. A
-// title that begins with `?` is shown in only one round of every `rarity`.
+// In a round of titles NAME is the caller, `name` is the same in lower case, and N is the number.
+pub fn filled_in(round: Str, caller: Str, number: Int) -> Text {
+  round.replace("NAME", caller).replace("name", caller.lower_ascii()).replace("N", "{number}")
+}
+
+// Eight workers make 15 rounds each, out of step, and every title begins with `advice: `. Each
+// round is filled in with one of the callers and a new number. A title that begins with `?` is
+// shown in only one round of every `rarity`.
 pub fn advice_line(
   round: Str,
   callers: [Text] = regulars,
@@ -65,9 +70,8 @@ pub fn advice_line(
   for worker in 0..8 {
     var titles = List<Text>()
     for at in 0..15 {
-      caller = callers[rng.below(callers.size)]
-      call = round.replace("NAME", caller).replace("name", caller.lower_ascii())
-      for title in call.replace("N", "{48000 + worker * 100 + at}").split('/') {
+      call = filled_in(round, callers[rng.below(callers.size)], number: 48000 + worker * 100 + at)
+      for title in call.split('/') {
         if title.starts_with("?") and at % rarity != 0 { continue }
         titles.grow_by(1 + rng.below(2), "advice: {title.trim_prefix("?")}")
       }

@@ -1,48 +1,36 @@
 // These tests run the real main on a simulated machine. test/run.sh uses real workers.
 import file_details
-import random
 import server/scenarios {
-  CommandResult, HostProcess, read_file, remove_file, run_command, start_command, wait, write_file,
+  CommandResult, read_file, remove_file, run_command, start_command, wait, write_file,
 }
-import sim
 import ./helpers { regulars, stat_line }
+import ./scenes/line {
+  Detour, Line, Stop, busy_line, call_states, call_templates, eight_workers, slow_line, stuck_in,
+  ten_calls,
+}
 import ./scenes/reports { Reports, figures, saved_page }
 
-const workers = [11, 12, 13]
+pub const three_workers: List<Int> = [11, 12, 13]
 
-fn retitle(pid: Int, title: Str) { write_file("/proc/{pid}/cmdline", title) }
+pub fn retitle(pid: Int, title: Str) { write_file("/proc/{pid}/cmdline", title) }
 
-// Process 10 has three idle workers.
-fn with_workers(scene: fn()) {
+// Runs a scene in which process 10 has these workers, each with this title.
+pub fn with_workers(workers: [Int] = three_workers, title: Str = "advice: idle", scene: fn()) {
   scenarios.run(main, autostart: false, () => {
     for pid in workers {
       write_file("/proc/{pid}/stat", stat_line(pid, parent: 10))
-      retitle(pid, "advice: idle")
+      retitle(pid, title)
     }
 
     scene()
   })
 }
 
-// Each round takes 3 s: all the workers are idle for one, and then talk for two.
-fn take_calls(rounds: Int) {
-  callers: List<Str> = ["amina", "joseph", "Grace Otieno", "+254700123456"]
-  for round in 0..rounds {
-    wait(1s)
-    for pid in workers {
-      retitle(pid, "advice: talking to {callers[(round + pid) % 4]} [call 77{round}]")
-    }
-
-    wait(2s)
-    for pid in workers { retitle(pid, "advice: idle") }
-  }
-}
-
 test "a watch learns the states, times them and finds the stuck worker" with scenarios {
   with_workers(() => {
     process = start_command("--parent 10 --every 500ms --for 40s")
-    wait(250ms)
-    take_calls(8)
+    slow_line(rounds: 8).play(process)
+    retitle(13, "advice: idle")
     for pid in [11, 12] { remove_file("/proc/{pid}/stat") }
     expect process.wait_for_exit(1m) == 0
 
@@ -58,8 +46,7 @@ test "the saved report has the pinned templates, and none of their variable part
   with_workers(() => {
     pin = "advice: talking to * [call *]"
     process = start_command("--parent 10 --every 500ms --for 25s --out report.html --pin '{pin}'")
-    wait(250ms)
-    take_calls(8)
+    slow_line(rounds: 8).play(process)
     expect process.wait_for_exit(1m) == 0
 
     page = saved_page()
@@ -68,85 +55,9 @@ test "the saved report has the pinned templates, and none of their variable part
   })
 }
 
-const eight_workers = [11, 12, 13, 14, 15, 16, 17, 18]
-
-// Process 10 has eight workers, which have all had this title since before the scene.
-fn with_eight_workers(title: Str, scene: fn()) {
-  with_workers(() => {
-    sim.set_max_delay(0s)  // Otherwise a sample of eight takes far longer than 10 ms.
-    for pid in eight_workers {
-      write_file("/proc/{pid}/stat", stat_line(pid, parent: 10))
-      retitle(pid, "advice: {title}")
-    }
-
-    scene()
-  })
-}
-
-// The eight workers make 15 rounds of these calls, whose titles have a slash between them. In each
-// call `name` is one of the callers in lower case, and N is a new number.
-fn make_rounds(calls: [Str], callers: [Text] = regulars) {
-  var rng = random.new(1), number = 48000
-  for _ in 0..15 {
-    for call in calls {
-      names = eight_workers.map(_ => callers[rng.below(callers.size)].lower_ascii())
-      for title in call.split('/') {
-        for at, pid in eight_workers {
-          retitle(pid, "advice: {title.replace("name", names[at]).replace("N", "{number + at}")}")
-        }
-
-        wait(30ms)
-      }
-
-      number += eight_workers.size
-    }
-  }
-}
-
-const line_file = """
-  # the advice line
-  Waiting for work | never | advice: idle
-  Ringing          | auto  | advice: ringing call=*
-
-  ?                | auto  | advice: talking to * call=*
-  Saving <notes>   | 1s    | advice: saving call=*
-
-  """
-
-// Watches eight workers, which begin with this title, while the scene plays. The file `line` holds
-// `states`.
-fn watch_eight(title: Str, options: Str, states: Str = line_file, scene: fn()) -> Reports {
-  watch_and_signal(title, options, states, _ => scene())
-}
-
-// The same, for a scene that needs the watcher's process.
-fn watch_and_signal(title: Str, options: Str, states: Str, scene: fn(HostProcess)) -> Reports {
-  var reports = Reports { printed: "", saved: "" }
-  with_eight_workers(title, () => {
-    write_file("line", states)
-    process = start_command("--parent 10 --every 10ms --out report.html {options}")
-    scene(process)
-    expect process.wait_for_exit(1m) == 0
-    reports = Reports {
-      printed: process.stdout(),
-      saved: saved_page(),
-      draft: read_file("new") else "",
-    }
-  })
-
-  reports
-}
-
-// Watches a line so busy that its workers go straight from one caller to the next.
-fn busy_line(options: Str = "", callers: [Text] = regulars, states: Str = "") -> Reports {
-  watch_eight("idle", "--for 2s {options}", states, () => {
-    make_rounds(["talking to name", "talking to name", "talking to name/idle"], callers)
-  })
-}
-
 test "learned states are saved with their numbers and figures, and without their words"
     with scenarios {
-  reports = busy_line()
+  reports = busy_line().watch("--for 2s")
   for name in regulars {
     expect reports.printed.contains("  advice: talking to {name.lower_ascii()}\n")
     expect not reports.saved.contains(name.lower_ascii())
@@ -164,29 +75,31 @@ test "learned states are saved with their numbers and figures, and without their
 
 test "longer names save the same page to the byte" with scenarios {
   longer = regulars.map(name => "{name}abcdefghij")
-  expect busy_line(callers: longer).saved == busy_line().saved
+  expect Line { ..busy_line(), callers: longer }.watch("--for 2s").saved
+    == busy_line().watch("--for 2s").saved
 }
 
 test "pinning a state names it in the saved report" with scenarios {
-  one = busy_line("--pin 'advice: idle'")
+  one = busy_line().watch("--for 2s --pin 'advice: idle'")
   expect one.saved_states().having("template", "advice: idle  (pinned)").rows.size == 1
   expect one.saved_states().having("template", "(not pinned)").rows.size == 6
   expect one.saved.contains("Pinning a state") and not one.saved.contains("talking")
 
-  both = busy_line("--pin 'advice: idle' --pin 'advice: talking to *'").saved
+  both = busy_line().watch("--for 2s --pin 'advice: idle' --pin 'advice: talking to *'").saved
   expect both.count("<rect") == 2 and both.count("  (pinned)</td>") == 2
   expect both.contains("advice: idle") and both.contains("advice: talking to *")
   expect not both.contains("(not pinned)") and not both.contains("Pinning a state")
 }
 
 test "a name that learning misses isn't saved, after SIGUSR1 or at the end" with scenarios {
-  (call, missed) = each(
+  (round, missed) = each(
     (`idle/name ringing/talking to "mrs name x"`, "amina"),
     ("idle/talking to 'mary wanjiku otieno' call=N/saving call=N", "wanjiku"),
   )
-  with_eight_workers("idle", () => {
+  line = Line { round, beat: 30ms }
+  line.set_up(() => {
     process = start_command("--parent 10 --every 10ms --for 2s --out report.html")
-    make_rounds([call])
+    line.play(process)
     process.signal(:usr1)
     wait(200ms)
     early = saved_page()
@@ -198,46 +111,31 @@ test "a name that learning misses isn't saved, after SIGUSR1 or at the end" with
   })
 }
 
-// Watches workers that are all stuck from before the watch.
-fn stuck_line(options: Str) -> Reports {
-  watch_eight("saving call=5", "--for 3s {options}", () => {})
-}
-
 test "workers that were all stuck before the watch are pointed out by --limit" with scenarios {
-  low = stuck_line("--limit 1s")
+  stuck = stuck_in("saving call=5")
+  low = stuck.watch("--for 3s --limit 1s")
   expect low.long_stays().lines()
     == eight_workers.map(pid => "{pid} S1 at least 3.0s =1.0s 1 unseen STILL THERE 0")
   expect low.say("An = marks the limit that was given with --limit.") and not low.say("p90 and the")
 
-  high = stuck_line("--limit 60s")
+  high = stuck.watch("--for 3s --limit 60s")
   expect high.long_stays().rows.is_empty() and high.say("None.") and not high.say("Too early")
 
-  without = stuck_line("")
+  without = stuck.watch("--for 3s")
   expect without.long_stays().rows.is_empty()
     and without.say("Too early")
     and without.say("--limit")
 }
 
-// Watches five rounds of titles that take 100 ms each, after which the workers exit. The third
-// `saving` of the first `stalling` workers takes 2 s.
-fn stalling_line(stalling: Int, options: Str) -> Reports {
-  titles: List<Str> = ["idle", "ringing call=N", "talking call=N", "saving call=N"]
-  watch_eight("idle", "--for 4s {options}", () => {
-    wait(5ms)
-    for tick in 0..40 {
-      for at, pid in eight_workers {
-        step = if at < stalling and tick > 11 { max(tick - 19, 11) } else { tick }
-        retitle(pid, "advice: {titles[step % 4].replace("N", "{pid}{step / 4}")}")
-        if step == 20 { remove_file("/proc/{pid}/stat") }
-      }
-
-      wait(100ms)
-    }
-  })
+// Five rounds, in the third of which these workers take 2 s to save.
+fn stalling(workers: [Int]) -> Line {
+  stall = Detour { workers, round: 3, word: "saving", length: 2s }
+  Line { rounds: 5, beat: 100ms, detours: [stall], exits: true }
 }
 
 test "workers that all stall at once are pointed out by --limit" with scenarios {
-  (limited, without) = (stalling_line(8, "--limit 1s"), stalling_line(8, ""))
+  line = stalling(eight_workers)
+  (limited, without) = (line.watch("--for 4s --limit 1s"), line.watch("--for 4s"))
   expect limited.printed.contains("S4 advice: saving call=*\n")
   expect limited.long_stays().pick(["pid", "state", "for", "limit", "times"]).sorted()
     == eight_workers.map(pid => "{pid} S4 2.0s =1.0s 1")
@@ -247,7 +145,7 @@ test "workers that all stall at once are pointed out by --limit" with scenarios 
 }
 
 test "a state keeps its own limit if that's below --limit" with scenarios {
-  reports = stalling_line(1, "--limit 60s")
+  reports = stalling([11]).watch("--for 4s --limit 60s")
   expect reports.printed.contains("S4 advice: saving call=*\n")
   expect reports.long_stays().pick(["pid", "state", "for", "limit", "times"])
     == ["11 S4 2.0s 330ms 1"]
@@ -306,7 +204,7 @@ test "SIGUSR1 asks for a report, and the other signals end the watch with one" w
 
 test "SIGUSR1 saves and prints nothing until a worker is found, and the watch goes on"
     with scenarios {
-  with_eight_workers("idle", () => {
+  stuck_in("idle").set_up(() => {
     write_file("report.html", "old")
     process = start_command("--prefix advise: --every 10ms --for 2s --out report.html")
     wait(500ms)
@@ -521,56 +419,7 @@ test "a wrong command line is refused before watching" with scenarios {
   })
 }
 
-table Stage | title: Str               | template: Str {
-  idle      | "idle"                   | "advice: idle"
-  ringing   | "ringing call=#"         | "advice: ringing call=*"
-  talking   | "talking to NAME call=#" | "advice: talking to * call=*"
-  saving    | "saving call=#"          | "advice: saving call=*"
-}
-
-// A stage that takes this long in one round, counted from 1, for one worker or for them all.
-data Delay { pid: Int?, round: Int, stage: Stage, length: Duration }
-
-// The eight workers make these rounds, whose stages take 100 ms each, and then exit.
-fn play_rounds(rounds: Int, delays: [Delay] = []) { play(round_scripts(rounds, delays)) }
-
-// Returns each worker's title at every 100 ms.
-fn round_scripts(rounds: Int, delays: [Delay]) -> List<List<Text>> {
-  var rng = random.new(1)
-  eight_workers.map(pid => {
-    var titles = List<Text>()
-    for round in 1..=rounds {
-      caller = regulars[rng.below(regulars.size)]
-      for stage in Stage.all {
-        delay = delays.first_where(
-          each => (each.pid else pid) == pid and each.round == round and each.stage == stage
-        )
-        title = stage.title.replace("NAME", caller).replace("#", "{pid}{round}")
-        titles.grow_by((delay?.length else 100ms) / 100ms, "advice: {title}")
-      }
-    }
-
-    titles
-  })
-}
-
-fn play(scripts: [List<Text>]) {
-  wait(5ms)
-  for tick in 0..=(scripts.map(titles => titles.size).max() else 0) {
-    for at, pid in eight_workers {
-      if scripts[at].get(tick) is some(title) { retitle(pid, title) }
-      if tick == scripts[at].size { remove_file("/proc/{pid}/stat") }
-    }
-
-    wait(100ms)
-  }
-}
-
-fn ten_rounds(options: Str, states: Str = line_file) -> Reports {
-  watch_eight("idle", "--for 5s {options}", states, () => play_rounds(10))
-}
-
-// Returns the printed states and transitions, without the names of `line_file` or any padding.
+// Returns the printed states and transitions, without the names of `call_states` or any padding.
 fn Reports.figures(self) -> List<Text> {
   var text = copy @printed.cut_text("UNUSUALLY").0
   for name in ["Waiting for work", "Ringing", "Saving <notes>", "|"] {
@@ -582,12 +431,11 @@ fn Reports.figures(self) -> List<Text> {
 
 test "the file's states are pins, with names in both reports, and templates only in print"
     with scenarios {
-  named = ten_rounds("--states line")
-  pinned = ten_rounds(Stage.all.map(stage => "--pin '{stage.template}'").join(" "))
+  named = ten_calls().watch("--for 5s --states line", call_states)
+  pins = call_templates.map(template => "--pin '{template}'").join(" ")
+  pinned = ten_calls().watch("--for 5s {pins}")
   expect named.figures() == pinned.figures() and named.long_stays().rows.is_empty()
-  for stage in Stage.all {
-    expect named.printed.contains("  {stage.template}  (pinned)\n")
-  }
+  for template in call_templates { expect named.printed.contains("  {template}  (pinned)\n") }
 
   for name in ["S1 Waiting for work", "S2 Ringing", "S4 Saving <notes>"] {
     expect named.printed.contains("\n{name}  ")
@@ -609,15 +457,18 @@ test "the file's states are pins, with names in both reports, and templates only
 }
 
 test "states from the file, from --pin and from learning share a page" with scenarios {
-  reports = ten_rounds("--states line --pin '* ringing *'", "Idle | auto | advice: idle")
+  reports =
+    ten_calls().watch("--for 5s --states line --pin '* ringing *'", "Idle | auto | advice: idle")
   expect reports.boxes().has("S1 Idle") and not reports.saved.contains("advice")
   expect reports.boxes().has("S2 * ringing *  (pinned)")
   expect reports.saved_states().having("template", "(not pinned)").rows.size == 2
-  expect not ten_rounds("--states line", "All | auto | *").saved.contains("Pinning a state")
+  expect not ten_calls()
+    .watch("--for 5s --states line", "All | auto | *").saved
+    .contains("Pinning a state")
 }
 
 test "a pin in the file wins a tie with a --pin" with scenarios {
-  tie = watch_eight("a b", "--for 1s --pin 'advice *' --states line", "Mine | auto | * b", () => {})
+  tie = stuck_in("a b").watch("--for 1s --pin 'advice *' --states line", "Mine | auto | * b")
   expect tie.printed.contains("\nS1 Mine        8 ")
 }
 
@@ -643,15 +494,15 @@ test "a wrong line in the file is refused before watching, by its number" with s
 
 test "a template may have a | in it, and the file may be empty" with scenarios {
   states = "Idle | auto | advice: idle\nBusy | 1m30s | advice: a | b\n"
-  expect watch_eight("a|b", "--for 1s --states line", states, () => {}).printed
+  expect stuck_in("a|b")
+    .watch("--for 1s --states line", states).printed
     .contains("\nS1 Busy        8 ")
-  expect watch_eight("idle", "--for 1s --states line", "", () => {}).printed
-    .contains("  advice: idle\n")
+  expect stuck_in("idle").watch("--for 1s --states line", "").printed.contains("  advice: idle\n")
 }
 
 test "a file that's missing, is also --out or has a --pin's template is refused" with scenarios {
   with_workers(() => {
-    write_file("line", line_file)
+    write_file("line", call_states)
     cases = [
       ("--states missing", "no such file"),
       ("--states line --out ./line", "--states and --out are the same file"),
@@ -660,20 +511,24 @@ test "a file that's missing, is also --out or has a --pin's template is refused"
     for (arguments, complaint) in cases {
       refusal = run_command("--parent 10 {arguments}")
       expect refusal.exit_code == 2 and refusal.stderr.contains(complaint)
-      expect refusal.stdout == "" and read_file("line") == line_file
+      expect refusal.stdout == "" and read_file("line") == call_states
     }
   })
 }
 
 test "a line's limit replaces --limit and the learned one, and `never` lets a lull pass"
     with scenarios {
-  reports = watch_eight("idle", "--for 8s --states line --limit 500ms", () => play_rounds(10, [
-    Delay { pid: none, round: 3, stage: :idle, length: 2s },
-    Delay { pid: 11, round: 5, stage: :saving, length: 700ms },
-    Delay { pid: 12, round: 5, stage: :saving, length: 1500ms },
-    Delay { pid: 13, round: 5, stage: :ringing, length: 700ms },
-  ]))
+  line = Line {
+    ..ten_calls(),
+    detours: [
+      Detour { round: 3, word: "idle", length: 2s },
+      Detour { workers: [11], round: 5, word: "saving", length: 700ms },
+      Detour { workers: [12], round: 5, word: "saving", length: 1500ms },
+      Detour { workers: [13], round: 5, word: "ringing", length: 700ms },
+    ],
+  }
 
+  reports = line.watch("--for 8s --states line --limit 500ms", call_states)
   expect reports.long_stays().pick(["pid", "state", "for", "limit", "times"])
     == ["12 S4 Saving <notes> 1.5s =1.0s 1", "13 S2 Ringing 700ms 330ms 1"]
   expect reports.say("An = marks the limit that was given in the --states file.")
@@ -681,7 +536,7 @@ test "a line's limit replaces --limit and the learned one, and `never` lets a lu
 
 test "workers that were all stuck before the watch are pointed out by their line's limit"
     with scenarios {
-  reports = stuck_line("--states line")
+  reports = stuck_in("saving call=5").watch("--for 3s --states line", call_states)
   expect reports.long_stays().lines() == eight_workers.map(
     pid => "{pid} S1 Saving <notes> at least 3.0s =1.0s 1 unseen STILL THERE 0"
   )
@@ -693,43 +548,44 @@ test "workers that were all stuck before the watch are pointed out by their line
 
 test "any states file has the unjudged states listed, and then nothing says that they're fine"
     with scenarios {
-  empty = watch_eight("idle", "--for 1s --states line", "", () => {})
+  empty = stuck_in("idle").watch("--for 1s --states line", "")
   expect empty.say("Too early to say for S1: ") and not empty.say("None.")
 
-  unlimited = watch_eight("idle", "--for 1s --states line --limit 1ms", "All | never | *", () => {})
+  unlimited = stuck_in("idle").watch("--for 1s --states line --limit 1ms", "All | never | *")
   expect unlimited.printed.ends_with("STAYS\nNever judged, as the --states file says: S1 All.\n")
 }
 
 test "a good day's draft points out the workers that all stall on a bad one" with scenarios {
-  drafted = ten_rounds("--draft new").draft
-  expect drafted == Stage.all.map(stage => "? | 330ms | {stage.template}\n").join("")
+  drafted = ten_calls().watch("--for 5s --draft new").draft
+  expect drafted == call_templates.map(template => "? | 330ms | {template}\n").join("")
 
-  stall = [Delay { pid: none, round: 3, stage: :saving, length: 2s }]
-  bad_day = watch_eight("idle", "--for 5s --states line", drafted, () => play_rounds(5, stall))
+  stall = Detour { round: 3, word: "saving", length: 2s }
+  line = Line { ..ten_calls(), rounds: 5, detours: [stall] }
+  bad_day = line.watch("--for 5s --states line", drafted)
   expect bad_day.printed.contains("S4 advice: saving call=*\n")
   expect bad_day.long_stays().pick(["pid", "state", "for", "limit", "times"]).sorted()
     == eight_workers.map(pid => "{pid} S4 2.0s =330ms 1")
   expect bad_day.saved.count("<rect") == 5 and bad_day.saved.count(" (not named)</text>") == 4
-  expect watch_eight("idle", "--for 5s", () => play_rounds(5, stall)).long_stays().rows.is_empty()
+  expect line.watch("--for 5s").long_stays().rows.is_empty()
 }
 
 test "callers' names in a draft stay off the page, and a draft adds to the file" with scenarios {
-  first = busy_line("--draft new")
+  first = busy_line().watch("--for 2s --draft new")
   expect first.drafted().pick(["template"]) == first.states().pick(["template"])
   expect first.draft.contains(" | advice: talking to amina\n")
 
-  saved = busy_line("--states line", states: first.draft).saved
+  saved = busy_line().watch("--for 2s --states line", first.draft).saved
   for name in regulars { expect not saved.contains(name.lower_ascii()) }
 
   mine = "# mine\nTalking | 1s | advice: talking to *"
-  expect busy_line("--states line --draft new", states: mine).draft
+  expect busy_line().watch("--for 2s --states line --draft new", mine).draft
     == "{mine}\n? | 120ms | advice: idle\n"
 }
 
 test "a draft that would replace a file, or can't be written, is refused before watching"
     with scenarios {
   with_workers(() => {
-    write_file("line", line_file)
+    write_file("line", call_states)
     scenarios.main_host().run_function(() => file_details.make_symlink("new", "link"))
     cases = [
       ("--draft line", "already exists"),
@@ -742,7 +598,7 @@ test "a draft that would replace a file, or can't be written, is refused before 
     for (arguments, complaint) in cases {
       refusal = run_command("--parent 10 {arguments}")
       expect refusal.exit_code == 2 and refusal.stderr.contains(complaint) and refusal.stdout == ""
-      expect read_file("line") == line_file and read_file("new") is none
+      expect read_file("line") == call_states and read_file("new") is none
     }
   })
 }
@@ -755,9 +611,10 @@ test "a watch that finds no worker writes no draft" with scenarios {
 }
 
 test "SIGUSR1 writes no draft, and a file that appears during the watch stays" with scenarios {
-  with_eight_workers("idle", () => {
+  ten_calls().set_up(() => {
     process = start_command("--parent 10 --every 10ms --for 5s --draft new --out report.html")
-    play_rounds(10)
+    ten_calls().play(process)
+    wait(100ms)
     process.signal(:usr1)
     wait(200ms)
     expect saved_page().contains("for 4.1s") and read_file("new") is none
@@ -802,24 +659,16 @@ test "of two watches that draft one file at the same time, one saves it and the 
   })
 }
 
-// Each worker keeps its first title for 100 ms and makes ten rounds. Four show `reloading` after
-// the fifth.
-fn play_with_rare_states(delays: [Delay] = []) {
-  var scripts = round_scripts(10, delays)
-  for at, edit titles in scripts {
-    if at >= 4 { titles.insert(20, "advice: reloading") }
-  }
-
-  wait(90ms)  // So the sample at 100 ms is the first to see `idle`.
-  play(scripts)
-}
-
-fn rare_line(options: Str, states: Str = "", delays: [Delay] = []) -> Reports {
-  watch_eight("starting", "--for 7s {options}", states, () => play_with_rare_states(delays))
+// The workers are `starting` until the sample at 100 ms, and then take ten calls. Four show
+// `reloading` after the fifth.
+fn watch_rare_states(options: Str, states: Str = "", detours: [Detour] = []) -> Reports {
+  reload = Detour { workers: [15, 16, 17, 18], round: 5, word: "reloading", length: 100ms }
+  line = Line { ..ten_calls(), first_title: "starting", lead: 95ms, detours: [reload] + detours }
+  line.watch("--for 7s {options}", states)
 }
 
 test "--min-visits leaves out the rare states and their transitions" with scenarios {
-  (whole, cut) = (rare_line(""), rare_line("--min-visits 10"))
+  (whole, cut) = (watch_rare_states(""), watch_rare_states("--min-visits 10"))
   expect whole.state_numbers() == "S1 S2 S3 S4 S5 S6" and not whole.say("Left out")
   expect cut.state_numbers() == "S1 S2 S3 S4"
   expect cut.states().rows == whole.states().rows.first_items(4)
@@ -834,38 +683,31 @@ test "--min-visits leaves out the rare states and their transitions" with scenar
 }
 
 test "a state with just enough visits is shown, under its own number" with scenarios {
-  eight = rare_line("--min-visits 8")
+  eight = watch_rare_states("--min-visits 8")
   expect eight.state_numbers() == "S1 S2 S3 S4 S6" and not eight.say("S5")
   expect eight.transitions().lines().last() == "S6 advice: starting └─ 8 100.0% S1 advice: idle"
   expect eight.say("Left out 1 state with fewer than 8 visits: 400ms, 1.2% of the time.")
-  expect rare_line("--min-visits 4") == rare_line("")
+  expect watch_rare_states("--min-visits 4") == watch_rare_states("")
 }
 
 test "both reports are made even if every state is left out" with scenarios {
-  reports = rare_line("--min-visits 81")
+  reports = watch_rare_states("--min-visits 81")
   expect reports.state_numbers() == "" and not reports.printed.contains("▶")
   expect not reports.saved.contains("<rect") and not reports.saved.contains("<polyline")
   expect reports.say("Left out 6 states with fewer than 81 visits: 33.2s, 100.0% of the time.")
 }
 
 test "a long stay is listed with the same limit when other states are left out" with scenarios {
-  stall = [Delay { pid: 11, round: 3, stage: :saving, length: 2s }]
-  stays = rare_line("--min-visits 10", delays: stall).long_stays()
+  stall = [Detour { workers: [11], round: 3, word: "saving", length: 2s }]
+  stays = watch_rare_states("--min-visits 10", detours: stall).long_stays()
   expect stays.pick(["pid", "state", "for", "limit", "times"]) == ["11 S4 2.0s 330ms 1"]
-  expect stays == rare_line("", delays: stall).long_stays()
+  expect stays == watch_rare_states("", detours: stall).long_stays()
 }
 
 test "a rare state is shown, and not counted, if a worker is stuck in it" with scenarios {
-  reports = watch_eight("starting", "--for 5s --min-visits 10", () => {
-    var scripts = round_scripts(10, [])
-    for at, edit titles in scripts {
-      if at == 0 { titles.grow_by(20, "advice: locked") }
-      titles.insert(0, "advice: starting")
-    }
-
-    play(scripts.map(titles => copy titles.first_items(55)))
-  })
-
+  lock = Detour { workers: [11], round: 10, word: "locked", length: 1400ms }
+  line = Line { ..ten_calls(), first_title: "starting", lead: 105ms, detours: [lock] }
+  reports = line.watch("--for 5s --min-visits 10")
   expect reports.state_numbers() == "S1 S2 S3 S4 S5" and reports.saved.count(`class="alarm"`) == 1
   expect reports.long_stays().lines() == ["11 S5 at least 890ms ~330ms 1 +4.1s STILL THERE 0"]
   expect reports.printed.contains("▶ S5 ") and reports.say("Left out 1 state ")
@@ -873,33 +715,33 @@ test "a rare state is shown, and not counted, if a worker is stuck in it" with s
 
 test "named states are left out too, even one that was never visited" with scenarios {
   states = "Reloading | auto | advice: reloading\nStopping | auto | advice: stopping\n"
-  one = rare_line("--states line --min-visits 1", states)
+  one = watch_rare_states("--states line --min-visits 1", states)
   expect one.say("Reloading") and not one.say("Stopping")
   expect one.say("Left out 1 state with fewer than 1 visit: 0ms, 0.0% of the time.")
 
-  five = rare_line("--states line --min-visits 5", states)
+  five = watch_rare_states("--states line --min-visits 5", states)
   expect not five.say("Reloading") and not five.say("Stopping")
   expect five.say("Left out 2 states with fewer than 5 visits: 400ms, 1.2% of the time.")
 }
 
 test "the draft has the states that the reports leave out" with scenarios {
-  drafted = rare_line("--min-visits 10 --draft new").draft
-  expect drafted.lines().size == 6 and drafted == rare_line("--draft new").draft
+  drafted = watch_rare_states("--min-visits 10 --draft new").draft
+  expect drafted.lines().size == 6 and drafted == watch_rare_states("--draft new").draft
   expect drafted.ends_with("? | auto | advice: reloading\n? | auto | advice: starting\n")
 }
 
 test "SIGUSR1's report leaves states out by their visits so far" with scenarios {
   with_workers(() => {
     process = start_command("--parent 10 --every 500ms --min-visits 6 --out report.html")
-    wait(250ms)
-    take_calls(1)
+    slow_line(rounds: 1).play(process)
+    for pid in three_workers { retitle(pid, "advice: idle") }
     wait(500ms)
     process.signal(:usr1)
     wait(100ms)
     note = "Left out 1 state with fewer than 6 visits: 6.0s, 57.1% of the time."
     expect process.stdout().contains(note) and saved_page().contains(note)
 
-    take_calls(1)
+    slow_line(rounds: 1).play(process)
     process.signal(:int)
     expect process.wait_for_exit(1m) == 0
     expect process.stdout().count("Left out") == 1 and not saved_page().contains("Left out")
@@ -917,33 +759,8 @@ test "a --min-visits that isn't a whole number from 1 up is refused before watch
   })
 }
 
-const plain_round = "idle/ringing call=N/talking call=N/saving call=N"
-
-// The eight workers go round these titles from one time until another, 50 ms at each. N is a new
-// number in each round.
-fn go_round(round: Str, since: Duration, until: Duration) {
-  titles = round.split('/').list()
-  for tick in since / 50ms..until / 50ms {
-    title = titles[tick % titles.size].replace("N", "{tick / titles.size}")
-    for pid in eight_workers { retitle(pid, "advice: {title}") }
-    wait(50ms)
-  }
-}
-
-// Watches healthy workers for 10 s, and stops the watcher midway for this long.
-fn paused_line(pause: Duration) -> Reports {
-  watch_and_signal("idle", "--for 10s", "", process => {
-    wait(5ms)
-    go_round(plain_round, 0s, 5s)
-    process.signal(:stop)
-    go_round(plain_round, 5s, 5s + pause)
-    process.signal(:cont)
-    go_round(plain_round, 5s + pause, 10s)
-  })
-}
-
 test "a short pause in the watcher is told of, and isn't blamed on the workers" with scenarios {
-  reports = paused_line(300ms)
+  reports = Line { rounds: 50, stops: [Stop { at: 5s, length: 300ms }] }.watch("--for 10s")
   expect reports.long_stays().rows.is_empty() and reports.say("None.")
   expect reports.say(
     "Sampling had 1 short pause, and the longest was 305ms. Transitions across a pause may be wrong."
@@ -958,7 +775,7 @@ test "a short pause in the watcher is told of, and isn't blamed on the workers" 
 }
 
 test "a stall isn't counted as a short pause" with scenarios {
-  reports = paused_line(1500ms)
+  reports = Line { rounds: 50, stops: [Stop { at: 5s, length: 1500ms }] }.watch("--for 10s")
   expect reports.say("Sampling stalled 1 time.") and not reports.say("pause")
   expect reports.long_stays().rows.is_empty()
 }
@@ -966,23 +783,11 @@ test "a stall isn't counted as a short pause" with scenarios {
 test "a stuck worker is listed just if it's over the limit without the short pause" with scenarios {
   (limit, is_paused, is_listed) =
     each(("3s", true, true), ("5800ms", true, false), ("5800ms", false, true))
-  with_workers(() => {
-    sim.set_max_delay(0s)
-    retitle(11, "advice: saving")
-    process = start_command("--pid 11 --every 10ms --for 6s --limit {limit}")
-    wait(3005ms)
-    if is_paused {
-      process.signal(:stop)
-      wait(500ms)
-      process.signal(:cont)
-    }
-
-    expect process.wait_for_exit(1m) == 0
-    expect process.stdout().contains(" 6.0s  100.0% ")
-    stays = Reports { printed: process.stdout() }.long_stays()
-    expect stays.pick(["pid", "state", "for", "ended"])
-      == if is_listed { ["11 S1 at least 6.0s STILL THERE"] } else { [] }
-  })
+  stops: List<Stop> = if is_paused { [Stop { at: 3s, length: 500ms }] } else { [] }
+  reports = Line { ..stuck_in("saving"), workers: [11], stops }.watch("--for 6s --limit {limit}")
+  expect reports.states().pick(["time", "share"]) == ["6.0s 100.0%"]
+  expect reports.long_stays().pick(["pid", "state", "for", "ended"])
+    == if is_listed { ["11 S1 at least 6.0s STILL THERE"] } else { [] }
 }
 
 test "a worker in a fast retry loop is pointed out, though its title is read half written"
@@ -1007,39 +812,29 @@ test "a worker in a fast retry loop is pointed out, though its title is read hal
 
 test "a sleeping worker is believed, even if its title is a piece of its last one" with scenarios {
   options = "--for 3s --pin 'advice: idle in transaction' --pin 'advice: idle'"
-  reports = watch_eight("idle in transaction", options, () => {
-    wait(5ms)
-    go_round("idle in transaction/idle/saving call=N", 0s, 3s)
-  })
-
+  round = "idle in transaction/idle/saving call=N"
+  reports = Line { first_title: "idle in transaction", round, rounds: 20 }.watch(options)
   expect reports.states().pick(["template", "time", "share"]) == [
     "advice: idle in transaction  (pinned) 8.0s 33.7%",
     "advice: idle  (pinned) 8.0s 33.3%",
     "advice: saving call=* 7.9s 33.0%",
   ]
 
-  emptied = watch_eight("idle", "--for 1s", () => {
+  stuck_in("idle").set_up(() => {
+    process = start_command("--parent 10 --every 10ms --for 1s")
     wait(495ms)
     retitle(11, "")
-  })
-
-  expect emptied.states().pick(["template", "time", "share"])
-    == ["advice: idle 7.5s 93.8%", "(empty title) 500ms 6.3%"]
-}
-
-// Watches the workers go round these titles for 3 s.
-fn steady_line(round: Str, options: Str, states: Str = "") -> Reports {
-  watch_eight("idle", "--for 3s {options}", states, () => {
-    wait(5ms)
-    go_round(round, 0s, 3s)
+    expect process.wait_for_exit(1m) == 0
+    expect Reports { printed: process.stdout() }.states().pick(["template", "time", "share"])
+      == ["advice: idle 7.5s 93.8%", "(empty title) 500ms 6.3%"]
   })
 }
 
 test "a draft has the pins in their order, so a tie goes the same way once it's loaded"
     with scenarios {
-  pinned = steady_line(plain_round, "--pin '*: saving call=*' --pin 'advice: * call=*' --draft new")
+  pinned = Line {}.watch("--for 3s --pin '*: saving call=*' --pin 'advice: * call=*' --draft new")
   expect pinned.drafted().pick(["template"]) == ["*: saving call=*", "advice: * call=*", "*: idle"]
-  expect steady_line(plain_round, "--states line", pinned.draft)
+  expect Line {}.watch("--for 3s --states line", pinned.draft)
       .states()
       .pick(["template", "time", "share"])
     == [
@@ -1059,17 +854,17 @@ test "a comment at the end of a line is refused, and one on a line of its own is
   })
 
   states = "# the slow one\nSave | 1ms | advice: saving call=*\n"
-  stays = steady_line(plain_round, "--states line", states).long_stays()
+  stays = Line {}.watch("--for 3s --states line", states).long_stays()
   expect Set.of(stays.pick(["pid", "state"])) == Set.of(eight_workers.map(pid => "{pid} S1 Save"))
 }
 
 test "titles with a # are drafted and loaded, and a --pin may have one between spaces"
     with scenarios {
-  round = "idle/call #N/line # N"
-  drafted = steady_line(round, "--draft new")
+  line = Line { round: "idle/call #N/line # N", rounds: 20 }
+  drafted = line.watch("--for 3s --draft new")
   expect drafted.drafted().pick(["template"])
     == ["advice: idle", "advice: call #*", "advice: line #*"]
-  expect steady_line(round, "--states line", drafted.draft)
+  expect line.watch("--for 3s --states line", drafted.draft)
       .states()
       .pick(["template", "time", "share"])
     == [
@@ -1077,6 +872,6 @@ test "titles with a # are drafted and loaded, and a --pin may have one between s
       "advice: call #*  (pinned) 8.0s 33.3%",
       "advice: line #*  (pinned) 7.9s 33.0%",
     ]
-  expect steady_line(round, "--pin 'advice: line # *' --draft new").drafted().pick(["template"])[0]
+  expect line.watch("--for 3s --pin 'advice: line # *' --draft new").drafted().pick(["template"])[0]
     == "advice: line #*"
 }
