@@ -1,11 +1,13 @@
-// These tests run the real main on a simulated machine. test/run.sh uses real workers.
+// These tests run the real main on a simulated machine, and so do those in scenes/, which has a
+// file for each subject. There, line.tests plays a line and reports.tests reads its reports. The
+// scripts in test/ use real workers.
 import file_details
 import server/scenarios {
   CommandResult, read_file, remove_file, run_command, start_command, wait, write_file,
 }
 import ./helpers { regulars, stat_line }
 import ./scenes/line {
-  Detour, Line, Stop, busy_line, call_states, call_templates, eight_workers, slow_line, stuck_in,
+  Detour, Line, busy_line, call_states, call_templates, eight_workers, slow_line, stuck_in,
   ten_calls,
 }
 import ./scenes/reports { Reports, figures, saved_page }
@@ -170,208 +172,6 @@ test "a report that can't be saved is still printed, and leaves the old one" wit
     expect process.wait_for_exit(1m) == 3
     expect process.stderr().contains("wasn't saved") and process.stdout().contains("advice: idle")
     expect read_file("report.html") == "old"
-  })
-}
-
-test "the old report stays until SIGUSR1 saves one, which outlasts a kill" with scenarios {
-  with_workers(() => {
-    write_file("report.html", "old")
-    process = start_command("--parent 10 --out report.html")
-    wait(1s)
-    expect read_file("report.html") == "old"
-
-    process.signal(:usr1)
-    wait(1s)
-    process.signal(:kill)
-    expect (read_file("report.html") else "").ends_with("</html>\n")
-  })
-}
-
-test "SIGUSR1 asks for a report, and the other signals end the watch with one" with scenarios {
-  with_workers(() => {
-    process = start_command("--prefix advice: --every 1s")
-    wait(2500ms)
-    process.signal(:usr1)
-    wait(2s)
-    expect process.stdout().starts_with("Watched 3 workers for 2.0s")
-      and process.exit_code() is none
-
-    process.signal(each(:int, :term, :hup))
-    expect process.wait_for_exit(1s) == 0
-    expect process.stdout().contains("Watched 3 workers for 4.0s")
-  })
-}
-
-test "SIGUSR1 saves and prints nothing until a worker is found, and the watch goes on"
-    with scenarios {
-  stuck_in("idle").set_up(() => {
-    write_file("report.html", "old")
-    process = start_command("--prefix advise: --every 10ms --for 2s --out report.html")
-    wait(500ms)
-    process.signal(:usr1)
-    wait(1400ms)
-    expect saved_page() == "old" and process.stdout() == "" and process.exit_code() is none
-    expect process.stderr() == "titles: no workers have been found yet\n"
-
-    if each(false, true) {
-      retitle(11, "advise: idle")
-      expect process.wait_for_exit(1s) == 0
-      expect process.stdout().starts_with("Watched 1 worker for 2.0s")
-      expect saved_page().contains("Watched 1 worker for 2.0s")
-    } else {
-      expect process.wait_for_exit(1s) == 1
-      expect saved_page() == "old" and process.stdout() == ""
-    }
-  })
-}
-
-test "a report says so if the samples couldn't keep to the beat" with scenarios {
-  with_workers(() => {
-    expect run_command("--parent 10 --every 1ms --for 1s").stdout.contains("couldn't keep up")
-    expect not run_command("--parent 10 --for 1s").stdout.contains("couldn't keep up")
-  })
-}
-
-// Worker 11 is read before the stall, and 13 after it. Neither skips `talking`.
-test "a stall in the middle of a sample has no transition across it" with scenarios {
-  with_workers(() => {
-    process = start_command("--parent 10 --every 1s --for 70s --pin '* idle' --pin '* saving'")
-    wait(2500ms)
-    scenarios.set_disk_fault(:stalled("/proc/12"))
-    for title in ["advice: talking", "advice: saving"] {
-      wait(30s)
-      for pid in [11, 13] { retitle(pid, title) }
-    }
-
-    scenarios.set_disk_fault(:ok)
-    expect process.wait_for_exit(1m) == 0
-    expect process.stdout().contains("Sampling stalled 1 time.")
-    expect process.stdout().contains("TRANSITIONS\nNone were seen.")
-  })
-}
-
-// Returns how many visits to a pinned state were complete, and how many workers started in it.
-fn complete_and_started(report: Str, state: Str) -> (Int, Int) {
-  reports = Reports { printed: report }
-  [complete] = reports.states().having("template", "{state}  (pinned)").pick(["complete"]) else {
-    panic("no {state}")
-  }
-
-  starts = reports.transitions().having("from", "(worker starts)")
-  expect starts.pick(["to"]).all(to => to.ends_with(state))
-  expect starts.pick(["share"]).all(share => share == "100.0%")
-  (number(complete), starts.pick(["count"]).sum(count => number(count)))
-}
-
-fn number(text: Str) -> Int { text.to_int() else panic("{text} isn't a number") }
-
-test "a process that was running all along doesn't start when it becomes a worker" with scenarios {
-  with_workers(() => {
-    (parent, title) = each((9, "advice: talking"), (10, "waiting"))
-    write_file("/proc/14/stat", stat_line(14, parent))
-    retitle(14, title)
-    process = start_command("--parent 10 --prefix advice: --every 1s --for 6s --pin '* talking'")
-    wait(2500ms)
-    write_file("/proc/14/stat", stat_line(14, parent: 10))
-    retitle(14, "advice: talking")
-    wait(2s)
-    retitle(14, "advice: idle")
-    expect process.wait_for_exit(1m) == 0
-    expect complete_and_started(process.stdout(), "* talking") == (0, 0)
-  })
-}
-
-// A process is born half a second before the sample `born`, and may wait for some more samples to
-// get the right parent and the right prefix. Once it has both, it talks for one sample.
-data Life { born: Samples, adopted_after: Samples, titled_after: Samples }
-type Samples = Int where 0 <= it <= 2
-type Lives = List<Life> where it.size <= 4
-
-fn Life.show(self, pid: Int, sample: Int) {
-  age = sample - @born
-  if age < 0 { return }
-
-  is_done = age > max(@adopted_after, @titled_after)
-  retitle(
-    pid,
-    if age < @titled_after {
-      "forked"
-    } else if is_done {
-      "advice: idle"
-    } else {
-      "advice: talking"
-    },
-  )
-  write_file("/proc/{pid}/stat", stat_line(pid, parent: if age < @adopted_after { 9 } else { 10 }))
-}
-
-test "a start is seen just if the process was born to the parent during the watch" (lives: Lives)
-    with scenarios {
-  with_workers(() => {
-    for at, life in lives { life.show(20 + at, sample: 0) }
-    process = start_command("--parent 10 --prefix advice: --every 1s --for 5s --pin '* talking'")
-    wait(500ms)
-    for sample in 1..=5 {
-      for at, life in lives { life.show(20 + at, sample) }
-      wait(1s)
-    }
-
-    expect process.wait_for_exit(1m) == 0
-    seen = lives.count(life => life.born > 0 and life.adopted_after == 0)
-    expect complete_and_started(process.stdout(), "* talking") == (seen, seen)
-  })
-}
-
-test "a stranger that gets the ID of a process on the command line isn't watched" with scenarios {
-  with_workers(() => {
-    process = start_command("--pid 11 --every 1s --for 5s")
-    wait(1500ms)
-    write_file("/proc/11/stat", stat_line(11, parent: 1, start_time: 500))
-    retitle(11, "backup running")
-    expect process.wait_for_exit(1m) == 0
-    expect process.stdout().starts_with("Watched 1 worker ")
-  })
-}
-
-// What has an ID at one sample. Each process that has it comes with a child.
-type Holder = nobody | original | stranger
-type Holders = List<Holder> where 1 <= it.size <= 4
-
-fn Holder.show(self) {
-  start_time = if self is :stranger { 500 } else { 0 }
-  for (pid, parent) in [(20, 1), (21, 20)] {
-    retitle(pid, @name)
-    write_file(
-      "/proc/{pid}/stat",
-      stat_line(pid, parent, start_time, state: if self is :nobody { "X" } else { "S" }),
-    )
-  }
-}
-
-test "an ID on the command line means the process that had it when the watch began" (
-  by_parent: Bool,
-  is_running: Bool,
-  later: Holders,
-) with scenarios {
-  with_workers(() => {
-    if is_running { Holder.original.show() }
-    option = if by_parent {
-      "--parent 10 --parent 20"
-    } else {
-      "--pid 11 --pid 12 --pid 13 --pid 20"
-    }
-
-    process = start_command("{option} --every 1s --for 5s")
-    wait(500ms)
-    var is_gone = not is_running
-    for holder in later {
-      if holder is not :original { is_gone = true }
-      if holder is not :original or not is_gone { holder.show() }
-      wait(1s)
-    }
-
-    expect process.wait_for_exit(1m) == 0
-    expect process.stdout().starts_with("Watched {if is_running { 4 } else { 3 }} workers ")
   })
 }
 
@@ -756,77 +556,6 @@ test "a --min-visits that isn't a whole number from 1 up is refused before watch
       and refusal.stderr.contains("--min-visits")
       and refusal.stdout == ""
     expect run_command("--help").stdout.contains("--min-visits N")
-  })
-}
-
-test "a short pause in the watcher is told of, and isn't blamed on the workers" with scenarios {
-  reports = Line { rounds: 50, stops: [Stop { at: 5s, length: 300ms }] }.watch("--for 10s")
-  expect reports.long_stays().rows.is_empty() and reports.say("None.")
-  expect reports.say(
-    "Sampling had 1 short pause, and the longest was 305ms. Transitions across a pause may be wrong."
-  )
-  expect not reports.say("stall")
-  expect reports.states().pick(["template", "time", "share"]) == [
-    "advice: talking call=* 19.6s 24.6%",
-    "advice: saving call=* 21.8s 27.4%",
-    "advice: idle 19.2s 24.1%",
-    "advice: ringing call=* 19.2s 24.0%",
-  ]
-}
-
-test "a stall isn't counted as a short pause" with scenarios {
-  reports = Line { rounds: 50, stops: [Stop { at: 5s, length: 1500ms }] }.watch("--for 10s")
-  expect reports.say("Sampling stalled 1 time.") and not reports.say("pause")
-  expect reports.long_stays().rows.is_empty()
-}
-
-test "a stuck worker is listed just if it's over the limit without the short pause" with scenarios {
-  (limit, is_paused, is_listed) =
-    each(("3s", true, true), ("5800ms", true, false), ("5800ms", false, true))
-  stops: List<Stop> = if is_paused { [Stop { at: 3s, length: 500ms }] } else { [] }
-  reports = Line { ..stuck_in("saving"), workers: [11], stops }.watch("--for 6s --limit {limit}")
-  expect reports.states().pick(["time", "share"]) == ["6.0s 100.0%"]
-  expect reports.long_stays().pick(["pid", "state", "for", "ended"])
-    == if is_listed { ["11 S1 at least 6.0s STILL THERE"] } else { [] }
-}
-
-test "a worker in a fast retry loop is pointed out, though its title is read half written"
-    with scenarios {
-  pieces: List<Str> = ["", "advice: retrying attempt=", "\0".repeat(14) + "ing attempt=4208990"]
-  with_workers(() => {
-    write_file("/proc/11/stat", stat_line(11, parent: 10, state: "R"))
-    retitle(11, "advice: retrying attempt=0")
-    process = start_command("--pid 11 --for 20s --limit 5s --pin 'advice: retrying attempt=*'")
-    wait(50ms)
-    for tick in 0..200 {
-      retitle(11, if tick % 2 == 0 { pieces[tick % 3] } else { "advice: retrying attempt={tick}" })
-      wait(100ms)
-    }
-
-    expect process.wait_for_exit(1m) == 0
-    expect process.stdout()
-      .contains(" 11  S1     at least 20.0s  =5.0s      1  unseen  STILL THERE")
-    expect process.stdout().contains("TRANSITIONS\nNone were seen.")
-  })
-}
-
-test "a sleeping worker is believed, even if its title is a piece of its last one" with scenarios {
-  options = "--for 3s --pin 'advice: idle in transaction' --pin 'advice: idle'"
-  round = "idle in transaction/idle/saving call=N"
-  reports = Line { first_title: "idle in transaction", round, rounds: 20 }.watch(options)
-  expect reports.states().pick(["template", "time", "share"]) == [
-    "advice: idle in transaction  (pinned) 8.0s 33.7%",
-    "advice: idle  (pinned) 8.0s 33.3%",
-    "advice: saving call=* 7.9s 33.0%",
-  ]
-
-  stuck_in("idle").set_up(() => {
-    process = start_command("--parent 10 --every 10ms --for 1s")
-    wait(495ms)
-    retitle(11, "")
-    expect process.wait_for_exit(1m) == 0
-    expect Reports { printed: process.stdout() }.states().pick(["template", "time", "share"])
-      == ["advice: idle 7.5s 93.8%", "(empty title) 500ms 6.3%"]
   })
 }
 
