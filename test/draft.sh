@@ -1,10 +1,7 @@
 #!/bin/sh
 # Goes from a draft to a page with named states, as README.md does, with the built program, $PROGRAM.
 set -eu
-
-expect_line() {
-  grep -qE -- "$2" "$1" || { echo "expected '$2' in $1, but got:"; cat "$1"; exit 1; }
-}
+. "$(dirname "$0")/helpers.sh"
 
 perl "$(dirname "$0")/../demo/advice-line.pl" 60 &
 line=$!

@@ -1,10 +1,7 @@
 #!/bin/sh
 # Runs the built program, $PROGRAM, on many workers, on workers that come and go, and on huge titles.
 set -eu
-
-expect_line() {
-  grep -qE -- "$2" "$1" || { echo "expected '$2' in $1, but got:"; head -c 4000 "$1"; exit 1; }
-}
+. "$(dirname "$0")/helpers.sh"
 
 server=
 trap 'kill $server 2> /dev/null || true' EXIT

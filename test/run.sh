@@ -1,10 +1,7 @@
 #!/bin/sh
 # Watches the demo's real workers with the built program, $PROGRAM. It runs in an empty folder.
 set -eu
-
-expect_line() {
-  grep -qE -- "$2" "$1" || { echo "expected '$2' in $1, but got:"; cat "$1"; exit 1; }
-}
+. "$(dirname "$0")/helpers.sh"
 
 expect_no_variable_parts() {
   if grep -E 'Amina|Yusuf|Joseph|Grace|Wanjiku|Otieno|baraka|254-700|call=[0-9]|maize|beans|cassava' "$1"; then
