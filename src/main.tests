@@ -3,7 +3,7 @@
 // scripts in test/ use real workers.
 import server/scenarios { CommandResult, remove_file, run_command, start_command, wait, write_file }
 import ./helpers { stat_line }
-import ./scenes/line { slow_line }
+import ./scenes/line { Line, slow_line }
 
 pub const three_workers: List<Int> = [11, 12, 13]
 
@@ -35,6 +35,18 @@ test "a watch learns the states, times them and finds the stuck worker" with sce
     expect report.contains(" 13  S1     at least 15.5s   4.5s      1  +24.5s  STILL THERE")
     expect not report.contains(each("amina", "joseph", "Grace", "Otieno", "254", "77"))
   })
+}
+
+test "two workers are too few to learn a word, unless --min-workers says otherwise" with scenarios {
+  line = Line { workers: [11, 12], rounds: 20 }
+  usual = line.watch("--for 4s")
+  expect usual.states().pick(["template"]).sorted() == ["*", "*=*"]
+  expect usual.say("It takes 3 workers to learn a word")
+
+  lowered = line.watch("--for 4s --min-workers 2")
+  expect not lowered.say("to learn a word")
+  expect lowered.states().pick(["template"])
+    == ["advice: idle", "advice: ringing call=*", "advice: talking call=*", "advice: saving call=*"]
 }
 
 test "what was seen before sampling failed is still reported" with scenarios {

@@ -1,5 +1,6 @@
 // What the saved report shows, and what it keeps private.
-import server/scenarios { read_file, start_command, wait, write_file }
+import file_details
+import server/scenarios { run_command, read_file, start_command, wait, write_file }
 import ../helpers { regulars }
 import ../main { with_workers }
 import ./line { Line, busy_line, slow_line, ten_calls }
@@ -94,5 +95,16 @@ test "a report that can't be saved is still printed, and leaves the old one" wit
     expect process.wait_for_exit(1m) == 3
     expect process.stderr().contains("wasn't saved") and process.stdout().contains("advice: idle")
     expect read_file("report.html") == "old"
+  })
+}
+
+test "a link at --out stays a link, and the file that it leads to gets the page" with scenarios {
+  with_workers(() => {
+    write_file("old.html", "old")
+    scenarios.main_host().run_function(() => file_details.make_symlink("old.html", "link"))
+    expect run_command("--parent 10 --for 1s --out link").exit_code == 0
+    expect (read_file("old.html") else "").ends_with("</html>\n")
+    scenarios.main_host()
+      .run_function(() => { expect file_details.link_target("link") == "old.html".bytes })
   })
 }

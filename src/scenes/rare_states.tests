@@ -75,6 +75,28 @@ test "the draft has the states that the reports leave out" with scenarios {
   expect drafted.ends_with("? | auto | advice: reloading\n? | auto | advice: starting\n")
 }
 
+test "an unused pin is left out of both reports, and is drafted in its place" with scenarios {
+  states = "Idle | never | advice: idle\n"
+  pins = "--pin 'advice: saving call=*' --pin 'advice: unused'"
+  reports = Line {}.watch("--for 3s --states line {pins} --min-visits 1 --draft new", states)
+  expect reports.say("Left out 1 state ") and not reports.say("unused")
+  expect reports.boxes()
+    == ["S1 Idle", "S2 (not pinned)", "S3 (not pinned)", "S4 advice: saving call=*  (pinned)"]
+  expect reports.saved_states().pick(["template"])
+    == ["", "(not pinned)", "(not pinned)", "advice: saving call=*  (pinned)"]
+  for word in ["idle", "ringing", "talking"] { expect not reports.saved.contains(word) }
+
+  expect reports.drafted().lines() == [
+    "Idle never advice: idle",
+    "? 180ms advice: saving call=*",
+    "? auto advice: unused",
+    "? 180ms advice: ringing call=*",
+    "? 180ms advice: talking call=*",
+  ]
+  expect reports.draft.starts_with(states)
+    and reports.draft.contains("\n? | auto | advice: unused\n")
+}
+
 test "SIGUSR1's report leaves states out by their visits so far" with scenarios {
   with_workers(() => {
     process = start_command("--parent 10 --every 500ms --min-visits 6 --out report.html")

@@ -49,15 +49,11 @@ pub fn Reports.state_numbers(self) -> Text {
 
 fn numbers_in(labels: [Text]) -> Text { labels.map(label => copy label.cut(' ').0).join(" ") }
 
-// Returns the printed long stays. A page, if one was saved, has to list the same.
+// Returns the printed long stays. The page has to list the same, but only it says that a state
+// isn't named.
 pub fn Reports.long_stays(self) -> Table {
-  printed = @printed_cells("UNUSUALLY LONG STAYS")
-  if not @saved.is_empty() {
-    // Only the page says that a state isn't named.
-    saved = @saved_cells("Unusually long stays")
-    expect saved.map(cells => cells.map(cell => cell.replace(" (not named)", ""))) == printed
-  }
-
+  (printed, saved) = (@printed_cells("UNUSUALLY LONG STAYS"), @saved_cells("Unusually long stays"))
+  expect saved.map(cells => cells.map(cell => cell.replace(" (not named)", ""))) == printed
   table_of(printed)
 }
 

@@ -61,6 +61,25 @@ test "a stuck worker is listed just if it's over the limit without the short pau
     == if is_listed { ["11 S1 at least 6.0s STILL THERE"] } else { [] }
 }
 
+test "of two short pauses in one stay, just the longer is taken off" with scenarios {
+  stops: List<Stop> = [Stop { at: 2s, length: 300ms }, Stop { at: 4s, length: 500ms }]
+  line = Line { ..stuck_in("saving"), workers: [11], stops }
+  low = line.watch("--for 6s --limit 5300ms")
+  expect low.say("Sampling had 2 short pauses, and the longest was 505ms.")
+  expect low.long_stays().pick(["pid", "for", "ended"]) == ["11 at least 6.0s STILL THERE"]
+  expect line.watch("--for 6s --limit 5700ms").long_stays().rows.is_empty()
+}
+
+test "a stall cuts a stuck worker's stay in two, and each part is judged alone" with scenarios {
+  line = Line { ..stuck_in("saving"), workers: [11], stops: [Stop { at: 2500ms, length: 1500ms }] }
+  expect line.watch("--for 6s --limit 1s").long_stays().pick(["pid", "for", "began", "ended"])
+    == ["11 at least 1.9s unseen STILL THERE", "11 at least 2.5s unseen unseen"]
+
+  high = line.watch("--for 6s --limit 3s")
+  expect high.say("Sampling stalled 1 time.") and high.say("None.")
+  expect high.long_stays().rows.is_empty()
+}
+
 test "a worker in a fast retry loop is pointed out, though its title is read half written"
     with scenarios {
   pieces: List<Str> = ["", "advice: retrying attempt=", "\0".repeat(14) + "ing attempt=4208990"]

@@ -1,8 +1,19 @@
 // Which processes are workers, and whether their starts were seen.
-import server/scenarios { start_command, wait, write_file }
+import server/scenarios { CommandResult, run_command, start_command, wait, write_file }
 import ../helpers { stat_line }
 import ../main { retitle, with_workers }
 import ./reports { Reports }
+
+test "a worker has to meet both --parent and --pid" with scenarios {
+  with_workers(() => {
+    write_file("/proc/21/stat", stat_line(21, parent: 20))
+    retitle(21, "advice: idle")
+    expect run_command("--parent 10 --pid 11 --pid 21 --for 1s").stdout
+      .starts_with("Watched 1 worker ")
+    expect run_command("--parent 10 --pid 21 --for 1s")
+      == CommandResult { exit_code: 1, stderr: "titles: no workers were found\n" }
+  })
+}
 
 // Returns how many visits to a pinned state were complete, and how many workers started in it.
 fn complete_and_started(report: Str, state: Str) -> (Int, Int) {
