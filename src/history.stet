@@ -1,7 +1,7 @@
 // What the samples showed, kept until a report is wanted. Which words are fixed isn't known till
 // then, so a title is kept as its shape, without the parts that are plainly variable. A counter
 // that ticks therefore takes no memory.
-import ./pauses { Pause }
+import ./pauses { ShortPause, Spacing }
 import ./readings { Reading, Shape }
 import ./templates { Template }
 
@@ -42,8 +42,8 @@ pub type History {
   pub readonly names: Set<Text> = Set(),         // words that looked like a name
   pub readonly behind_stars: Set<Text> = Set(),  // words that stood where a pin has a variable
   pub readonly sample_count: Int = 0,
-  pub readonly gap_count: Int = 0,
-  pub readonly short_pauses: List<Pause> = [],
+  pub readonly gap_count: Int = 0,  // the reports call a gap a stall
+  pub readonly short_pauses: List<ShortPause> = [],
   pub readonly latest: Duration = 0s,
   watched: Map<Worker, Watched> = Map(),
 }
@@ -133,30 +133,18 @@ pub spec fn History.is_private(self, word: Str) -> Bool {
   @names.has(word) or @behind_stars.has(word)
 }
 
-// After a pause this long, as when the watcher was suspended, nobody knows what happened meanwhile.
-pub fn is_gap(pause: Duration, interval: Duration) -> Bool {
-  claim result == (pause > 1s and pause > interval * 3)
-
-  pause > max(interval * 3, 1s)
-}
-
-// A pause that's too short for a gap cuts no visit, but it isn't held against a worker.
-fn is_short_pause(pause: Duration, interval: Duration) -> Bool {
-  pause > interval * 3 and not is_gap(pause, interval)
-}
-
 // Adds a sample of all the workers. One that isn't in it has exited.
 pub fn History.add_sample(edit self, at: Duration, sightings: [Sighting]) {
   require at >= @latest
   proved require sightings.all_distinct(sighting => sighting.worker)
 
   spec is_first = old @sample_count == 0
-  spec is_after_gap = not is_first and is_gap(at - old @latest, old @interval)
+  spec is_after_gap = not is_first and at - old @latest > max((old @interval) * 3, 1s)
   claim @latest == at and @sample_count == old @sample_count + 1
   claim @gap_count == old @gap_count + if is_after_gap { 1 } else { 0 }
   claim @short_pauses
     == if not is_first and (old @interval) * 3 < at - old @latest <= 1s {
-      old @short_pauses + [Pause { since: old @latest, until: at }]
+      old @short_pauses + [ShortPause { since: old @latest, until: at }]
     } else {
       old @short_pauses
     }
@@ -183,14 +171,14 @@ pub fn History.add_sample(edit self, at: Duration, sightings: [Sighting]) {
   // Each title is its worker's latest, so by the claims on History it's on record.
   claim every sighting in sightings { @watched.get(sighting.worker)?.title == sighting.title }
 
-  follows_gap = @sample_count > 0 and is_gap(at - @latest, @interval)
-  if follows_gap { @cut_tracks() }
+  since = @latest
+  spacing = if @sample_count == 0 { none } else { some(Spacing.of(at - since, @interval)) }
+  if spacing is some(:gap) { @cut_tracks() }
 
-  pause = Pause { since: @latest, until: at }
   @advance(at, Set.of(sightings.map(sighting => sighting.worker)))
-  if @sample_count > 0 and is_short_pause(pause.length(), @interval) { @short_pauses.push(pause) }
+  if spacing is some(:short_pause) { @short_pauses.push(ShortPause { since, until: at }) }
 
-  @add_sightings(sightings, sees_starts: @sample_count > 0 and not follows_gap)
+  @add_sightings(sightings, sees_starts: spacing is some(:usual | :short_pause))
   @sample_count += 1
 }
 

@@ -21,7 +21,7 @@ test "a reused process ID is another worker" {
     == [(1, :exited), (1, :still_watched)]
 }
 
-test "a long pause between samples ends every track where it was last seen" {
+test "a gap between samples ends every track where it was last seen" {
   var history = new_history()
   history.add_sample(0s, [sighting(1, "a"), sighting(2, "a")])
   history.add_sample(3s, [sighting(1, "a"), sighting(2, "a")])
@@ -33,13 +33,6 @@ test "a long pause between samples ends every track where it was last seen" {
     (false, 7s, :still_watched),
     (false, 7s, :still_watched),
   ]
-}
-
-test is_gap {
-  1s, 1ms         => false
-  1000001us, 1ms  => true
-  30s, 10s        => false
-  30000001us, 10s => true
 }
 
 test "names, and the words behind a pin's stars, are private" {

@@ -12,6 +12,7 @@ import unix
 import ./draft
 import ./history { History }
 import ./html_report
+import ./pauses { Spacing }
 import ./pins
 import ./processes { Sampler, Selection }
 import ./states_file { StatesFile, WrongLine }
@@ -170,7 +171,7 @@ fn Watch.take_samples(edit self, signals: sockets.SignalQueue) {
 // one stalls too it can do no harm, since it then has a gap on each side.
 fn Watch.take_sample(edit self, edit sampler: Sampler, start: MonotonicTime) {
   var began = Clock.monotonic(), sightings = sampler.sample(@history)
-  if history.is_gap(Clock.monotonic() - began, @options.interval) {
+  if Spacing.of(Clock.monotonic() - began, @options.interval) is :gap {
     began = Clock.monotonic()
     sightings = sampler.sample(@history)
   }

@@ -3,7 +3,7 @@
 part summary_rules, summary_proofs
 
 import ./history { History, Track, Worker }
-import ./pauses { Pause }
+import ./pauses { ShortPause }
 import ./states { Catalog, State }
 import ./states_file { Entry }
 import ./transitions { Transition }
@@ -15,8 +15,8 @@ pub data Summary {
   length: Duration,
   interval: Duration,
   sample_count: Int,
-  gap_count: Int,
-  short_pauses: List<Pause>,
+  gap_count: Int,  // the reports call a gap a stall
+  short_pauses: List<ShortPause>,
   worker_count: Size,
   min_workers: Int,
   min_visits: Int,  // for a state to be shown; the rarer ones have rows all the same
@@ -261,7 +261,7 @@ fn Row.of(
   state_visits: [Visit],
   state_waits: Waits?,
   usual_limit: Limit?,
-  short_pauses: [Pause],
+  short_pauses: [ShortPause],
 ) -> Row {
   proved require pauses.are_in_order(short_pauses)
   claim result.state == state and result.waits == state_waits

@@ -46,7 +46,7 @@ spec fn Row.has_right_limit(
 }
 
 // Whether the row has these visits' time, and points out just the workers whose visits were long.
-spec fn Row.sums_up(self, state_visits: [Visit], short_pauses: [Pause]) -> Bool {
+spec fn Row.sums_up(self, state_visits: [Visit], short_pauses: [ShortPause]) -> Bool {
   is_total(@total_time, state_visits)
     and waits.are_waits_of(@waits, state_visits)
     and @incomplete_count == state_visits.count(visit => not visit.is_complete())
@@ -63,7 +63,7 @@ pub spec fn Row.is_left_out(self, min_visits: Int) -> Bool {
   (@waits?.count else 0) + @incomplete_count < min_visits and @long_stays.size == 0
 }
 
-spec fn Row.is_long(self, visit: Visit, short_pauses: [Pause]) -> Bool {
+spec fn Row.is_long(self, visit: Visit, short_pauses: [ShortPause]) -> Bool {
   @limit is some(limit) and waits.is_over(visit, limit.length, short_pauses)
 }
 
@@ -112,7 +112,7 @@ spec fn is_shown_if_stuck(
   track: Track,
   rows: [Row],
   catalog: Catalog,
-  short_pauses: [Pause],
+  short_pauses: [ShortPause],
 ) -> Bool {
   step = track.steps.last() else return true
   track.ending is not :still_watched or every row in rows {
@@ -126,7 +126,7 @@ spec fn is_shown_if_stuck(
   }
 }
 
-spec fn has_kept_title_over(limit: Duration, track: Track, short_pauses: [Pause]) -> Bool {
+spec fn has_kept_title_over(limit: Duration, track: Track, short_pauses: [ShortPause]) -> Bool {
   step = track.steps.last() else return false
   kept = track.until - step.since
   kept > limit
@@ -139,7 +139,7 @@ spec fn shows_visits_over(
   track: Track,
   rows: [Row],
   catalog: Catalog,
-  short_pauses: [Pause],
+  short_pauses: [ShortPause],
 ) -> Bool {
   every visit in visits_in(track, catalog) {
     any row in rows {

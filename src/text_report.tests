@@ -72,18 +72,18 @@ test "a report says what it couldn't find out" {
 }
 
 type Beats = Int where 1 <= it <= 20
-type Pauses = List<Beats> where it.size <= 50
+type Spacings = List<Beats> where it.size <= 50
 
-test "a report warns if half of the beats were missed, and never if none was" (pauses: Pauses) {
+test "a report warns if half of the beats were missed, and never if none was" (spacings: Spacings) {
   var history = new_history(interval: 10ms), now = 0s
   history.add_sample(now, [sighting(1, "idle")])
-  for beats in pauses {
+  for beats in spacings {
     now += beats * 10ms
     history.add_sample(now, [sighting(1, "idle")])
   }
 
   warns = of(Summary.of(history, 3), Moment.epoch()).contains("couldn't keep up")
-  missed = pauses.sum(beats => beats - 1)
+  missed = spacings.sum(beats => beats - 1)
   if missed == 0 { expect not warns }
   if missed >= history.sample_count { expect warns }
 }

@@ -1,5 +1,5 @@
 // How long visits to a state usually last, and which ones lasted unusually long.
-import ./pauses { Pause }
+import ./pauses { ShortPause }
 import ./visits { Visit }
 
 // With fewer complete visits than this, a state's own times don't say what's usual.
@@ -165,7 +165,7 @@ pub fn own_limit(waits: Waits, interval: Duration) -> Duration? {
 }
 
 // README.md's rule: the visit is over the limit, and still is without any one short pause in it.
-pub spec fn is_over(visit: Visit, limit: Duration, short_pauses: [Pause]) -> Bool {
+pub spec fn is_over(visit: Visit, limit: Duration, short_pauses: [ShortPause]) -> Bool {
   visit.length() > limit and every pause in short_pauses {
     if visit.since <= pause.since and pause.until <= visit.until {
       visit.length() - pause.length() > limit
@@ -174,7 +174,7 @@ pub spec fn is_over(visit: Visit, limit: Duration, short_pauses: [Pause]) -> Boo
 }
 
 // Returns the unusually long visits. An incomplete one lasted at least as long as it was seen to.
-pub fn long_visits(visits: [Visit], limit: Limit, short_pauses: [Pause]) -> List<Visit> {
+pub fn long_visits(visits: [Visit], limit: Limit, short_pauses: [ShortPause]) -> List<Visit> {
   proved require pauses.are_in_order(short_pauses)
   claim every visit in visits {
     result.has(visit) == is_over(visit, limit.length, short_pauses)
