@@ -1,6 +1,7 @@
 // Reads the workers' titles from /proc.
 import io
 import unix
+import ./half_written
 import ./history { History, Sighting, Worker }
 
 // A process is a worker if it passes all the tests that are given here.
@@ -77,6 +78,8 @@ fn Sampler.has_right_pid(self, worker: Worker) -> Bool {
   @selection.pids.is_empty() or @named.has(worker)
 }
 
+fn Sampler.has_right_prefix(self, title: [u8]) -> Bool { title.starts_with(@selection.prefix) }
+
 fn Sampler.is_right_parent(self, pid: Int) -> Bool {
   if @selection.parents.is_empty() { return true }
   if not @selection.parents.has(pid) { return false }
@@ -93,47 +96,33 @@ fn candidates(selection: Selection) -> List<Int> {
   Set.of(io.list_names("/proc").filter_map(name => name.parse_digits(10)).sorted()).into_list()
 }
 
-// Returns none if the process has ended, or has no last title and lacks the selection's prefix.
+// Returns none if the process has ended, or if it isn't a worker yet and lacks the prefix.
 fn Sampler.title_of(self, worker: Worker, before: Stat, last_title: [u8]?) -> List<u8>? {
   first_reading = try read_title(worker.pid)
-  if last_title is none and not first_reading.starts_with(@selection.prefix) { return none }
-  title = try settled_title(worker.pid, first_reading)
+  if last_title is none and not @has_right_prefix(first_reading) { return none }
 
-  // If the process ended meanwhile, that title may be blank, or belong to the next with this ID.
-  after = try read_stat(worker.pid)
-  if after.start_time != worker.start_time { return none }
-  if not (before.is_running or after.is_running) { return title }
-
-  // A worker may have no last title, or just a piece from its first sample. Being read slows its
-  // writes, so the first reading is the likeliest to put that right.
-  last = last_title else []
-  known = if is_piece(last, first_reading) { first_reading[..] } else { last }
-  if is_piece(title, known) { known } else { title }
-}
-
-// Whether this could be what's left of the title while a running worker wipes or rewrites it.
-fn is_piece(reading: [u8], title: [u8]) -> Bool {
-  if reading == title { return false }  // Most are, and this spares them the copies.
-
-  (piece, whole) = (with_numbers_alike(reading.trim()), with_numbers_alike(title.trim()))
-  piece.size < whole.size and whole.contains(piece)
-}
-
-// Writes each run of digits as one 0.
-fn with_numbers_alike(title: [u8]) -> List<u8> {
-  var alike = List<u8>()
-  for byte in title {
-    if not byte.is_digit() { alike.push(byte) } else if alike.last() != '0' { alike.push('0') }
+  final_reading = try read_again(worker.pid, first_reading)
+  after = try stat_if_still_there(worker)
+  if before.is_running or after.is_running {
+    half_written.title_to_believe(last_title, first_reading, final_reading)
+  } else {
+    final_reading
   }
-
-  alike
 }
 
-// A worker rewrites its title in place, so one reading can catch half of each. Two that agree are
-// very unlikely to. If a counter is too quick for those to agree, a third is as good as any.
-fn settled_title(pid: Int, first_reading: [u8]) -> List<u8>? {
+// A worker rewrites its title in place, so one reading can catch half of each. Reading again gets
+// past an occasional rewrite, and if a counter is too quick for two to agree, a third is as good as
+// any. In a fast loop even two that agree can be half written, which half_written.stet deals with.
+fn read_again(pid: Int, first_reading: [u8]) -> List<u8>? {
   second_reading = try read_title(pid)
   if second_reading == first_reading { second_reading } else { read_title(pid) }
+}
+
+// If the process has ended, the title that was just read may be blank, or belong to the next
+// process with this ID.
+fn stat_if_still_there(worker: Worker) -> Stat? {
+  stat = try read_stat(worker.pid)
+  if stat.start_time == worker.start_time { stat } else { none }
 }
 
 // Returns the title as `ps` shows it: with spaces between arguments, and without its padding.
