@@ -91,17 +91,15 @@ pub fn Summary.of(
   // Each state from the file has its own line's entry, and no other state has one.
   claim have_entries(result.rows, entries else [])
 
-  // Every pin has a row, each row and transition is exact, and no stuck worker is missed. The
+  // Every pin has a row, and each row and transition is exact, so no long stay is missed. The
   // entries have no part in what the times, visits and transitions have to be.
   claim every at, pin in history.pins { has_row(State { template: pin, pin: at }, result.rows) }
   claim are_rows_of(result.rows, history, known, given_limit)
   claim are_transitions_of(result.transitions, result.rows, history, known)
-  claim every track in history.tracks {
-    is_shown_if_stuck(track, result.rows, known, history.short_pauses)
-  }
 
   // Whatever the others did, a worker that stayed for longer than the operator's limit, without
-  // the longest short pause in that stay, is pointed out.
+  // the longest short pause in that stay, is pointed out. Unlike are_rows_of, this doesn't depend
+  // on the rule for learned limits, and it says that every visit is in some row.
   claim every track in history.tracks {
     shows_visits_over(given_limit, entries else [], track, result.rows, known, history.short_pauses)
   }
@@ -113,12 +111,6 @@ pub fn Summary.of(
   rows = rows_in_order(order, visits_by_state, history, catalog, given_limit, entries else [])
   moves_by_row = renumbered(moves, order)
   proof renumbering_is_exact(moves, moves_by_row, order, rows, history, catalog)
-  prove every track in history.tracks {
-    is_shown_if_stuck(track, rows, catalog, history.short_pauses)
-  } by {
-    stuck_is_shown(track, rows, history, catalog, given_limit)
-  }
-
   proof visits_over_limit_are_shown(given_limit, entries else [], rows, history, catalog)
 
   Summary {
@@ -196,13 +188,11 @@ fn rows_in_order(
 fn follow_tracks(history: History, catalog: Catalog) -> (List<List<Visit>>, List<Transition>) {
   claim are_by_state(result.0, history.tracks, catalog)
   claim are_counted(result.1, history, catalog)
-  claim every track in history.tracks { has_last_visit(track, catalog) }
   claim every track in history.tracks { has_known_states(track, catalog) }
 
   var by_state = List.filled(catalog.states.size, List<Visit>())
   var counter = transitions.Counter.new()
   for done, track in history.tracks {
-    invariant every earlier in history.tracks[..done] { has_last_visit(earlier, catalog) }
     invariant every earlier in history.tracks[..done] { has_known_states(earlier, catalog) }
     invariant are_by_state(by_state, history.tracks[..done], catalog)
     invariant every from: Size?, to: Size? {

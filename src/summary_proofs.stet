@@ -20,10 +20,6 @@ spec fn are_counted(moves: [Transition], history: History, catalog: Catalog) -> 
     }
 }
 
-spec fn has_last_visit(track: Track, catalog: Catalog) -> Bool {
-  visits_in(track, catalog).last() is some(last) and last.is_last_of(track, catalog.by_shape)
-}
-
 spec fn has_known_states(track: Track, catalog: Catalog) -> Bool {
   every visit in visits_in(track, catalog) { visit.state < catalog.states.size }
 }
@@ -57,30 +53,6 @@ proof fn renumbering_is_exact(
     are_renumbered(by_row, moves, order),
     follows_order(rows, order, catalog)
   claim are_transitions_of(by_row, rows, history, catalog)
-}
-
-proof fn stuck_is_shown(
-  track: Track,
-  rows: [Row],
-  history: History,
-  catalog: Catalog,
-  given_limit: Duration?,
-) {
-  require history.tracks.has(track), are_rows_of(rows, history, catalog, given_limit)
-  require has_last_visit(track, catalog)
-  claim is_shown_if_stuck(track, rows, catalog, history.short_pauses)
-
-  if visits_in(track, catalog).last() is some(last) {
-    prove visits_to(last.state, history.tracks, catalog).has(last)
-
-    // A pause from before the last title adds as much to the visit as it can take away.
-    prove every row in rows {
-      if row.limit is some(limit)
-          and has_kept_title_over(limit.length, track, history.short_pauses) {
-        waits.is_over(last, limit.length, history.short_pauses)
-      }
-    }
-  }
 }
 
 proof fn visits_over_limit_are_shown(

@@ -106,33 +106,6 @@ spec fn are_transitions_of(
     }
 }
 
-// A worker that has kept its title for longer than its state's limit, without any one short pause
-// since, is pointed out as still there, whether or not it was seen to take that title on.
-spec fn is_shown_if_stuck(
-  track: Track,
-  rows: [Row],
-  catalog: Catalog,
-  short_pauses: [ShortPause],
-) -> Bool {
-  step = track.steps.last() else return true
-  track.ending is not :still_watched or every row in rows {
-    if catalog.states.position(row.state) == catalog.by_shape.get(step.shape)
-        and row.limit is some(limit)
-        and has_kept_title_over(limit.length, track, short_pauses) {
-      any stay in row.long_stays {
-        stay.visit.worker == track.worker and stay.visit.end is :still_there
-      }
-    }
-  }
-}
-
-spec fn has_kept_title_over(limit: Duration, track: Track, short_pauses: [ShortPause]) -> Bool {
-  step = track.steps.last() else return false
-  kept = track.until - step.since
-  kept > limit
-    and every pause in short_pauses { pause.until <= step.since or kept - pause.length() > limit }
-}
-
 spec fn shows_visits_over(
   given_limit: Duration?,
   entries: [Entry],

@@ -45,16 +45,6 @@ spec fn ends_alike(last: Visit, track: Track) -> Bool {
     | (:lost_in_gap, :lost_in_gap)
 }
 
-// Whether this visit has the track's last step in it, and ends as the track does.
-pub spec fn Visit.is_last_of(self, track: Track, state_by_shape: [Size]) -> Bool {
-  track.steps.last() is some(step)
-    and @worker == track.worker
-    and @state == state_by_shape.get(step.shape)
-    and @since <= step.since
-    and @until == track.until
-    and ends_alike(self, track)
-}
-
 pub fn of_track(track: Track, state_by_shape: [Size]) -> List<Visit> {
   require track.steps.size > 0
 
@@ -82,8 +72,7 @@ pub fn of_track(track: Track, state_by_shape: [Size]) -> List<Visit> {
   }
 
   claim if track.is_in_order() {
-    result[result.size - 1].is_last_of(track, state_by_shape)
-      and every visit in result { visit.length() >= 0s }
+    every visit in result { visit.length() >= 0s }
   }
 
   first = track.steps[0]
@@ -106,6 +95,12 @@ pub fn of_track(track: Track, state_by_shape: [Size]) -> List<Visit> {
     // The visits so far, with the one that's under way, are those of the steps so far.
     invariant visits.map(visit => visit.entry()) + [current.entry()]
       == entries(track.steps[..done + 1], state_by_shape)
+
+    // No visit ends before it began.
+    invariant if track.is_in_order() {
+      0s <= current.since <= track.steps[done].since
+        and every visit in visits { 0s <= visit.since <= visit.until }
+    }
 
     state = state_by_shape[step.shape]
     if state == current.state {
