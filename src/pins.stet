@@ -119,13 +119,7 @@ spec fn is_preferred(pin: Template, other: Template, is_earlier: Bool) -> Bool {
 pub fn choose(pins: [Template], title: [Part]) -> Size? {
   claim (result is none) == every pin in pins { not fits(pin, title) }
   claim if result is some(chosen) {
-    chosen < pins.size and fits(pins[chosen], title) and every pin in pins {
-      if fits(pin, title) { rank(pin) <= rank(pins[chosen]) }
-    }
-  }
-
-  claim if result is some(chosen) {
-    every at, pin in pins {
+    chosen < pins.size and fits(pins[chosen], title) and every at, pin in pins {
       if at != chosen and fits(pin, title) { is_preferred(pins[chosen], pin, chosen < at) }
     }
   }

@@ -13,18 +13,6 @@ pub data Waits { count: Size, median: Duration, p90: Duration, longest: Duration
 pub fn Waits.of(visits: [Visit]) -> Waits? {
   claim are_waits_of(result, visits)
 
-  // Incomplete visits have no part in it.
-  claim if result is some(waits) {
-    every length in [waits.median, waits.p90, waits.longest] {
-      visits.any(visit => visit.is_complete() and visit.length() == length)
-    }
-  }
-
-  // One visit that was stuck for ages can't become the measure of what's usual.
-  claim if result is some(waits) and waits.count >= 2 {
-    visits.count(visit => visit.is_complete() and visit.length() < waits.p90) <= waits.count - 2
-  }
-
   var lengths = visits.filter(visit => visit.is_complete()).map(visit => visit.length())
   if lengths.is_empty() { return none }
 

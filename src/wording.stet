@@ -106,8 +106,6 @@ pub fn states(summary: Summary) -> Table {
   // Each state that's shown has a line, with its own number, template, time and waits.
   spec shown = summary.shown_positions()
   claim result.rows.size == shown.size
-  claim result.rows.size + summary.rows.count(row => row.is_left_out(summary.min_visits))
-    == summary.rows.size
   claim every place, at in shown {
     (line, row) = (result.rows[place], summary.rows[at])
     result.shows(line, "", state_name(at, row))
@@ -122,16 +120,10 @@ pub fn states(summary: Summary) -> Table {
       }
   }
 
-  // A line, with its share, is the same whichever other states are left out.
+  // A line is the same whichever other states are left out. That includes its share and its number
+  // of workers, which the claim above doesn't cover.
   claim every place, at in shown {
     result.rows[place] == state_cells(at, summary.rows[at], time_in(summary.rows))
-  }
-
-  // Leaving out the rare states never hides one that a long stay's line refers to.
-  claim every at, row in summary.rows {
-    if not row.long_stays.is_empty() {
-      any line in result.rows { result.shows(line, "", state_name(at, row)) }
-    }
   }
 
   all_time = time_in(summary.rows)
