@@ -44,7 +44,6 @@ fn limit(row: Row, interval: Duration) -> Text? {
 
 // The empty title's template can't. It's printed as words, and those would pin some other title.
 fn can_be_pin(template: Template) -> Bool {
-  var read_back = List<Template>()
-  pins.add(edit read_back, template.text()) catch _ { return false }
-  read_back == [template]
+  read_back = pins.parse(template.text()) catch _ { return false }
+  read_back == template
 }

@@ -1,8 +1,9 @@
 import ./helpers { watched }
 import ./history { History, Sighting, Worker }
+import ./summary { ReportOptions }
 
 fn drafted(history: History, given_limit: Duration? = none) -> Text {
-  of(Summary.of(history, 3, given_limit), []).utf8_lossy()
+  of(Summary.of(history, ReportOptions { limit: given_limit }), []).utf8_lossy()
 }
 
 test "each state is drafted with its own limit, and never a borrowed or a given one" {
@@ -37,7 +38,10 @@ test "the empty title is a comment, even beside a title that's printed alike" {
 test "a draft begins with the states file, to the byte, however that ends" {
   states =
     concat(["\u{feff}#", [0xe9], "\r\nIdle | never | idle", each("", "\n", "\r\n", "\r", "\n# x")])
-  summary = Summary.of(watched(["idle/7"], ["idle"]), 3, none, StatesFile.parse(states).entries)
+  summary = Summary.of(watched(["idle/7"], ["idle"]), ReportOptions {
+    states_file: StatesFile.parse(states),
+  })
+
   expect of(summary, states)
     == concat([states, if states.ends_with("\n") { "" } else { "\n" }, "? | auto | *\n"])
 }
@@ -100,14 +104,14 @@ test "whatever the titles and pins are, a draft loads as the same templates, and
     pins.add(edit pinned, spelled(text).utf8_lossy()) catch _ {}
   }
 
-  summary = Summary.of(going_round(first, pinned), 3)
+  summary = Summary.of(going_round(first, pinned))
   contents = of(summary, [])
   file = StatesFile.parse(contents)
-  expect file.pins == pinned + learned_templates(summary)
+  expect file.pins() == pinned + learned_templates(summary)
   expect contents.count(byte => byte == '\n') == summary.rows.size
 
-  next = Summary.of(going_round(second, file.pins), 3, none, file.entries)
-  expect StatesFile.parse(of(next, contents)).pins == file.pins + learned_templates(next)
+  next = Summary.of(going_round(second, file.pins()), ReportOptions { states_file: file })
+  expect StatesFile.parse(of(next, contents)).pins() == file.pins() + learned_templates(next)
 }
 
 // In the report's order, without the empty title's.
@@ -136,7 +140,7 @@ test "a loaded draft has my templates as they were, so a title leaves one only f
 ) {
   states = Set.of(in_file.map(words => "? | auto | {spaced(words)}\n")).keys().join("")
   file = StatesFile.parse(states)
-  var mine = copy file.pins
+  var mine = file.pins()
   for words in on_command_line {
     pins.add(edit mine, spaced(words)) catch :repeated {}
   }
@@ -144,7 +148,8 @@ test "a loaded draft has my templates as they were, so a title leaves one only f
   script = (titles.map(words => spaced(words)).join("/") + "/").repeat(4) + "-"
   texts = mine.map(pin => pin.text())
   history = watched([script, script, script], texts.map(text => text[..]))
-  loaded = StatesFile.parse(of(Summary.of(history, 3, none, file.entries), states)).pins
+  loaded =
+    StatesFile.parse(of(Summary.of(history, ReportOptions { states_file: file }), states)).pins()
   expect loaded.first_items(mine.size) == mine
 
   for words in titles {

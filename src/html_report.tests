@@ -1,7 +1,9 @@
 import ./helpers { MinVisits, Stays, watched, with_stays }
+import ./states_file { StatesFile }
+import ./summary { ReportOptions }
 
-fn page(scripts: [Str], pins: [Str] = [], min_visits: Int = 0) -> Text {
-  of(Summary.of(watched(scripts, pins), 3, min_visits: min_visits), Moment.epoch()).into_text()
+fn page(scripts: [Str], pins: [Str] = [], min_visits: Int? = none) -> Text {
+  of(Summary.of(watched(scripts, pins), ReportOptions { min_visits }), Moment.epoch()).into_text()
 }
 
 test "the diagram has a box for each state, and an arrow for each transition" {
@@ -64,7 +66,7 @@ test "the diagram keeps the table's states, and just the arrows between them" (
   min_visits: MinVisits,
 ) {
   (whole, cut) =
-    (Summary.of(with_stays(stays), 3), Summary.of(with_stays(stays), 3, min_visits: min_visits))
+    (Summary.of(with_stays(stays)), Summary.of(with_stays(stays), ReportOptions { min_visits }))
   (_, all_arrows) = read_diagram(of(whole, Moment.epoch()).text())
   (boxes, arrows) = read_diagram(of(cut, Moment.epoch()).text())
   labels = wording.states(cut).rows.map(cells => "{cells[0]} {cells[9]}")
@@ -88,7 +90,7 @@ test "a long template is cut in its box, and whole in the table" {
 }
 
 test "every line of both tables is saved, with its cells in order" (stays: Stays) {
-  summary = Summary.of(with_stays(stays), 3)
+  summary = Summary.of(with_stays(stays))
   saved = of(summary, Moment.epoch()).text().lines().map(line => {
     line.split_text("</td>").map(cell => copy cell.cut_last('>').1 else "")
   })
@@ -113,11 +115,12 @@ test "a word from a title is on the page just if it's in a pin" (round: Round, p
 }
 
 test "the file's templates leave no trace on the page, however long they are" (is_named: Bool) {
-  entries: List<Entry> = [Entry { name: if is_named { "Talking" } else { none }, limit: :auto }]
+  name = if is_named { "Talking" } else { "?" }
   pages = ["bo", "wanjiku".repeat(20)].map(caller => {
     script = "idle/to {caller}/".repeat(8) + "idle"
     history = watched([script, script, script], ["to {caller}", "idle"])
-    of(Summary.of(history, 3, none, entries), Moment.epoch()).into_text()
+    states_file = StatesFile.parse("{name} | auto | to {caller}")
+    of(Summary.of(history, ReportOptions { states_file }), Moment.epoch()).into_text()
   })
 
   expect pages[0] == pages[1] and pages[0].contains("idle  (pinned)")

@@ -16,7 +16,7 @@ fn reports_of(found: Summary) -> Text {
 
 // Returns the templates, sorted and without their `advice: `. No regular may be in either report.
 fn templates_in(history: History) -> List<Text> {
-  found = Summary.of(history, 3)
+  found = Summary.of(history)
   reports = reports_of(found)
   for caller in regulars {
     expect not reports.lower_ascii().contains(caller.lower_ascii())
@@ -62,12 +62,12 @@ test "both reports are the same to the byte, whoever called and whatever was sai
   pin_texts: List<Text> = ["advice: note for *"]
   monday = advice_line(round.map(twin => twin.monday).join("/"), regulars, pin_texts, seed)
   friday = advice_line(round.map(twin => twin.friday).join("/"), strangers, pin_texts, seed)
-  expect reports_of(Summary.of(monday, 3)) == reports_of(Summary.of(friday, 3))
+  expect reports_of(Summary.of(monday)) == reports_of(Summary.of(friday))
 }
 
 // Returns each state's times, and the count of each transition, by their templates.
 fn measures(history: History) -> (Map<Text, Row>, Map<(Text?, Text?), Int>) {
-  found = Summary.of(history, 3)
+  found = Summary.of(history)
   names = found.rows.map(row => row.state.template.text())
   rows = Map.of(found.rows, row => {
     // A visit has its state's position, which depends on the pins and isn't reported.
@@ -114,7 +114,7 @@ test "pinning states as they were learned changes no state, time or transition" 
 ) {
   script = round.map(doing => doing.title).join("/")
   unpinned = advice_line(script, seed: seed)
-  learned = Summary.of(unpinned, 3).rows.map(row => row.state.template)
+  learned = Summary.of(unpinned).rows.map(row => row.state.template)
   var pin_texts = List<Text>()
   for at, template in learned {
     takes_just_its_own = learned.count(other => pins.fits(template, other.parts)) == 1
@@ -225,7 +225,7 @@ test "callers who go through the same two states are in no report, whatever is p
 
   callers = drawn.map(caller => copy caller.text)
   pin_texts: List<Text> = if has_pin { ["advice: idle", "advice: * ringing"] } else { [] }
-  found = Summary.of(advice_line(wording.round, callers, pin_texts, seed), 3)
+  found = Summary.of(advice_line(wording.round, callers, pin_texts, seed))
   shown = found.rows.map(row => row.state.template.text()).join(" ")
   if not (shown.contains("ringing") and shown.contains("talking")) {
     // With these two callers, the vote may leave the rule no endings that have fixed words.
@@ -279,7 +279,7 @@ test "a caller who's plainly a value in one title is in no report, however seldo
   // With one caller there, the name never varied.
   if given_away.size < 2 { return }
 
-  reports = reports_of(Summary.of(history, 3))
+  reports = reports_of(Summary.of(history))
   for name in given_away { expect not reports.contains(name) }
 }
 
@@ -309,7 +309,7 @@ test "callers are found when a pin's star makes their endings the same" {
 
 // Unlike `templates_in`, this lets a regular's name be printed.
 fn learned_from(round: Str) -> List<Text> {
-  rows = Summary.of(advice_line(round), 3).rows
+  rows = Summary.of(advice_line(round)).rows
   rows.map(row => copy row.state.template.text().trim_prefix("advice: "))
 }
 

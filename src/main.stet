@@ -16,7 +16,7 @@ import ./pauses { Spacing }
 import ./pins
 import ./processes { Sampler, Selection }
 import ./states_file { StatesFile, WrongLine }
-import ./summary { Summary }
+import ./summary { ReportOptions, Summary }
 import ./text_report
 
 // Nothing is saved or printed but the reports and the draft, and each is made from a summary of the
@@ -55,39 +55,41 @@ claim never uses Stdout except [io.write_stdout, cli.read, cli.report]
 
 // So a watch that has found no worker prints no report, writes no draft and never changes the file
 // at --out.
-claim before Summary.of(seen, _, _, _, _) { not seen.tracks.is_empty() }
+claim before Summary.of(seen, _) { not seen.tracks.is_empty() }
 
-// Each line of the states file goes with its own template, so the page knows which ones to leave
-// out.
-claim before Summary.of(seen, _, _, entries, _) {
-  if entries is some(given) {
+// A summary is told of the states file, so the page knows which templates to leave out. Those are
+// pinned ahead of any --pin, and no --pin is the same as one of them.
+claim before Summary.of(seen, chosen) {
+  if chosen.states_file is some(given) {
     last StatesFile.parse returned file
-      and given == file.entries
-      and seen.pins.size >= file.pins.size
-      and seen.pins[..file.pins.size] == file.pins
+      and identical(given, file)
+      and seen.pins.size >= file.entries.size
+      and seen.pins[..file.entries.size] == file.entries.keys()
+      and every pin in seen.pins[file.entries.size..] { not file.entries.has(pin) }
   } else {
     StatesFile.parse never called
   }
 }
 
 // No word is learned from just one worker.
-claim before Summary.of(_, min_workers, _, _, _) { min_workers >= 2 }
+claim before Summary.of(_, chosen) { chosen.min_workers >= 2 }
 
 // Watches workers' process titles, and reports their states, transitions and waiting times.
 // Ctrl-C ends the watch with a report, and SIGUSR1 asks for one meanwhile.
 data Options {
-  parents: List<Pid>,           // watch the children of this process
-  pids: List<Pid>,              // watch this process
-  prefix: Prefix?,              // watch the processes whose titles begin with this
-  pins: List<Text>,             // a template that's never merged, such as 'talking to *'
-  states: cli.File?,            // read states from this, a line for each: NAME | LIMIT | TEMPLATE
-  interval: Interval = 100ms,   // the time between samples
-  length: Length?,              // stop after this long
-  limit: Length?,               // point out every stay that's longer, whatever is usual
-  out: cli.File?,               // also save the report as HTML, with a diagram
-  draft: cli.File?,             // at the end, write a new file for --states, to be edited
-  min_workers: MinWorkers = 3,  // how many workers have to show a word before it can be fixed
-  min_visits: MinVisits?,       // leave out states with fewer visits and no long stay
+  parents: List<Pid>,          // watch the children of this process
+  pids: List<Pid>,             // watch this process
+  prefix: Prefix?,             // watch the processes whose titles begin with this
+  pins: List<Text>,            // a template that's never merged, such as 'talking to *'
+  states: cli.File?,           // read states from this, a line for each: NAME | LIMIT | TEMPLATE
+  interval: Interval = 100ms,  // the time between samples
+  length: Length?,             // stop after this long
+  limit: Length?,              // point out every stay that's longer, whatever is usual
+  out: cli.File?,              // also save the report as HTML, with a diagram
+  draft: cli.File?,            // at the end, write a new file for --states, to be edited
+  // how many workers have to show a word before it can be fixed
+  min_workers: MinWorkers = 3,
+  min_visits: MinVisits?,  // leave out states with fewer visits and no long stay
 }
   where not (parents.is_empty() and pids.is_empty() and prefix is none),
     "say which workers to watch, with --parent, --pid or --prefix"
@@ -116,7 +118,7 @@ type Length = Duration where it > 0s, "must be more than 0s"
 // With one, every word of every title would pass, including each caller's name.
 type MinWorkers = Int where it >= 2
 
-type Watch { options: Options, states: StatesFile?, started: Moment, history: History }
+type Watch { options: Options, report_options: ReportOptions, started: Moment, history: History }
 
 // Returns the exit code.
 fn Watch.run(edit self, signals: sockets.SignalQueue) -> u8 {
@@ -128,7 +130,7 @@ fn Watch.run(edit self, signals: sockets.SignalQueue) -> u8 {
 
   if @history.tracks.is_empty() { return io.report(1, "titles: no workers were found") }
 
-  found = @summary()
+  found = Summary.of(@history, @report_options)
   is_reported = @report(found)
   is_drafted = @save_draft(found)
   if is_reported and is_drafted { exit_code } else { 3 }
@@ -161,7 +163,7 @@ fn Watch.take_samples(edit self, signals: sockets.SignalQueue) {
       if @history.tracks.is_empty() {
         Log.line("titles: no workers have been found yet")
       } else {
-        _ = @report(@summary())
+        _ = @report(Summary.of(@history, @report_options))
       }
     }
   }
@@ -177,16 +179,6 @@ fn Watch.take_sample(edit self, edit sampler: Sampler, start: MonotonicTime) {
   }
 
   @history.add_sample(began - start, sightings)
-}
-
-fn Watch.summary(self) -> Summary {
-  Summary.of(
-    @history,
-    @options.min_workers,
-    @options.limit,
-    @states?.entries,
-    @options.min_visits else 0,
-  )
 }
 
 // Returns false if the report couldn't be saved or printed. It tries the one even if the other
@@ -211,7 +203,10 @@ fn Watch.report(self, found: Summary) -> Bool {
 // Returns false if a draft was asked for and couldn't be saved.
 fn Watch.save_draft(self, found: Summary) -> Bool {
   file = @options.draft else return true
-  io.save_new_private(file.path(), draft.of(found, @states?.contents else [])) catch e {
+  io.save_new_private(
+    file.path(),
+    draft.of(found, @report_options.states_file?.contents else []),
+  ) catch e {
     Log.line("titles: the draft wasn't saved: {e}")
     return false
   }
@@ -273,8 +268,8 @@ fn main() -> u8 {
     }
   }
 
-  // The file's pins come first, so they win ties, and each has the same position as its entry.
-  var pinned = copy states?.pins else []
+  // The file's pins come first, so they win ties.
+  var pinned = states?.pins() else []
   for text in options.pins {
     pins.add(edit pinned, text) catch e {
       return io.report(2, "titles: can't pin {text}: {system.unquoted_line(e.message)}")
@@ -285,7 +280,12 @@ fn main() -> u8 {
 
   var watch = Watch {
     options,
-    states,
+    report_options: ReportOptions {
+      min_workers: options.min_workers,
+      limit: options.limit,
+      states_file: states,
+      min_visits: options.min_visits,
+    },
     started: Moment.from_seconds(Clock.now().seconds()),
     history: History.new(pinned, options.interval),
   }

@@ -16,13 +16,17 @@ pub fn add(edit pins: List<Template>, text: Str) {
       and not (old pins).has(pins[pins.size - 1])
   }
 
+  pin = parse(text)
+  if pins.has(pin) { fail PinError.repeated }
+  pins.push(pin)
+}
+
+pub fn parse(text: Str) -> Template {
   parts = templates.split(text).map(part => if part == :word("*") { Part.variable } else { part })
   if parts.is_empty() { fail PinError.empty }
   if parts.any(part => part is :word(word) and word.has('*')) { fail PinError.star_in_word }
 
-  pin = Template { parts }
-  if pins.has(pin) { fail PinError.repeated }
-  pins.push(pin)
+  Template { parts }
 }
 
 // Each of a pin's variables stands for one part of the title or more, and each other part for

@@ -13,10 +13,10 @@ pub data Entry { name: Text?, limit: Setting }
 
 pub type StatesFile {
   pub readonly contents: List<u8>,
-  pub readonly pins: List<Template> = [],
-  pub readonly entries: List<Entry> = [],  // by position in `pins`
+  pub readonly entries: Map<Template, Entry> = Map(),  // in the file's order
 }
-  claim @entries.size == @pins.size
+
+pub fn StatesFile.pins(self) -> List<Template> { @entries.keys() }
 
 pub type LineError =
   | not_utf8
@@ -61,15 +61,16 @@ fn StatesFile.add_line(edit self, line: [u8]) {
   (name, some(rest)) = text.cut('|') else fail LineError.too_few_parts
   (limit, some(template)) = rest.cut('|') else fail LineError.too_few_parts
   entry = Entry { name: parse_name(unicode.trim(name)), limit: parse_limit(unicode.trim(limit)) }
-  if entry.name is not none and @entries.any(earlier => earlier.name == entry.name) {
+  if entry.name is not none and @entries.any((_, earlier) => earlier.name == entry.name) {
     fail LineError.repeated_name
   }
 
   // A comment would become part of the template, which then fits no title.
   if template.trim_end().replace("\t", " ").contains(" # ") { fail LineError.trailing_comment }
 
-  pins.add(edit @pins, template) catch reason { fail LineError.bad_template(reason) }
-  @entries.push(entry)
+  pin = pins.parse(template) catch reason { fail LineError.bad_template(reason) }
+  if @entries.has(pin) { fail LineError.bad_template(:repeated) }
+  @entries[pin] = entry
 }
 
 fn parse_name(text: Str) -> Text? {

@@ -1,6 +1,5 @@
 fn parsed(text: Str) -> List<(Entry, Text)> {
-  file = StatesFile.parse(text)
-  List.filled_by(file.pins.size, at => (file.entries[at], file.pins[at].text()))
+  StatesFile.parse(text).entries.map((pin, entry) => (copy entry, pin.text()))
 }
 
 test "a line has a name, a limit and a template, and comments and blank lines are skipped" {
@@ -22,7 +21,7 @@ test "a line has a name, a limit and a template, and comments and blank lines ar
 
 test "a file from another editor is read alike" {
   expect parsed("\u{feff}# mine\r\n\r\nIdle\t| 1s | idle\r\n") == parsed("Idle | 1s | idle")
-  expect StatesFile.parse(['#', 0xe9]).pins.is_empty()
+  expect StatesFile.parse(['#', 0xe9]).pins().is_empty()
   expect StatesFile.parse(concat([[0xe9], " | auto | idle"])) fails WrongLine {
     number: 1,
     reason: :not_utf8,
@@ -90,6 +89,6 @@ test "a line is refused if a # stands apart before more text, and otherwise pins
   } else {
     var pinned = List<Template>()
     pins.add(edit pinned, template)
-    expect StatesFile.parse(line).pins == pinned
+    expect StatesFile.parse(line).pins() == pinned
   }
 }

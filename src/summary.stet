@@ -5,11 +5,26 @@ part summary_rules, summary_proofs
 import ./history { History, Track, Worker }
 import ./pauses { ShortPause }
 import ./states { Catalog, State }
-import ./states_file { Entry }
+import ./states_file { Entry, StatesFile }
 import ./transitions { Transition }
 import ./visits { Visit }
 import ./vocabulary
 import ./waits { Limit, Setting, Waits }
+
+// The operator's choices that shape a report, and have no part in sampling. The defaults are the
+// command line's.
+pub data ReportOptions {
+  min_workers: Int = 3,
+  limit: Duration? = none,
+  states_file: StatesFile? = none,
+  min_visits: Int? = none,
+}
+
+// Returns the state's line in the states file, if it's from there. No two pins are the same, so its
+// template tells.
+fn ReportOptions.entry_for(self, state: State) -> Entry? {
+  if state.pin is none { none } else { (try @states_file).entries.get(state.template) }
+}
 
 pub data Summary {
   length: Duration,
@@ -19,7 +34,7 @@ pub data Summary {
   short_pauses: List<ShortPause>,
   worker_count: Size,
   min_workers: Int,
-  min_visits: Int,  // for a state to be shown; the rarer ones have rows all the same
+  min_visits: Int?,  // for a state to be shown; the rarer ones have rows all the same
   has_states_file: Bool,
   rows: List<Row>,                // in reading order
   transitions: List<Transition>,  // between positions in `rows`, the most frequent first
@@ -44,7 +59,8 @@ pub fn Row.visit_count(self) -> Int { (@waits?.count else 0) + @incomplete_count
 // Whether the reports have this state. A stuck worker is often alone in its state and still has to
 // be pointed out, so a state with a long stay is shown however rare it is.
 pub fn Summary.shows(self, row: Row) -> Bool {
-  row.visit_count() >= @min_visits or not row.long_stays.is_empty()
+  is_rare = @min_visits is some(least) and row.visit_count() < least
+  not is_rare or not row.long_stays.is_empty()
 }
 
 // Returns the positions in `rows` of the states that the reports have.
@@ -64,16 +80,12 @@ pub fn Summary.shows_transition(self, move: Transition) -> Bool {
     and (move.to is not some(to) or @shows(@rows[to]))
 }
 
-// `entries` are those of the states file, if there's one. They go with the history's first pins.
-pub fn Summary.of(
-  history: History,
-  min_workers: Int,
-  given_limit: Duration? = none,
-  entries: [Entry]? = none,
-  min_visits: Int = 0,
-) -> Summary {
-  spec known =
-    Catalog.of(history.shapes.keys(), history.pins, vocabulary.fixed_words(history, min_workers))
+pub fn Summary.of(history: History, options: ReportOptions = ReportOptions {}) -> Summary {
+  spec known = Catalog.of(
+    history.shapes.keys(),
+    history.pins,
+    vocabulary.fixed_words(history, options.min_workers),
+  )
 
   // A state shows a pin as it was written, or else no word that could be a variable part.
   claim every row in result.rows {
@@ -81,37 +93,37 @@ pub fn Summary.of(
       pin < history.pins.size and row.state.template == history.pins[pin]
     } else {
       every part in row.state.template.parts {
-        if part is :word(word) { vocabulary.may_be_shown(word, history, min_workers) }
+        if part is :word(word) { vocabulary.may_be_shown(word, history, options.min_workers) }
       }
     }
   }
 
-  claim result.min_visits == min_visits and result.short_pauses == history.short_pauses
+  claim result.min_visits == options.min_visits and result.short_pauses == history.short_pauses
 
   // Each state from the file has its own line's entry, and no other state has one.
-  claim have_entries(result.rows, entries else [])
+  claim have_entries(result.rows, options)
 
   // Every pin has a row, and each row and transition is exact, so no long stay is missed. The
   // entries have no part in what the times, visits and transitions have to be.
   claim every at, pin in history.pins { has_row(State { template: pin, pin: at }, result.rows) }
-  claim are_rows_of(result.rows, history, known, given_limit)
+  claim are_rows_of(result.rows, history, known, options.limit)
   claim are_transitions_of(result.transitions, result.rows, history, known)
 
   // Whatever the others did, a worker that stayed for longer than the operator's limit, without
   // the longest short pause in that stay, is pointed out. Unlike are_rows_of, this doesn't depend
   // on the rule for learned limits, and it says that every visit is in some row.
   claim every track in history.tracks {
-    shows_visits_over(given_limit, entries else [], track, result.rows, known, history.short_pauses)
+    shows_visits_over(options, track, result.rows, known, history.short_pauses)
   }
 
-  fixed = vocabulary.fixed_words(history, min_workers)
+  fixed = vocabulary.fixed_words(history, options.min_workers)
   catalog = Catalog.of(history.shapes.keys(), history.pins, fixed)
   (visits_by_state, moves) = follow_tracks(history, catalog)
   order = transitions.reading_order(moves, visits_by_state.map(visits => Int(visits.size)))
-  rows = rows_in_order(order, visits_by_state, history, catalog, given_limit, entries else [])
+  rows = rows_in_order(order, visits_by_state, history, catalog, options)
   moves_by_row = renumbered(moves, order)
   proof renumbering_is_exact(moves, moves_by_row, order, rows, history, catalog)
-  proof visits_over_limit_are_shown(given_limit, entries else [], rows, history, catalog)
+  proof visits_over_limit_are_shown(options, rows, history, catalog)
 
   Summary {
     length: history.latest,
@@ -120,25 +132,19 @@ pub fn Summary.of(
     gap_count: history.gap_count,
     short_pauses: history.short_pauses,
     worker_count: Set.of(history.tracks.map(track => track.worker)).size,
-    min_workers,
-    min_visits,
-    has_states_file: entries is not none,
+    min_workers: options.min_workers,
+    min_visits: options.min_visits,
+    has_states_file: options.states_file is not none,
     rows,
     transitions: moves_by_row,
   }
 }
 
 // No state's number, figures or limit depends on `min_visits`, and nor does any transition.
-pub proof fn min_visits_changes_nothing_else(
-  history: History,
-  min_workers: Int,
-  given_limit: Duration?,
-  entries: [Entry]?,
-  min_visits: Int,
-) {
-  claim if Summary.of(history, min_workers, given_limit, entries) returns without
-      and Summary.of(history, min_workers, given_limit, entries, min_visits) returns given {
-    given == Summary { ..without, min_visits }
+pub proof fn min_visits_changes_nothing_else(history: History, options: ReportOptions) {
+  claim if Summary.of(history, ReportOptions { ..options, min_visits: none }) returns without
+      and Summary.of(history, options) returns given {
+    given == Summary { ..without, min_visits: options.min_visits }
   }
 }
 
@@ -147,22 +153,21 @@ fn rows_in_order(
   visits_by_state: [List<Visit>],
   history: History,
   catalog: Catalog,
-  given_limit: Duration?,
-  entries: [Entry],
+  options: ReportOptions,
 ) -> List<Row> {
   proved require order.all_distinct(state => state)
   proved require every state: Size { order.has(state) == (state < catalog.states.size) }
   proved require are_by_state(visits_by_state, history.tracks, catalog)
   claim follows_order(result, order, catalog)
-  claim have_entries(result, entries)
-  claim are_rows_of(result, history, catalog, given_limit)
+  claim have_entries(result, options)
+  claim are_rows_of(result, history, catalog, options.limit)
 
   waits_by_state = visits_by_state.map(visits => Waits.of(visits))
-  limits = waits.limits(waits_by_state, history.interval, given_limit)
+  limits = waits.limits(waits_by_state, history.interval, options.limit)
   rows = order.map(
     at => Row.of(
       catalog.states.key_at(at),
-      entries,
+      options.entry_for(catalog.states.key_at(at)),
       visits_by_state[at],
       waits_by_state[at],
       limits[at],
@@ -247,15 +252,14 @@ fn renumbered(moves: [Transition], order: [Size]) -> List<Transition> {
 
 fn Row.of(
   state: State,
-  entries: [Entry],
+  entry: Entry?,
   state_visits: [Visit],
   state_waits: Waits?,
   usual_limit: Limit?,
   short_pauses: [ShortPause],
 ) -> Row {
   proved require pauses.are_in_order(short_pauses)
-  claim result.state == state and result.waits == state_waits
-  claim result.entry == entries.get(state.pin else -1)
+  claim result.state == state and result.entry == entry and result.waits == state_waits
   claim result.limit == (result.entry?.limit else Setting.auto).applied_to(usual_limit)
   claim if waits.are_waits_of(state_waits, state_visits) {
     result.sums_up(state_visits, short_pauses)
@@ -269,7 +273,6 @@ fn Row.of(
     total_time += visit.length()
   }
 
-  entry: Entry? = if state.pin is some(pin) { entries.get(pin) } else { none }
   limit = (entry?.limit else Setting.auto).applied_to(usual_limit)
   Row {
     state,

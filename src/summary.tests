@@ -13,7 +13,7 @@ fn rounds(count: Int) -> Text { "w: idle/w: busy/".repeat(count) }
 
 test "a worker that was stuck before watching began is pointed out" {
   usual = rounds(10) + "w: idle"
-  summary = Summary.of(watched([usual, usual, usual, "w: locked/".repeat(20) + "w: locked"]), 3)
+  summary = Summary.of(watched([usual, usual, usual, "w: locked/".repeat(20) + "w: locked"]))
   expect summary.row("w: *").stays() == [(4, 20s, 1)]
   expect summary.row("w: idle").stays().is_empty() and summary.row("w: busy").stays().is_empty()
 }
@@ -21,7 +21,7 @@ test "a worker that was stuck before watching began is pointed out" {
 test "a worker's past long stays are one entry, and its present one is another" {
   usual = rounds(30) + "w: idle"
   slow = [8, 12, 7, 9].map(seconds => "w: idle/" + "w: busy/".repeat(seconds)).join("") + "w: busy"
-  expect Summary.of(watched([usual, usual, rounds(10) + slow]), 3).row("w: busy").stays()
+  expect Summary.of(watched([usual, usual, rounds(10) + slow])).row("w: busy").stays()
     == [(3, 12s, 3), (3, 9s, 1)]
 }
 
@@ -34,7 +34,7 @@ test "a worker that stayed for longer than the given limit is listed, whatever t
   })
 
   history = watched(scripts.map(script => script[..]), ["idle", "busy", "locked"])
-  summary = Summary.of(history, 3, limit * 1s)
+  summary = Summary.of(history, ReportOptions { limit: limit * 1s })
   for at, stays in workers {
     for (state, seconds) in stays {
       if seconds <= limit { continue }
@@ -47,14 +47,14 @@ test "a worker that stayed for longer than the given limit is listed, whatever t
 
 type Choice = auto | unlimited | fixed(Seconds)
 
-fn Choice.entry(self, name: Str) -> Entry {
-  limit: Setting = match self {
-    :auto => :auto
-    :unlimited => :unlimited
-    :fixed(seconds) => :fixed(seconds * 1s)
+fn Choice.line(self, state: Pinned) -> Text {
+  limit: Text = match self {
+    :auto => "auto"
+    :unlimited => "never"
+    :fixed(seconds) => "{seconds}s"
   }
 
-  Entry { name, limit }
+  "{state.name} | {limit} | {state.name}\n"
 }
 
 test "a line changes its own state's limit and long stays, and nothing else" (
@@ -62,10 +62,11 @@ test "a line changes its own state's limit and long stays, and nothing else" (
   choices: [Choice; 3],
   given: Seconds?,
 ) {
-  entries = Pinned.all.map(state => choices[Int(state)].entry(state.name))
+  lines = Pinned.all.map(state => choices[Int(state)].line(state))
   limit = given.map(seconds => seconds * 1s)
-  (plain, named) =
-    (Summary.of(with_stays(stays), 3, limit), Summary.of(with_stays(stays), 3, limit, entries))
+  plain = Summary.of(with_stays(stays), ReportOptions { limit })
+  states_file = StatesFile.parse(lines.join(""))
+  named = Summary.of(with_stays(stays), ReportOptions { limit, states_file })
   expect named.transitions == plain.transitions and named.rows.size == plain.rows.size
   for at, row in named.rows {
     before = plain.rows[at]
@@ -88,6 +89,13 @@ test "a line changes its own state's limit and long stays, and nothing else" (
   }
 }
 
+test "a line goes with its own template, wherever that stands among the pins" {
+  states_file = StatesFile.parse("C | auto | c\nB | auto | b")
+  summary = Summary.of(watched(["a/b/c"], ["a", "b", "c"]), ReportOptions { states_file })
+  expect summary.row("a").entry is none
+  expect summary.row("b").entry?.name == "B" and summary.row("c").entry?.name == "C"
+}
+
 test "a stall in the watcher doesn't look like a long stay" {
   var history = new_history(["idle", "busy"])
   for second in 0..20 {
@@ -95,7 +103,7 @@ test "a stall in the watcher doesn't look like a long stay" {
   }
 
   history.add_sample(19s + each(1..30) * 1s, [sighting(1, "idle")])
-  expect Summary.of(history, 3).rows.all(row => row.long_stays.is_empty())
+  expect Summary.of(history).rows.all(row => row.long_stays.is_empty())
 }
 
 test "a brief delay at a short interval doesn't cut a stuck worker's stay" {
@@ -106,7 +114,7 @@ test "a brief delay at a short interval doesn't cut a stuck worker's stay" {
     now += if sample == 50 { 1s } else { 10ms }
   }
 
-  expect Summary.of(history, 3).row("locked").stays() == [(2, 1980ms, 1)]
+  expect Summary.of(history).row("locked").stays() == [(2, 1980ms, 1)]
 }
 
 // The times between samples that are meant to be 10 ms apart, on each side of both boundaries.
@@ -158,9 +166,12 @@ test "a worker is pointed out just if a stay, less its longest short pause, is o
     history.add_sample(history.latest + sample.delay.length, sightings)
   }
 
-  setting: Setting = if on_first_line is some(tens) { :fixed(tens * 10ms) } else { :auto }
-  summary =
-    Summary.of(history, 3, given.map(tens => tens * 10ms), [Entry { name: none, limit: setting }])
+  own_limit = if on_first_line is some(tens) { "{tens * 10}ms" } else { "auto" }
+  summary = Summary.of(history, ReportOptions {
+    limit: given.map(tens => tens * 10ms),
+    states_file: StatesFile.parse("? | {own_limit} | idle"),
+  })
+
   for state in Pinned.all {
     row = summary.row(state.name)
     var expected = List<(Int, Duration, Int)>()
@@ -193,7 +204,7 @@ test "times, visits and transitions agree with the samples" (samples: List<[Acti
   if samples.is_empty() { return }
 
   pins: List<Str> = ["idle", "call *", "call 999 *"]
-  summary = Summary.of(watched(scripts.map(script => script[..]), pins), 3)
+  summary = Summary.of(watched(scripts.map(script => script[..]), pins))
   expect summary.rows.size == pins.size
 
   var seconds = Map<Text, Int>(), complete = Map<Text, Int>(), entered = Map<Text, Int>()
@@ -240,6 +251,6 @@ test "whatever the titles are, every watched second is in exactly one state" (
   }
 
   var total = 0s
-  for row in Summary.of(history, 2).rows { total += row.total_time }
+  for row in Summary.of(history, ReportOptions { min_workers: 2 }).rows { total += row.total_time }
   expect total == history.latest * 3
 }

@@ -56,21 +56,20 @@ proof fn renumbering_is_exact(
 }
 
 proof fn visits_over_limit_are_shown(
-  given_limit: Duration?,
-  entries: [Entry],
+  options: ReportOptions,
   rows: [Row],
   history: History,
   catalog: Catalog,
 ) {
-  require are_rows_of(rows, history, catalog, given_limit), have_entries(rows, entries)
+  require are_rows_of(rows, history, catalog, options.limit), have_entries(rows, options)
   require every track in history.tracks { has_known_states(track, catalog) }
   claim every track in history.tracks {
-    shows_visits_over(given_limit, entries, track, rows, catalog, history.short_pauses)
+    shows_visits_over(options, track, rows, catalog, history.short_pauses)
   }
 
   // A state's limit is no more than the operator's, and every visit is in some state's row.
   prove every row in rows {
-    if operators_limit(row.state, entries, given_limit) is some(limit) {
+    if operators_limit(row.state, options) is some(limit) {
       row.limit is some(own) and own.length <= limit
     }
   }

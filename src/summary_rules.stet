@@ -5,14 +5,13 @@ spec fn has_row(state: State, rows: [Row]) -> Bool {
   any row in rows { row.state == state }
 }
 
-spec fn have_entries(rows: [Row], entries: [Entry]) -> Bool {
-  every row in rows {
-    if row.state.pin is some(pin) and pin < entries.size {
-      row.entry == entries[pin]
-    } else {
-      row.entry is none
-    }
-  }
+spec fn have_entries(rows: [Row], options: ReportOptions) -> Bool {
+  every row in rows { row.entry == own_entry(row.state, options) }
+}
+
+spec fn own_entry(state: State, options: ReportOptions) -> Entry? {
+  file = options.states_file else return none
+  if state.pin is not none { file.entries.get(state.template) } else { none }
 }
 
 // Each state has one row, with the time, the waits, the limit and the long stays of its own visits.
@@ -59,8 +58,10 @@ spec fn Row.sums_up(self, state_visits: [Visit], short_pauses: [ShortPause]) -> 
     }
 }
 
-pub spec fn Row.is_left_out(self, min_visits: Int) -> Bool {
-  (@waits?.count else 0) + @incomplete_count < min_visits and @long_stays.size == 0
+pub spec fn Row.is_left_out(self, min_visits: Int?) -> Bool {
+  min_visits is some(least)
+    and (@waits?.count else 0) + @incomplete_count < least
+    and @long_stays.size == 0
 }
 
 spec fn Row.is_long(self, visit: Visit, short_pauses: [ShortPause]) -> Bool {
@@ -107,8 +108,7 @@ spec fn are_transitions_of(
 }
 
 spec fn shows_visits_over(
-  given_limit: Duration?,
-  entries: [Entry],
+  options: ReportOptions,
   track: Track,
   rows: [Row],
   catalog: Catalog,
@@ -117,7 +117,7 @@ spec fn shows_visits_over(
   every visit in visits_in(track, catalog) {
     any row in rows {
       catalog.states.position(row.state) == visit.state
-        and if operators_limit(row.state, entries, given_limit) is some(limit)
+        and if operators_limit(row.state, options) is some(limit)
             and waits.is_over(visit, limit, short_pauses) {
               points_out(row.long_stays, visit)
             }
@@ -126,9 +126,9 @@ spec fn shows_visits_over(
 }
 
 // The duration on the state's line, or the given limit if the line says `auto` or there's none.
-spec fn operators_limit(state: State, entries: [Entry], given_limit: Duration?) -> Duration? {
-  match entries.get(state.pin else -1)?.limit else Setting.auto {
-    :auto => given_limit
+spec fn operators_limit(state: State, options: ReportOptions) -> Duration? {
+  match own_entry(state, options)?.limit else Setting.auto {
+    :auto => options.limit
     :unlimited => none
     :fixed(length) => length
   }

@@ -1,11 +1,12 @@
 import ./helpers { Stays, new_history, sighting, watched, with_stays }
-import ./states_file { Entry }
+import ./states_file { StatesFile }
+import ./summary { ReportOptions }
 
 test "a report has the states, the transitions and the long stays" {
   usual = "w: idle/w: call 7 Amina/w: call 7 Amina/".repeat(8) + "w: idle"
   slow = "-/w: idle/" + "w: call 8 Bo/".repeat(10) + "w: call 9 Bo/w: idle"
   stuck = "w: lock 1/".repeat(24) + "w: lock 1"
-  report = of(Summary.of(watched([usual, usual, slow, stuck], ["w: lock *"]), 3), Moment.epoch())
+  report = of(Summary.of(watched([usual, usual, slow, stuck], ["w: lock *"])), Moment.epoch())
   expect report == """
     Watched 4 workers for 24.0s from 1970-01-01T00:00:00.000Z, in 25 samples 1s apart.
 
@@ -39,7 +40,7 @@ test "a report shows which of the listed limits were given" {
   usual = "idle/busy/busy/".repeat(8) + "idle"
   slow = "-/" + "idle/".repeat(7) + "busy/".repeat(9) + "idle"
   history = watched([usual, usual, slow], ["idle", "busy"])
-  expect of(Summary.of(history, 3, 8s), Moment.epoch()).ends_with("""
+  expect of(Summary.of(history, ReportOptions { limit: 8s }), Moment.epoch()).ends_with("""
     pid  state   for  limit  times  began  ended   title changes
       3  S2     9.0s  =8.0s      1  +8.0s  +17.0s              0
       3  S1     7.0s   6.0s      1  +1.0s  +8.0s               0
@@ -48,21 +49,22 @@ test "a report shows which of the listed limits were given" {
 
     """)
 
-  entries: List<Entry> = [Entry { name: "Waiting", limit: :fixed(6500ms) }]
-  expect of(Summary.of(history, 3, 8s, entries), Moment.epoch()).ends_with("""
-    pid  state        for  limit  times  began  ended   title changes
-      3  S2          9.0s  =8.0s      1  +8.0s  +17.0s              0
-      3  S1 Waiting  7.0s  =6.5s      1  +1.0s  +8.0s               0
-    An = marks the limit that was given in the --states file or with --limit.
+  states_file = StatesFile.parse("Waiting | 6500ms | idle")
+  expect of(Summary.of(history, ReportOptions { limit: 8s, states_file }), Moment.epoch())
+    .ends_with("""
+      pid  state        for  limit  times  began  ended   title changes
+        3  S2          9.0s  =8.0s      1  +8.0s  +17.0s              0
+        3  S1 Waiting  7.0s  =6.5s      1  +1.0s  +8.0s               0
+      An = marks the limit that was given in the --states file or with --limit.
 
-    """)
+      """)
 }
 
 test "a report says what it couldn't find out" {
   var history = new_history()
   history.add_sample(0s, [sighting(1, "talking to amina")])
   history.add_sample(1m, [sighting(1, "talking to amina")])
-  report = of(Summary.of(history, 3), Moment.epoch())
+  report = of(Summary.of(history), Moment.epoch())
   expect report.contains("Sampling stalled 1 time.")
   expect report.contains("It takes 3 workers to learn a word")
   expect report.contains("TRANSITIONS\nNone were seen.")
@@ -82,7 +84,7 @@ test "a report warns if half of the beats were missed, and never if none was" (s
     history.add_sample(now, [sighting(1, "idle")])
   }
 
-  warns = of(Summary.of(history, 3), Moment.epoch()).contains("couldn't keep up")
+  warns = of(Summary.of(history), Moment.epoch()).contains("couldn't keep up")
   missed = spacings.sum(beats => beats - 1)
   if missed == 0 { expect not warns }
   if missed >= history.sample_count { expect warns }
@@ -96,12 +98,12 @@ test "a long stay that a gap cut is still pointed out, and not as whole" {
   }
 
   history.add_sample(1m, [sighting(1, "idle"), sighting(2, "idle")])
-  expect of(Summary.of(history, 3), Moment.epoch())
+  expect of(Summary.of(history), Moment.epoch())
     .contains("\n  2  S3     at least 20.0s  ~6.0s      1  unseen  unseen              0\n")
 }
 
 test "every line of both tables is printed, with its cells in order" (stays: Stays) {
-  summary = Summary.of(with_stays(stays), 3)
+  summary = Summary.of(with_stays(stays))
   printed = of(summary, Moment.epoch()).lines().map(line => line.words().list().join(" "))
   for cells in wording.states(summary).rows + wording.long_stays(summary).rows {
     expect printed.has(cells.join(" ").words().list().join(" "))
@@ -109,7 +111,7 @@ test "every line of both tables is printed, with its cells in order" (stays: Sta
 }
 
 fn drawn(scripts: [Str], min_visits: Int) -> Text {
-  drawing(Summary.of(watched(scripts, ["a", "b", "new", "rare"]), 3, min_visits: min_visits))
+  drawing(Summary.of(watched(scripts, ["a", "b", "new", "rare"]), ReportOptions { min_visits }))
 }
 
 test "transitions to or from a rare state are left out, and the others keep their shares" {

@@ -35,8 +35,9 @@ pub fn overview(summary: Summary, started: Moment) -> List<Text> {
   // The last sentence counts just the states that are left out, and their time.
   spec missing = summary.rows.filter(row => row.is_left_out(summary.min_visits))
   claim if missing.size > 0 {
-    result.last()
-      == left_out_note(missing.size, summary.min_visits, time_in(missing), time_in(summary.rows))
+    summary.min_visits is some(least)
+      and result.last()
+        == left_out_note(missing.size, least, time_in(missing), time_in(summary.rows))
   }
 
   workers = summary.worker_count.with_noun("worker", "workers")
@@ -69,10 +70,9 @@ pub fn overview(summary: Summary, started: Moment) -> List<Text> {
   }
 
   left_out = summary.rows.filter(row => not summary.shows(row))
-  if not left_out.is_empty() {
-    lines.push(
-      left_out_note(left_out.size, summary.min_visits, time_in(left_out), time_in(summary.rows))
-    )
+  prove left_out == missing
+  if summary.min_visits is some(least) and not left_out.is_empty() {
+    lines.push(left_out_note(left_out.size, least, time_in(left_out), time_in(summary.rows)))
   }
 
   lines

@@ -1,5 +1,6 @@
 import ./helpers { MinVisits, Stays, watched, with_stays }
-import ./states_file { Entry }
+import ./states_file { StatesFile }
+import ./summary { ReportOptions }
 
 test "durations are short, and are never rounded up" {
   expect [0s, 999999us, 1s, 59999ms, 1m, 3599s, 1h, 100h].map(length => duration(length))
@@ -14,7 +15,7 @@ test "short pauses are counted and the longest is given, and a gap or a late sam
     history.add_sample(at, [helpers.sighting(1, "idle")])
   }
 
-  expect overview(Summary.of(history, 3), Moment.epoch())[1..3] == [
+  expect overview(Summary.of(history), Moment.epoch())[1..3] == [
     "Sampling stalled 1 time. The visits that this cut count as incomplete.",
     "Sampling had 3 short pauses, and the longest was 1.0s. Transitions across a pause may be wrong.",
   ]
@@ -32,13 +33,13 @@ test "a state with too few visits, complete or not, is left out and counted" {
     (4, "S1", "Left out 3 states with fewer than 4 visits: 3.0s, 50.0% of the time."),
     (5, "", "Left out 4 states with fewer than 5 visits: 6.0s, 100.0% of the time."),
   )
-  summary = Summary.of(history, 3, min_visits: min_visits)
+  summary = Summary.of(history, ReportOptions { min_visits })
   expect states(summary).rows.map(cells => cells[0]).join(" ") == shown
   expect left_out_notes(summary) == [note]
 }
 
 test "with no time watched, the states that are left out have no share" {
-  expect left_out_notes(Summary.of(watched(["a"]), 3, min_visits: 2))
+  expect left_out_notes(Summary.of(watched(["a"]), ReportOptions { min_visits: 2 }))
     == ["Left out 1 state with fewer than 2 visits: 0ms."]
 }
 
@@ -48,7 +49,7 @@ test "the states that are shown keep their lines, the rest are counted, and no l
   min_visits: MinVisits,
 ) {
   (whole, cut) =
-    (Summary.of(with_stays(stays), 3), Summary.of(with_stays(stays), 3, min_visits: min_visits))
+    (Summary.of(with_stays(stays)), Summary.of(with_stays(stays), ReportOptions { min_visits }))
   kept = states(whole).rows.filter(cells => {
     visits = cells[4..6].sum(count => count.to_int() else panic("{count} isn't a count"))
     visits >= min_visits or long_stays(whole).rows.any(stay => stay[1] == cells[0])
@@ -62,16 +63,12 @@ test "the states that are shown keep their lines, the rest are counted, and no l
 
 test "a state that's left out isn't named as unjudged, but it's still too early to say" {
   history = watched(["a/b/a/b/c/d"], ["a", "b", "c", "d"])
-  entries: List<Entry> = [
-    Entry { name: "A", limit: :unlimited },
-    Entry { name: "B", limit: :auto },
-    Entry { name: "C", limit: :unlimited },
-    Entry { name: "D", limit: :auto },
-  ]
+  states_file = StatesFile.parse("A | never | a\nB | auto | b\nC | never | c\nD | auto | d")
   why = "no state has had 5 complete visits. Give --limit to say what's too long."
-  expect long_stays(Summary.of(history, 3, none, entries, 2)).notes
+  expect long_stays(Summary.of(history, ReportOptions { states_file, min_visits: 2 })).notes
     == ["Never judged, as the --states file says: S1 A.", "Too early to say for S2 B: {why}"]
-  expect long_stays(Summary.of(history, 3, none, entries, 3)).notes
+  expect long_stays(Summary.of(history, ReportOptions { states_file, min_visits: 3 })).notes
     == ["Too early to say for states that were left out: {why}"]
-  expect long_stays(Summary.of(history, 3, min_visits: 3)).notes == ["Too early to say: {why}"]
+  expect long_stays(Summary.of(history, ReportOptions { min_visits: 3 })).notes
+    == ["Too early to say: {why}"]
 }

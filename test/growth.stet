@@ -65,7 +65,7 @@ fn watched(style: Style, calls: Int, calls_each: Int) -> History {
 fn cost_of_a_call(style: Style, calls: Int, calls_each: Int) -> Int {
   history = watched(style, calls, calls_each)
   began = Process.read_clock(:thread)
-  found = Summary.of(history, 3)
+  found = Summary.of(history)
   cost = Process.read_clock(:thread) - began
   if found.rows.size != steps.size + 1 { panic("{style.name} has {found.rows.size} states") }
   cost / calls
