@@ -23,19 +23,20 @@ pub fn Visit.length(self) -> Duration {
 
 pub fn Visit.is_complete(self) -> Bool { @was_start_seen and @end is :seen }
 
-spec data Entry { state: Size?, since: Duration }
+// Where a visit begins.
+spec data Start { state: Size?, since: Duration }
 
-spec fn Visit.entry(self) -> Entry { Entry { state: @state, since: @since } }
+spec fn Visit.start(self) -> Start { Start { state: @state, since: @since } }
 
 // The steps whose state differs from the one before.
-spec fn entries(steps: [Step], state_by_shape: [Size]) -> [Entry] {
+spec fn starts(steps: [Step], state_by_shape: [Size]) -> [Start] {
   step = steps.last() else return []
-  earlier = entries(steps[..steps.size - 1], state_by_shape)
-  entry = Entry { state: state_by_shape.get(step.shape), since: step.since }
-  if earlier.last() is some(last) and last.state == entry.state {
+  earlier = starts(steps[..steps.size - 1], state_by_shape)
+  start = Start { state: state_by_shape.get(step.shape), since: step.since }
+  if earlier.last() is some(last) and last.state == start.state {
     earlier
   } else {
-    earlier + [entry]
+    earlier + [start]
   }
 }
 
@@ -64,7 +65,7 @@ pub fn of_track(track: Track, state_by_shape: [Size]) -> List<Visit> {
   }
 
   // A visit begins at each step whose state differs from the one before, and nowhere else.
-  claim result.map(visit => visit.entry()) == entries(track.steps, state_by_shape)
+  claim result.map(visit => visit.start()) == starts(track.steps, state_by_shape)
   claim every at, visit in result {
     visit.worker == track.worker
       and visit.was_start_seen == (at > 0 or track.was_start_seen)
@@ -93,8 +94,8 @@ pub fn of_track(track: Track, state_by_shape: [Size]) -> List<Visit> {
 
   for done, step in track.steps[1..] {
     // The visits so far, with the one that's under way, are those of the steps so far.
-    invariant visits.map(visit => visit.entry()) + [current.entry()]
-      == entries(track.steps[..done + 1], state_by_shape)
+    invariant visits.map(visit => visit.start()) + [current.start()]
+      == starts(track.steps[..done + 1], state_by_shape)
 
     // No visit ends before it began.
     invariant if track.is_in_order() {
