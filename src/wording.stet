@@ -294,14 +294,15 @@ fn unjudged_notes(summary: Summary) -> List<Text> {
   }
 
   // A worker may be stuck in a state that's left out, if that couldn't be judged.
-  if too_early.is_empty()
-      and summary.rows.any(row => row.limit is none and not is_never_judged(row)) {
-    too_early.push("states that were left out")
-  }
+  if summary.rows.any(row => row.limit is none and not is_never_judged(row)) {
+    which: Text = if not summary.has_states_file {
+      ""  // It's then too early for all the states.
+    } else if too_early.is_empty() {
+      " for states that were left out"
+    } else {
+      " for {too_early.join(", ")}"
+    }
 
-  if not too_early.is_empty() {
-    // Without a states file, it's too early for all the states or for none.
-    which = if summary.has_states_file { " for {too_early.join(", ")}" } else { "" }
     notes.push(
       "Too early to say{which}: no state has had {waits.min_visits_to_judge} complete visits. Give --limit to say what's too long."
     )
