@@ -132,3 +132,22 @@ test "the page doesn't say how to label states that it leaves out" {
   expect page(["a/b/a/b/rare"], ["a", "b"], min_visits: 1).contains("Pinning a state")
   expect not page(["a/b/a/b/rare"], ["a", "b"], min_visits: 2).contains("Pinning a state")
 }
+
+test "the templates' column is there just if a state that's shown has something in it" {
+  states_file = StatesFile.parse("A | auto | a\nB | auto | b")
+  (min_visits, has_column) = each((1, true), (2, false))
+  summary =
+    Summary.of(watched(["a/b/a/b/rare"], ["a", "b"]), ReportOptions { states_file, min_visits })
+  html = of(summary, Moment.epoch()).into_text()
+  expect html.contains(">template</th>") == has_column
+  expect html.count("<td class='left'></td>") == if has_column { 2 } else { 0 }
+}
+
+test "a state whose name is (not named) has the same page as one with no name" {
+  pages = ["?", "(not named)"].map(name => {
+    states_file = StatesFile.parse("{name} | auto | a")
+    of(Summary.of(watched(["a"], ["a"]), ReportOptions { states_file }), Moment.epoch()).into_text()
+  })
+
+  expect pages[0] == pages[1]
+}
