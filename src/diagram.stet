@@ -3,16 +3,16 @@ import markup
 import unicode
 import ./layout { Box, Layout, Link, Point }
 import ./summary { Row, Summary }
-import ./wording
+import ./wording { Label }
 
 const column_width = 8  // of a character in the boxes' font
-const max_label_chars = 72
+const max_heading_chars = 72
 const padding = 14
 
-data Node { label: Text, detail: Text, style: Style }
+data Node { heading: Text, detail: Text, style: Style }
 type Style = state | alarm | outside
 
-pub fn of(summary: Summary) -> Html {
+pub fn of(summary: Summary, labels: [Label]) -> Html {
   shown = summary.shown_positions()
   if shown.is_empty() { return "" }
 
@@ -20,18 +20,18 @@ pub fn of(summary: Summary) -> Html {
   moves = summary.transitions.filter(move => summary.shows_transition(move))
   var nodes = List<Node>()
   if moves.any(move => move.from is none) {
-    nodes.push(Node { label: "worker starts", detail: "", style: :outside })
+    nodes.push(Node { heading: "worker starts", detail: "", style: :outside })
   }
 
   var node_by_row = Map<Size, Size>()
   for at in shown {
     node_by_row[at] = nodes.size
-    nodes.push(state_node(at, summary.rows[at]))
+    nodes.push(state_node(at, labels[at], summary.rows[at]))
   }
 
   exit = nodes.size
   if moves.any(move => move.to is none) {
-    nodes.push(Node { label: "worker exits", detail: "", style: :outside })
+    nodes.push(Node { heading: "worker exits", detail: "", style: :outside })
   }
 
   links = moves.map(move => Link {
@@ -41,7 +41,7 @@ pub fn of(summary: Summary) -> Html {
 
   var columns = 0
   for node in nodes {
-    columns = max(columns, max(unicode.display_width(node.label), node.detail.size))
+    columns = max(columns, max(unicode.display_width(node.heading), node.detail.size))
   }
 
   width = columns * column_width + 2 * padding
@@ -61,17 +61,9 @@ pub fn of(summary: Summary) -> Html {
     """
 }
 
-// The table of states has a long template in full.
-fn state_node(at: Int, row: Row) -> Node {
-  var label = ""
-  for c in "{wording.state_name(at, row)} {wording.label(row)}".trim_end().chars {
-    if label.char_count() == max_label_chars {
-      label.add("…")
-      break
-    }
-
-    label.push_char(c)
-  }
+fn state_node(at: Int, label: Label, row: Row) -> Node {
+  var heading = wording.state_name(at, label)
+  if label.caption is some(caption) { heading.add(" {caption}") }
 
   var detail = "{wording.duration(row.total_time)} in all"
   if row.waits is some(waits) { detail.add(", usually {wording.duration(waits.median)}") }
@@ -80,15 +72,26 @@ fn state_node(at: Int, row: Row) -> Node {
     detail.add(", {long_count.with_noun("long stay", "long stays")}")
   }
 
-  Node { label, detail, style: if long_count > 0 { :alarm } else { :state } }
+  Node { heading: shortened(heading), detail, style: if long_count > 0 { :alarm } else { :state } }
+}
+
+// The table of states has a long template in full.
+fn shortened(heading: Str) -> Text {
+  var kept = ""
+  for c in heading.chars {
+    if kept.char_count() == max_heading_chars { return "{kept}…" }
+    kept.push_char(c)
+  }
+
+  kept
 }
 
 fn box(node: Node, place: Box, width: Int) -> Html {
   middle = place.top + place.height / 2
-  label_y = if node.detail.is_empty() { middle + 4 } else { middle - 4 }
+  heading_y = if node.detail.is_empty() { middle + 4 } else { middle - 4 }
   """
     <g class="{node.style.name}"><rect x="0" y="{place.top}" width="{width}" height="{place.height}" rx="8"/>
-    <text x="{width / 2}" y="{label_y}" text-anchor="middle">{node.label}</text>
+    <text x="{width / 2}" y="{heading_y}" text-anchor="middle">{node.heading}</text>
     <text x="{width / 2}" y="{middle + 14}" text-anchor="middle" class="detail">{node.detail}</text></g>
 
     """

@@ -1,8 +1,10 @@
-// Makes histories for the other tests.
+// What the other tests share.
 import random
 import ./history { History, Sighting, Worker }
 import ./pins
+import ./summary { Summary }
 import ./templates { Template }
+import ./wording { Label, Table }
 
 pub fn new_history(pin_texts: [Str] = [], interval: Duration = 1s) -> History {
   var pinned = List<Template>()
@@ -48,6 +50,14 @@ pub fn with_stays(stays: Stays) -> History {
   scripts: List<Str> = ["idle/busy/".repeat(10) + "idle", script, "locked/".repeat(99) + "locked"]
   watched(scripts, Pinned.all.map(state => state.name))
 }
+
+pub fn full_labels(summary: Summary) -> List<Label> {
+  summary.rows.map(row => wording.full_label(row))
+}
+
+// The two tables as they're printed.
+pub fn states_table(summary: Summary) -> Table { wording.states(summary, full_labels(summary)) }
+pub fn stays_table(summary: Summary) -> Table { wording.long_stays(summary, full_labels(summary)) }
 
 pub const regulars: List<Text> = ["Amina", "Joseph", "Grace", "Baraka", "Wanjiku", "Otieno"]
 

@@ -4,60 +4,58 @@
 import markup
 import ./diagram
 import ./states { State }
-import ./states_file { Entry }
 import ./summary { Row, Summary }
 import ./templates { Template }
-import ./wording { Table }
+import ./wording { Label, Table }
 
 const style: Html = embed "report.html"
-const not_pinned = Template { parts: [:word("(not pinned)")] }
 const not_named = "(not named)"
-const blank = Template { parts: [:word("")] }
 
+// The templates are wiped first, so one can reach the page only in its state's label.
 pub fn of(summary: Summary, started: Moment) -> Html {
-  render(without_private_templates(summary), started)
+  render(without_templates(summary), summary.rows.map(row => label(row)), started)
 }
 
-fn without_private_templates(summary: Summary) -> Summary {
-  // Each state keeps its number, its name and its figures, and one from --pin keeps its template.
+fn label(row: Row) -> Label {
+  // A state from the file has just its name, and only one from --pin has its template.
+  claim if row.entry is some(entry) {
+    result.name == (entry.name else not_named) and result.caption is none
+  } else {
+    result.name is none
+      and result.caption
+        == if row.state.pin is none {
+          some("(not pinned)")
+        } else {
+          wording.full_label(row).caption
+        }
+  }
+
+  if row.entry is some(entry) {
+    return Label { name: entry.name else not_named, caption: none }
+  }
+
+  if row.state.pin is none { return Label { name: none, caption: "(not pinned)" } }
+  wording.full_label(row)
+}
+
+fn without_templates(summary: Summary) -> Summary {
+  // Each state keeps its number and its figures.
   claim result == Summary { ..summary, rows: result.rows } and result.rows.size == summary.rows.size
   claim every at, row in summary.rows {
-    shown = result.rows[at]
-    shown == Row { ..row, state: shown.state, entry: shown.entry }
-      and if row.entry is some(entry) {
-        shown.state.template == blank
-          and shown.entry == Entry { ..entry, name: entry.name else not_named }
-      } else {
-        shown.entry is none
-          and shown.state
-            == if row.state.pin is none {
-              State { ..row.state, template: not_pinned }
-            } else {
-              row.state
-            }
-      }
+    result.rows[at] == Row { ..row, state: State { ..row.state, template: Template { parts: [] } } }
   }
 
-  Summary { ..summary, rows: summary.rows.map(row => without_private_template(row)) }
+  rows = summary.rows.map(row => Row {
+    ..row,
+    state: State { ..row.state, template: Template { parts: [] } },
+  })
+
+  Summary { ..summary, rows }
 }
 
-fn without_private_template(row: Row) -> Row {
-  if row.entry is some(entry) {
-    Row {
-      ..row,
-      state: State { template: blank, pin: none },
-      entry: Entry { ..entry, name: entry.name else not_named },
-    }
-  } else if row.state.pin is none {
-    Row { ..row, state: State { template: not_pinned, pin: none } }
-  } else {
-    row
-  }
-}
-
-fn render(summary: Summary, started: Moment) -> Html {
+fn render(summary: Summary, labels: [Label], started: Moment) -> Html {
   var overview = wording.overview(summary, started)
-  if summary.rows.any(row => summary.shows(row) and is_unlabeled(row)) {
+  if summary.rows.any(row => summary.shows(row) and needs_a_label(row)) {
     overview.push(
       "Pinning a state with --pin, or naming it in a --states file, labels it here. Other templates are left out."
     )
@@ -72,18 +70,21 @@ fn render(summary: Summary, started: Moment) -> Html {
     <h1>Workers' states</h1>
     {notes(overview)}
     <h2>Unusually long stays</h2>
-    {table_html(wording.long_stays(summary))}
+    {table_html(wording.long_stays(summary, labels))}
     <h2>Transitions</h2>
-    {diagram.of(summary)}
+    {diagram.of(summary, labels)}
     <h2>States</h2>
-    {table_html(wording.states(summary))}
+    {table_html(wording.states(summary, labels))}
     </html>
 
     """
 }
 
-fn is_unlabeled(row: Row) -> Bool {
-  row.state.template == not_pinned or row.entry?.name == not_named
+// Whether the page has none of the operator's words for this state.
+fn needs_a_label(row: Row) -> Bool {
+  entry = row.entry else return row.state.pin is none
+  name = entry.name else return true
+  name == not_named  // A reader couldn't tell this name from none.
 }
 
 // Nothing on the page comes from a learned template or from one in the states file, not even the
@@ -94,7 +95,8 @@ pub proof fn private_templates_leave_no_trace(one: Summary, other: Summary, star
     first.text() == second.text()
   }
 
-  prove identical(without_private_templates(one), without_private_templates(other))
+  prove identical(without_templates(one), without_templates(other))
+  prove identical(one.rows.map(row => label(row)), other.rows.map(row => label(row)))
 }
 
 spec fn differ_only_in_private_templates(one: Summary, other: Summary) -> Bool {
@@ -113,19 +115,12 @@ spec fn differ_only_in_private_templates(one: Summary, other: Summary) -> Bool {
 fn table_html(table: Table) -> Html {
   if table.rows.is_empty() { return "{notes(table.notes)}" }
 
-  // The templates' column is blank if every state is from the states file.
-  is_shown = List.filled_by(table.columns.size, at => table.rows.any(row => not row[at].is_empty()))
   var header = List<Html>(), rows = List<Html>()
-  for at, (name, align) in table.columns {
-    if is_shown[at] { header.push("<th class='{align.name}'>{name}</th>") }
-  }
-
+  for (name, align) in table.columns { header.push("<th class='{align.name}'>{name}</th>") }
   for row in table.rows {
     var cells = List<Html>()
     for at, cell in row {
-      if is_shown[at] {
-        cells.push("<td class='{table.columns[at].1.name}'>{cell}</td>")
-      }
+      cells.push("<td class='{table.columns[at].1.name}'>{cell}</td>")
     }
 
     rows.push("<tr>{cells}</tr>\n")

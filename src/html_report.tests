@@ -1,4 +1,4 @@
-import ./helpers { MinVisits, Stays, watched, with_stays }
+import ./helpers { MinVisits, Stays, states_table, stays_table, watched, with_stays }
 import ./states_file { StatesFile }
 import ./summary { ReportOptions }
 
@@ -69,7 +69,7 @@ test "the diagram keeps the table's states, and just the arrows between them" (
     (Summary.of(with_stays(stays)), Summary.of(with_stays(stays), ReportOptions { min_visits }))
   (_, all_arrows) = read_diagram(of(whole, Moment.epoch()).text())
   (boxes, arrows) = read_diagram(of(cut, Moment.epoch()).text())
-  labels = wording.states(cut).rows.map(cells => "{cells[0]} {cells[9]}")
+  labels = states_table(cut).rows.map(cells => "{cells[0]} {cells[9]}")
   expect boxes.filter(label => not label.starts_with("worker")) == labels
   expect all_arrows.size == whole.transitions.size
   expect arrows == all_arrows.filter(((from, to, _)) => {
@@ -95,7 +95,7 @@ test "every line of both tables is saved, with its cells in order" (stays: Stays
     line.split_text("</td>").map(cell => copy cell.cut_last('>').1 else "")
   })
 
-  for cells in wording.states(summary).rows + wording.long_stays(summary).rows {
+  for cells in states_table(summary).rows + stays_table(summary).rows {
     expect saved.has(cells + [""])
   }
 }

@@ -1,18 +1,19 @@
 // The report for a terminal.
 import unicode
 import ./summary { Summary }
-import ./wording { Table }
+import ./wording { Label, Table }
 
 pub fn of(summary: Summary, started: Moment) -> Text {
+  labels = summary.rows.map(row => wording.full_label(row))
   """
     {wording.overview(summary, started).join("\n")}
 
     STATES
-    {table_text(wording.states(summary))}
+    {table_text(wording.states(summary, labels))}
     TRANSITIONS
-    {drawing(summary)}
+    {drawing(summary, labels)}
     UNUSUALLY LONG STAYS
-    {table_text(wording.long_stays(summary))}
+    {table_text(wording.long_stays(summary, labels))}
     """
 }
 
@@ -29,7 +30,7 @@ fn table_text(table: Table) -> Text {
 
 // Draws each state with a branch to every state that followed it. A branch's share is of all the
 // transitions from its state, shown or not.
-fn drawing(summary: Summary) -> Text {
+fn drawing(summary: Summary, labels: [Label]) -> Text {
   if summary.transitions.is_empty() { return "None were seen.\n" }
 
   var text = ""
@@ -39,7 +40,7 @@ fn drawing(summary: Summary) -> Text {
     shown = moves.filter(move => summary.shows_transition(move))
     if shown.is_empty() { continue }
 
-    text.add("{end_name(summary, from, "(worker starts)")}\n")
+    text.add("{end_name(summary, labels, from, "(worker starts)")}\n")
     total = moves.sum(move => move.count)
     var rows = List<List<Text>>()
     for at, move in shown {
@@ -47,7 +48,7 @@ fn drawing(summary: Summary) -> Text {
         if at == shown.size - 1 { "  └─" } else { "  ├─" },
         "{move.count}",
         wording.percent(move.count, total),
-        "─▶ {end_name(summary, move.to, "(worker exits)")}",
+        "─▶ {end_name(summary, labels, move.to, "(worker exits)")}",
       ])
     }
 
@@ -57,9 +58,8 @@ fn drawing(summary: Summary) -> Text {
   if text.is_empty() { "All were to or from states that were left out.\n" } else { text }
 }
 
-fn end_name(summary: Summary, row: Size?, outside: Str) -> Text {
+fn end_name(summary: Summary, labels: [Label], row: Size?, outside: Str) -> Text {
   at = row else return outside
-  shown = summary.rows[at]
-  divider = if shown.entry?.name is none { " " } else { " | " }
-  "{wording.state_name(at, shown)}{divider}{shown.state.template.text()}"
+  divider = if labels[at].name is none { " " } else { " | " }
+  "{wording.state_name(at, labels[at])}{divider}{summary.rows[at].state.template.text()}"
 }

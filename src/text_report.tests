@@ -1,4 +1,6 @@
-import ./helpers { Stays, new_history, sighting, watched, with_stays }
+import ./helpers {
+  Stays, full_labels, new_history, sighting, states_table, stays_table, watched, with_stays,
+}
 import ./states_file { StatesFile }
 import ./summary { ReportOptions }
 
@@ -105,13 +107,14 @@ test "a long stay that a gap cut is still pointed out, and not as whole" {
 test "every line of both tables is printed, with its cells in order" (stays: Stays) {
   summary = Summary.of(with_stays(stays))
   printed = of(summary, Moment.epoch()).lines().map(line => line.words().list().join(" "))
-  for cells in wording.states(summary).rows + wording.long_stays(summary).rows {
+  for cells in states_table(summary).rows + stays_table(summary).rows {
     expect printed.has(cells.join(" ").words().list().join(" "))
   }
 }
 
 fn drawn(scripts: [Str], min_visits: Int) -> Text {
-  drawing(Summary.of(watched(scripts, ["a", "b", "new", "rare"]), ReportOptions { min_visits }))
+  summary = Summary.of(watched(scripts, ["a", "b", "new", "rare"]), ReportOptions { min_visits })
+  drawing(summary, full_labels(summary))
 }
 
 test "transitions to or from a rare state are left out, and the others keep their shares" {

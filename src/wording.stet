@@ -13,9 +13,26 @@ spec fn Table.shows(self, line: [Text], heading: Str, text: Str) -> Bool {
     and any at, column in @columns { column.0 == heading and line[at] == text }
 }
 
+// What a report shows of a state besides its number and figures. The caption is what stands in the
+// templates' column. Each report has its own labels, by position in the summary's rows.
+pub data Label { name: Text?, caption: Text? }
+
+// The label that hides nothing.
+pub fn full_label(row: Row) -> Label {
+  claim result.name == row.entry?.name
+  claim result.caption
+    == row.state.template.text() + if row.state.pin is none { "" } else { "  (pinned)" }
+
+  template = row.state.template.text()
+  Label {
+    name: row.entry?.name,
+    caption: if row.state.pin is none { template } else { "{template}  (pinned)" },
+  }
+}
+
 // The state's number, and its name if it has one.
-pub fn state_name(at: Int, row: Row) -> Text {
-  if row.entry?.name is some(name) { "S{at + 1} {name}" } else { "S{at + 1}" }
+pub fn state_name(at: Int, label: Label) -> Text {
+  if label.name is some(name) { "S{at + 1} {name}" } else { "S{at + 1}" }
 }
 
 // This rounds down, so that "at least" stays true.
@@ -102,14 +119,16 @@ fn time_in(rows: [Row]) -> Duration {
   total
 }
 
-pub fn states(summary: Summary) -> Table {
-  // Each state that's shown has a line, with its own number, template, time and waits.
+pub fn states(summary: Summary, labels: [Label]) -> Table {
+  require labels.size == summary.rows.size
+
+  // Each state that's shown has a line, with its own number, label, time and waits.
   spec shown = summary.shown_positions()
   claim result.rows.size == shown.size
   claim every place, at in shown {
-    (line, row) = (result.rows[place], summary.rows[at])
-    result.shows(line, "", state_name(at, row))
-      and result.shows(line, "template", label(row))
+    (line, row, label) = (result.rows[place], summary.rows[at], labels[at])
+    result.shows(line, "", state_name(at, label))
+      and (label.caption is not some(caption) or result.shows(line, "template", caption))
       and result.shows(line, "time", duration(row.total_time))
       and result.shows(line, "incomplete", "{row.incomplete_count}")
       and if row.waits is some(known) {
@@ -120,26 +139,37 @@ pub fn states(summary: Summary) -> Table {
       }
   }
 
-  // A line is the same whichever other states are left out. That includes its share and its number
-  // of workers, which the claim above doesn't cover.
+  // A line's figures are the same whichever other states are left out. That includes its share and
+  // its number of workers, which the claim above doesn't cover.
   claim every place, at in shown {
-    result.rows[place] == state_cells(at, summary.rows[at], time_in(summary.rows))
+    result.rows[place].starts_with(
+      [state_name(at, labels[at])] + figure_cells(summary.rows[at], time_in(summary.rows))
+    )
   }
 
+  positions = summary.shown_positions()
+  has_captions = positions.any(at => labels[at].caption is not none)
   all_time = time_in(summary.rows)
   numbers: List<Text> = [
     "workers", "time", "share", "complete", "incomplete", "median", "p90", "longest",
   ]
+  var columns: List<(Text, Align)> = [("", :left)] + numbers.map(name => (copy name, Align.right))
+  if has_captions { columns.push(("template", :left)) }
+
   Table {
-    columns: [("", :left)] + numbers.map(name => (copy name, Align.right)) + [("template", :left)],
-    rows: summary.shown_positions().map(at => state_cells(at, summary.rows[at], all_time)),
+    columns,
+    rows: positions.map(at => {
+      var cells = [state_name(at, labels[at])] + figure_cells(summary.rows[at], all_time)
+      if has_captions { cells.push(labels[at].caption else "") }
+      cells
+    }),
     notes: [
       "A * stands for variable parts. The median, p90 and longest are of complete visits only.",
     ],
   }
 }
 
-fn state_cells(at: Int, row: Row, all_time: Duration) -> List<Text> {
+fn figure_cells(row: Row, all_time: Duration) -> List<Text> {
   usual = if row.waits is some(known) {
     [duration(known.median), duration(known.p90), duration(known.longest)]
   } else {
@@ -147,7 +177,6 @@ fn state_cells(at: Int, row: Row, all_time: Duration) -> List<Text> {
   }
 
   [
-    state_name(at, row),
     "{row.worker_count}",
     duration(row.total_time),
     percent(row.total_time.micros(), all_time.micros()),
@@ -156,28 +185,19 @@ fn state_cells(at: Int, row: Row, all_time: Duration) -> List<Text> {
     usual[0],
     usual[1],
     usual[2],
-    label(row),
   ]
 }
 
-pub fn label(row: Row) -> Text {
-  claim result == row.state.template.text() + if row.state.pin is none { "" } else { "  (pinned)" }
-
-  if row.state.pin is none {
-    row.state.template.text()
-  } else {
-    "{row.state.template.text()}  (pinned)"
-  }
-}
-
 // Those that are still going on come first, and then the longest.
-pub fn long_stays(summary: Summary) -> Table {
+pub fn long_stays(summary: Summary, labels: [Label]) -> Table {
+  require labels.size == summary.rows.size
+
   // Each long stay has a line, and there are no others.
   claim result.rows.size == summary.rows.sum(row => row.long_stays.size)
   claim every at, row in summary.rows {
     every stay in row.long_stays {
       any line in result.rows {
-        line.size == result.columns.size and tells_of(line, at, row, stay.visit)
+        line.size == result.columns.size and tells_of(line, at, labels[at], stay.visit)
       }
     }
   }
@@ -201,8 +221,8 @@ pub fn long_stays(summary: Summary) -> Table {
       ("ended", :left),
       ("title changes", :right),
     ],
-    rows: stays.map(((at, stay)) => long_stay_cells(at, summary.rows[at], stay)),
-    notes: limit_notes(summary) + unjudged_notes(summary),
+    rows: stays.map(((at, stay)) => long_stay_cells(at, labels[at], summary.rows[at], stay)),
+    notes: limit_notes(summary) + unjudged_notes(summary, labels),
   }
 }
 
@@ -213,22 +233,22 @@ spec fn has_stays_of(stays: [(Int, LongStay)], rows: [Row]) -> Bool {
 }
 
 // The line names the worker and its state, and doesn't pass an incomplete visit off as whole.
-spec fn tells_of(line: [Text], at: Int, row: Row, visit: Visit) -> Bool {
+spec fn tells_of(line: [Text], at: Int, label: Label, visit: Visit) -> Bool {
   line.size == 8
     and line[0] == "{visit.worker.pid}"
-    and line[1] == state_name(at, row)
+    and line[1] == state_name(at, label)
     and line[2] == "{if visit.is_complete() { "" } else { "at least " }}{duration(visit.length())}"
     and (line[6] == "STILL THERE") == (visit.end is :still_there)
 }
 
-fn long_stay_cells(at: Int, row: Row, stay: LongStay) -> List<Text> {
-  claim tells_of(result, at, row, stay.visit)
+fn long_stay_cells(at: Int, label: Label, row: Row, stay: LongStay) -> List<Text> {
+  claim tells_of(result, at, label, stay.visit)
 
   limit = row.limit else panic("a stay is only long by a limit")
   visit = stay.visit
   [
     "{visit.worker.pid}",
-    state_name(at, row),
+    state_name(at, label),
     "{if visit.is_complete() { "" } else { "at least " }}{duration(visit.length())}",
     "{mark(limit.source)}{duration(limit.length)}",
     "{stay.count}",
@@ -280,12 +300,12 @@ fn limit_notes(summary: Summary) -> List<Text> {
   notes
 }
 
-fn unjudged_notes(summary: Summary) -> List<Text> {
+fn unjudged_notes(summary: Summary, labels: [Label]) -> List<Text> {
   var never_judged = List<Text>(), too_early = List<Text>()
   for at, row in summary.rows {
     if row.limit is not none or not summary.shows(row) { continue }
     edit names = if is_never_judged(row) { never_judged } else { too_early }
-    names.push(state_name(at, row))
+    names.push(state_name(at, labels[at]))
   }
 
   var notes = List<Text>()

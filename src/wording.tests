@@ -1,4 +1,4 @@
-import ./helpers { MinVisits, Stays, watched, with_stays }
+import ./helpers { MinVisits, Stays, states_table, stays_table, watched, with_stays }
 import ./states_file { StatesFile }
 import ./summary { ReportOptions }
 
@@ -34,7 +34,7 @@ test "a state with too few visits, complete or not, is left out and counted" {
     (5, "", "Left out 4 states with fewer than 5 visits: 6.0s, 100.0% of the time."),
   )
   summary = Summary.of(history, ReportOptions { min_visits })
-  expect states(summary).rows.map(cells => cells[0]).join(" ") == shown
+  expect states_table(summary).rows.map(cells => cells[0]).join(" ") == shown
   expect left_out_notes(summary) == [note]
 }
 
@@ -50,12 +50,12 @@ test "the states that are shown keep their lines, the rest are counted, and no l
 ) {
   (whole, cut) =
     (Summary.of(with_stays(stays)), Summary.of(with_stays(stays), ReportOptions { min_visits }))
-  kept = states(whole).rows.filter(cells => {
+  kept = states_table(whole).rows.filter(cells => {
     visits = cells[4..6].sum(count => count.to_int() else panic("{count} isn't a count"))
-    visits >= min_visits or long_stays(whole).rows.any(stay => stay[1] == cells[0])
+    visits >= min_visits or stays_table(whole).rows.any(stay => stay[1] == cells[0])
   })
 
-  expect states(cut).rows == kept and long_stays(cut) == long_stays(whole)
+  expect states_table(cut).rows == kept and stays_table(cut) == stays_table(whole)
   expect left_out_notes(whole).is_empty()
   expect left_out_notes(cut).map(note => note.words().get(2)?.to_int())
     == if kept.size == 3 { [] } else { [some(3 - kept.size)] }
@@ -65,10 +65,10 @@ test "a state that's left out isn't named as unjudged, but it's still too early 
   history = watched(["a/b/a/b/c/d"], ["a", "b", "c", "d"])
   states_file = StatesFile.parse("A | never | a\nB | auto | b\nC | never | c\nD | auto | d")
   why = "no state has had 5 complete visits. Give --limit to say what's too long."
-  expect long_stays(Summary.of(history, ReportOptions { states_file, min_visits: 2 })).notes
+  expect stays_table(Summary.of(history, ReportOptions { states_file, min_visits: 2 })).notes
     == ["Never judged, as the --states file says: S1 A.", "Too early to say for S2 B: {why}"]
-  expect long_stays(Summary.of(history, ReportOptions { states_file, min_visits: 3 })).notes
+  expect stays_table(Summary.of(history, ReportOptions { states_file, min_visits: 3 })).notes
     == ["Too early to say for states that were left out: {why}"]
-  expect long_stays(Summary.of(history, ReportOptions { min_visits: 3 })).notes
+  expect stays_table(Summary.of(history, ReportOptions { min_visits: 3 })).notes
     == ["Too early to say: {why}"]
 }
