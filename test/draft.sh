@@ -1,5 +1,5 @@
 #!/bin/sh
-# Goes from a draft to a page with named states, as README.md does, with the built program, $PROGRAM.
+# Goes from a draft, by editing it, to a page with named states, with the built program, $PROGRAM.
 set -eu
 . "$(dirname "$0")/helpers.sh"
 
