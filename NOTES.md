@@ -54,7 +54,6 @@ None.
 - If sampling fails, the watch ends, and what was seen until then is reported and drafted.
 
 **Visits**
-- A new call number isn't a new visit. A visit lasts for as long as the template stays the same.
 - A process that was running before the watch, or was seen with another parent, has no seen start when it
   becomes a worker later, so its first visit is incomplete.
 - A gap isn't counted as time in any state, and has no transition across it.
@@ -85,7 +84,8 @@ None.
 - A worker's long stays in one state are one line, with the longest and their number. One that's still
   going on has a line of its own, at the top. The length that's shown includes any short pauses.
 - If `--limit` equals the limit that a state would have had, it's shown as mine.
-- The printed report gives just the number of a state with no name.
+- The printed report gives just the number of a state with no name. The page treats a state whose name
+  is `(not named)` as having none.
 - If no time has been watched yet, the sentence on the states left out gives no share.
 - If transitions were seen but all are left out, the printed report says that, and not that none were seen.
 - The lists of states that weren't judged name only those that are shown. If it's too early just for
