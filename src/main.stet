@@ -270,7 +270,13 @@ fn main() -> u8 {
 
   // The file's pins come first, so they win ties.
   var pinned = states?.pins() else []
+  spec from_file = pinned
   for text in options.pins {
+    // The file's pins stay in front, and each --pin differs from them.
+    invariant pinned.size >= from_file.size
+      and pinned[..from_file.size] == from_file
+      and every pin in pinned[from_file.size..] { not from_file.has(pin) }
+
     pins.add(edit pinned, text) catch e {
       return io.report(2, "titles: can't pin {text}: {system.unquoted_line(e.message)}")
     }
