@@ -4,6 +4,10 @@ import ./summary { Summary }
 import ./wording { Label, Table }
 
 pub fn of(summary: Summary, started: Moment) -> Text {
+  // In both tables, each state has its own name and template.
+  claim before wording.states(_, given) { are_in_full(given, summary) }
+  claim before wording.long_stays(_, given) { are_in_full(given, summary) }
+
   labels = summary.rows.map(row => wording.full_label(row))
   """
     {wording.overview(summary, started).join("\n")}
@@ -15,6 +19,11 @@ pub fn of(summary: Summary, started: Moment) -> Text {
     UNUSUALLY LONG STAYS
     {table_text(wording.long_stays(summary, labels))}
     """
+}
+
+spec fn are_in_full(labels: [Label], summary: Summary) -> Bool {
+  labels.size == summary.rows.size
+    and every at, row in summary.rows { labels[at] == wording.full_label(row) }
 }
 
 fn table_text(table: Table) -> Text {
