@@ -23,6 +23,8 @@ pub fn Waits.of(visits: [Visit]) -> Waits? {
     sorted_place(lengths, at)
     prove lengths.count(length => length < lengths[at])
       == visits.count(visit => visit.is_complete() and visit.length() < lengths[at])
+
+    // has_place bounds the place from both sides.
     prove lengths.count(length => length <= lengths[at])
       == visits.count(visit => visit.is_complete() and visit.length() <= lengths[at])
   }
